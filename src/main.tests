@@ -1,0 +1,44 @@
+// These tests run the real main on a simulated machine.
+import server/scenarios { CommandResult, main_host, run_command }
+
+// Runs a test's commands on a machine whose tree, "site", has six folders.
+fn with_site(scene: fn()) {
+  scenarios.run(
+    main,
+    autostart: false,
+    files: [
+      ("site/archive/2019/a", ""),
+      ("site/archive/2020/a", ""),
+      ("site/news/a", ""),
+      ("site/private/a", ""),
+    ],
+    scene,
+  )
+}
+
+fn refusal(message: Str) -> CommandResult {
+  CommandResult { exit_code: 2, stderr: "watch-budget: {message}\n" }
+}
+
+test "the folders are counted" with scenarios {
+  with_site(() => {
+    expect run_command("site").stdout.starts_with("Surveyed 6 folders in site.")
+  })
+}
+
+test "a folder that's denied is named, and isn't an error" with scenarios {
+  with_site(() => {
+    main_host().edit_disk(disk => { disk.denied = ["site/private"] })
+    result = run_command("site")
+    expect result.exit_code == 0
+    expect result.stdout.starts_with("Surveyed 5 folders in site.")
+    expect result.stdout.ends_with("1 path couldn't be read:\n  private: access is denied\n")
+  })
+}
+
+test "the top has to be a folder" with scenarios {
+  with_site(() => {
+    expect run_command("nowhere") == refusal(`"nowhere": no such file or folder`)
+    expect run_command("site/news/a").exit_code == 2
+  })
+}

@@ -1,0 +1,51 @@
+import file_details
+import system { FakeDisk }
+
+fn disk_with(files: [Str]) -> FakeDisk {
+  var disk = FakeDisk.new()
+  for file in files { disk.files["site/{file}"] = [] }
+  disk
+}
+
+with Fs, Disk, FileInfo, FileControl = disk_with(["a/b/file", "a/c/file", "d/file", "file"])
+
+fn Survey.paths(self) -> List<Text> { List.filled_by(@tree.folders.size, id => @tree.path(id)) }
+
+test "every folder is found once" {
+  found = survey("site")
+  expect found.paths() == [".", "a", "a/b", "a/c", "d"]
+  expect found.gaps.is_empty()
+}
+
+test "a link is followed only if it's the top" {
+  file_details.make_symlink("/here/site", "site/a/loop")
+  file_details.make_symlink("/here/site/a", "shortcut")
+  expect survey("shortcut").paths() == [".", "b", "c"]
+}
+
+test "a folder that can't be listed is left out, and named" {
+  file_details.chmod("site/a/b", 0)
+  found = survey("site")
+  expect found.paths() == [".", "a", "a/c", "d"]
+  expect found.gaps == [Gap { path: "a/b", reason: :denied }]
+  expect found.is_complete()
+}
+
+test "a folder that can be listed but not entered is kept, without its subfolders" {
+  Fs.files["site/a/a/file"] = []
+  file_details.chmod("site/a", 0o400)
+  found = survey("site")
+  expect found.paths() == [".", "a", "d"]
+  expect found.gaps.map(gap => gap.path) == ["a/a", "a/b", "a/c"]
+}
+
+test "a top that can't be listed fails the survey" {
+  file_details.chmod("site", each(0, 0o300))
+  expect survey("site") fails io.Error { reason: :denied, .. }
+}
+
+test "whichever call fails, no folder is lost in silence" {
+  Fs.failing_calls = [each(0..60)]
+  found = survey("site") catch _ { return }
+  expect found.paths() == [".", "a", "a/b", "a/c", "d"] or not found.is_complete()
+}

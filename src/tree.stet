@@ -1,0 +1,53 @@
+// What a survey learns about a tree, as a flat list in which a parent comes before its children.
+// A folder's position in that list is its id. Nothing here recurses, so any depth will do.
+
+// The id of the folder that the survey starts from.
+pub const top = 0
+
+pub data Folder {
+  name: Text,
+  parent: Size,           // The top is its own parent.
+  scan_micros: Size = 0,  // how long it took to list, without its subfolders
+}
+
+pub type Tree { pub readonly folders: List<Folder> }
+  claim @folders.size > 0
+  claim every id in 1..@folders.size { @folders[id].parent < id }
+
+pub fn Tree.new() -> Tree { Tree { folders: [Folder { name: "", parent: top }] } }
+
+// Returns the new folder's id.
+pub fn Tree.add(edit self, take folder: Folder) -> Size {
+  require folder.parent < @folders.size
+
+  @folders.push(folder)
+  @folders.size - 1
+}
+
+pub fn Tree.remove_last(edit self) {
+  require @folders.size > 1
+
+  @folders.truncate(@folders.size - 1)
+}
+
+pub fn Tree.add_scan_time(edit self, id: Size, micros: Size) { @folders[id].scan_micros += micros }
+
+// Returns the folder's path from the top, whose own path is ".".
+pub fn Tree.path(self, id: Size) -> Text {
+  var names = List<Str>(), at = id
+  while at != top {
+    names.push(@folders[at].name)
+    at = @folders[at].parent
+  }
+
+  names.reverse()
+  if names.is_empty() { "." } else { names.join("/") }
+}
+
+test "a path leads from the top" {
+  var tree = Tree.new()
+  docs = tree.add(Folder { name: "docs", parent: top })
+  drafts = tree.add(Folder { name: "drafts", parent: docs })
+  expect tree.path(top) == "."
+  expect tree.path(drafts) == "docs/drafts"
+}
