@@ -3,27 +3,48 @@
 // Surveys a tree, and prints which branches to watch and how often to rescan the rest.
 import cli
 import io
+import system
+import ./budget { Reserve, Watches }
+import ./kernel
 import ./report { report }
 import ./survey { survey }
 
 // Plans which branches of a tree to watch, and how often to rescan the rest.
-data Options { root: cli.File }
+data Options {
+  root: cli.File,
+  limit: Watches?,                  // the limit on watches, if not the kernel's
+  reserve: Reserve = :percent(10),  // room for growth, as a count or a percentage of the limit
+}
 
-Options is cli.Cli { root as "FOLDER" }
+Options is cli.Cli {
+  root as "FOLDER", limit as "--limit N", reserve as "--reserve N|N%"
+}
+
+data ReserveOverLimit { limit: Watches }
 
 // Returns whether the survey was complete.
 fn run(options: Options) -> Bool {
+  limit = options.limit else kernel.watch_limit()
+  spendable = budget.spendable(limit, options.reserve) else fail ReserveOverLimit { limit }
+
   found = survey(options.root.path())
-  io.with_stdout(print => print(report(options.root.text(), found)))
+  io.with_stdout(print => print(report(options.root.text(), found, limit, spendable)))
   found.is_complete()
+}
+
+fn complain(exit_code: u8, message: Str) -> u8 {
+  io.report(exit_code, "watch-budget: {system.unquoted_line(message)}")
 }
 
 fn main() -> u8 {
   options = cli.read<Options>("watch-budget") catch e { return cli.report(e) }
-  is_complete = run(options) catch e { return io.report(2, "watch-budget: {e}") }
-  if is_complete {
-    0
-  } else {
-    io.report(1, "watch-budget: errors left the survey incomplete")
+  is_complete = run(options) catch e {
+    return complain(2, match e {
+      io.Error(failure) => "{failure}"
+      kernel.UnknownLimit(unknown) => "give --limit, as the kernel's is unknown: {unknown.why}"
+      ReserveOverLimit(over) => "--reserve is more than the limit of {over.limit}"
+    })
   }
+
+  if is_complete { 0 } else { complain(1, "errors left the survey incomplete") }
 }

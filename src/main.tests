@@ -7,6 +7,7 @@ fn with_site(scene: fn()) {
     main,
     autostart: false,
     files: [
+      ("/proc/sys/fs/inotify/max_user_watches", "8192\n"),
       ("site/archive/2019/a", ""),
       ("site/archive/2020/a", ""),
       ("site/news/a", ""),
@@ -40,5 +41,20 @@ test "the top has to be a folder" with scenarios {
   with_site(() => {
     expect run_command("nowhere") == refusal(`"nowhere": no such file or folder`)
     expect run_command("site/news/a").exit_code == 2
+  })
+}
+
+test "the limit is the kernel's, less a tenth, unless the options say otherwise" with scenarios {
+  with_site(() => {
+    expect run_command("site").stdout.contains("Limit: 8,192, of which 820 set aside")
+    expect run_command("site --limit 9 --reserve 2").stdout.contains("Limit: 9, of which 2 set")
+  })
+}
+
+test "a budget that makes no sense is refused" with scenarios {
+  with_site(() => {
+    expect run_command("site --limit 3 --reserve 4")
+      == refusal("--reserve is more than the limit of 3")
+    expect run_command("site {each("--limit -1", "--reserve 100%", "--reserve x")}").exit_code == 2
   })
 }

@@ -5,10 +5,11 @@ import ./survey { Gap, Survey }
 // The plan is meant to be short, so only this many unreadable paths are named.
 const gaps_shown = 5
 
-pub fn report(root: Str, found: Survey) -> Text {
+pub fn report(root: Str, found: Survey, limit: Int, spendable: Int) -> Text {
   folders = found.tree.folders
   scan_time = duration_text(folders.sum(folder => folder.scan_micros) * 1us)
   "Surveyed {counted(folders.size, "folder")} in {path_text(root)}. A full scan takes {scan_time}.\n"
+    + "Limit: {limit.with_commas()}, of which {(limit - spendable).with_commas()} set aside for growth.\n"
     + gaps_text(found.gaps)
 }
 

@@ -13,3 +13,6 @@ ln -s nowhere site/dangling
 
 "$PROGRAM" site > out
 expect_text 'Surveyed 5 folders'
+
+limit=$(sort -n /proc/sys/fs/inotify/max_user_watches /proc/sys/user/max_inotify_watches | head -n 1)
+tr -d , < out | grep -q "^Limit: $limit " || { echo "expected a limit of $limit"; cat out; exit 1; }
