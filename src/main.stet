@@ -7,17 +7,19 @@ import system
 import ./budget { Reserve, Watches }
 import ./kernel
 import ./report { report }
-import ./survey { survey }
+import ./survey { Dates, survey }
 
 // Plans which branches of a tree to watch, and how often to rescan the rest.
 data Options {
   root: cli.File,
   limit: Watches?,                  // the limit on watches, if not the kernel's
   reserve: Reserve = :percent(10),  // room for growth, as a count or a percentage of the limit
+  dates: Dates = :changed,          // which file date to go by: ctime or mtime
 }
 
 Options is cli.Cli {
   root as "FOLDER", limit as "--limit N", reserve as "--reserve N|N%"
+  dates as "--dates"
 }
 
 data ReserveOverLimit { limit: Watches }
@@ -27,7 +29,7 @@ fn run(options: Options) -> Bool {
   limit = options.limit else kernel.watch_limit()
   spendable = budget.spendable(limit, options.reserve) else fail ReserveOverLimit { limit }
 
-  found = survey(options.root.path())
+  found = survey(options.root.path(), options.dates)
   io.with_stdout(print => print(report(options.root.text(), found, limit, spendable)))
   found.is_complete()
 }

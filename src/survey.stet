@@ -1,9 +1,16 @@
-// Walks the real tree: counts its folders and times their listings. It follows no link below the
-// top, and opens no file.
+// Walks the real tree: counts its folders, times their listings and reads their files' dates. It
+// follows no link below the top, and opens no file.
+import file_details
 import file_trees { WalkEntry }
 import io
 import system { FsError }
+import unix { Metadata }
 import ./tree { Folder, Tree, top }
+import ./window { day_of, hour_of }
+
+// Which of a file's dates says when it changed. An import can bring old `modified` dates with it,
+// which look like weeks of work, but only the kernel sets `changed` (ctime).
+pub type Dates = changed | modified
 
 // Something that the survey couldn't read.
 pub data Gap { path: Text, reason: FsError }
@@ -14,6 +21,7 @@ pub data Survey { tree: Tree, gaps: List<Gap> }
 pub fn Survey.is_complete(self) -> Bool { @gaps.all(gap => gap.reason == :denied) }
 
 type Walk {
+  dates: Dates,
   tree: Tree,
   gaps: List<Gap> = [],
   open: List<Size> = [top],  // the folders from the top down to the one that's being listed
@@ -21,9 +29,11 @@ type Walk {
   timed_until: MonotonicTime,
 }
 
-pub fn survey(root: Path) -> Survey {
-  var walk = Walk { tree: Tree.new(), timed_until: Clock.monotonic() }
-  file_trees.walk_in(io.Folder.open_to_read(root), entry => {
+pub fn survey(root: Path, dates: Dates = :changed) -> Survey {
+  var walk = Walk { dates, tree: Tree.new(), timed_until: Clock.monotonic() }
+  folder = io.Folder.open_to_read(root)
+  walk.note_date(file_details.metadata_of(folder))
+  file_trees.walk_in(folder, entry => {
     walk.visit(entry)
     :enter
   })
@@ -35,7 +45,7 @@ pub fn survey(root: Path) -> Survey {
 fn Walk.visit(edit self, entry: WalkEntry) {
   match entry.event {
     :found(:folder) => @enter(entry)
-    :found(_) => {}
+    :found(_) => @examine(entry)
     :leaving(_) => @return_to_parent(entry)
     :failed(reason) => {
       // A folder that can't be listed is reported twice in a row: as found, and then as failed.
@@ -57,6 +67,30 @@ fn Walk.enter(edit self, entry: WalkEntry) {
   @return_to_parent(entry)
   folder = Folder { name: system.decode_file_name(entry.name), parent: @current() }
   @open.push(@tree.add(folder))
+  @read_date(entry)
+}
+
+// A rescan has to look at each file as this does, so the time counts as part of the listing.
+fn Walk.examine(edit self, entry: WalkEntry) {
+  if @open.size > entry.depth { @return_to_parent(entry) }
+  @read_date(entry)
+}
+
+fn Walk.read_date(edit self, entry: WalkEntry) {
+  metadata = file_trees.metadata_of(entry) catch e { return @note_gap(entry, e.reason) }
+  if metadata is some(found) { @note_date(found) }
+}
+
+fn Walk.note_date(edit self, metadata: Metadata) {
+  date = match @dates {
+    :changed => metadata.changed
+    :modified => metadata.modified
+  }
+
+  // The clock is read each time, or what changes during a long survey would seem to be in the
+  // future.
+  hour = hour_of(date.moment())
+  if day_of(hour, hour_of(Clock.now())) is not none { @tree.note_change(@current(), hour) }
 }
 
 // Makes the folder that holds this entry the current one.

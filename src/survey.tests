@@ -1,5 +1,6 @@
 import file_details
-import system { FakeDisk }
+import system { FakeDisk, FileTime }
+import tasks
 
 fn disk_with(files: [Str]) -> FakeDisk {
   var disk = FakeDisk.new()
@@ -48,4 +49,39 @@ test "whichever call fails, no folder is lost in silence" {
   Fs.failing_calls = [each(0..60)]
   found = survey("site") catch _ { return }
   expect found.paths() == [".", "a", "a/b", "a/c", "d"] or not found.is_complete()
+}
+
+fn backdate(path: Path, age: Duration) {
+  date = FileTime.of(Clock.now() - age)
+  file_details.set_times(path, date, date)
+}
+
+// Returns how many hours ago each folder changed.
+fn Survey.ages(self) -> List<List<Int>> {
+  now = hour_of(Clock.now())
+  @tree.folders.map(folder => folder.changed.map(hour => now - hour).sorted())
+}
+
+test "a change counts for the folder that it's in, once an hour" {
+  _ = tasks.sleep(1000h)
+  io.save("site/a/b/one", "")
+  io.save("site/a/b/two", "")
+  _ = tasks.sleep(5h)
+  io.save("site/a/b/three", "")
+  io.remove("site/d/file")
+  expect survey("site").ages() == [[], [], [0, 5], [], [0]]
+}
+
+test "a file's own date is only believed on request" {
+  _ = tasks.sleep(1000h)
+  backdate("site/d/file", 72h)
+  expect survey("site").ages() == [[], [], [], [], [0]]
+  expect survey("site", :modified).ages() == [[], [], [], [], [72]]
+}
+
+test "a date far in the past or the future is ignored" {
+  _ = tasks.sleep(1000h)
+  date = FileTime.from_seconds(each(-(1 << 62), 0, 1 << 33, 1 << 62))
+  file_details.set_times("site/d/file", date, date)
+  expect survey("site", :modified).ages() == [[], [], [], [], []]
 }

@@ -1,13 +1,15 @@
 // What a survey learns about a tree, as a flat list in which a parent comes before its children.
 // A folder's position in that list is its id. Nothing here recurses, so any depth will do.
+import ./window { Hour }
 
 // The id of the folder that the survey starts from.
 pub const top = 0
 
 pub data Folder {
   name: Text,
-  parent: Size,           // The top is its own parent.
-  scan_micros: Size = 0,  // how long it took to list, without its subfolders
+  parent: Size,              // The top is its own parent.
+  scan_micros: Size = 0,     // how long it took to list, without its subfolders
+  changed: List<Hour> = [],  // the hours in which it or a file directly in it changed, once each
 }
 
 pub type Tree { pub readonly folders: List<Folder> }
@@ -31,6 +33,8 @@ pub fn Tree.remove_last(edit self) {
 }
 
 pub fn Tree.add_scan_time(edit self, id: Size, micros: Size) { @folders[id].scan_micros += micros }
+
+pub fn Tree.note_change(edit self, id: Size, hour: Hour) { @folders[id].changed.push_unique(hour) }
 
 // Returns the folder's path from the top, whose own path is ".".
 pub fn Tree.path(self, id: Size) -> Text {

@@ -1,0 +1,24 @@
+// The stretch of time that a survey judges by: the last 28 days, in whole hours.
+
+pub const window_days = 28
+
+// Hours since 1970. The range holds any Moment.
+pub type Hour = Int where -(1 << 30) <= it <= 1 << 30
+
+// How many times 24 hours ago. Days are counted back from now, so no time zone comes into it.
+pub type Day = Int where 0 <= it < window_days
+
+pub fn hour_of(time: Moment) -> Hour { time.seconds().floor_div(3600) }
+
+// Returns none for an hour that's too old to count, or in the future.
+pub fn day_of(hour: Hour, now: Hour) -> Day? {
+  claim (result is not none) == (now - 24 * window_days < hour <= now)
+  claim if result is some(day) { 24 * day <= now - hour < 24 * (day + 1) }
+
+  Day.of((now - hour).floor_div(24))
+}
+
+test "the window ends with this hour" {
+  expect [1001, 1000, 977, 976, 329, 328].map(hour => day_of(hour, 1000) else -1)
+    == [-1, 0, 0, 1, 27, -1]
+}
