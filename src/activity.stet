@@ -1,0 +1,84 @@
+// Estimates how often each branch changes.
+//
+// A *change* is an hour in which a folder changed, however many of its files did. That alone would
+// still let an import into 10,000 folders count 10,000 times. So each branch's count for a day is
+// capped by what that branch does on an ordinary day, and its folders share what's left.
+import ./tree { Tree, top }
+import ./window { Hour, day_of, window_days }
+
+const quiet_days = 4  // A quiet branch changes about once a week, or less.
+const busy_days = window_days / 2
+
+// How far above its median a busy branch's day may be, and still count in full.
+const ordinary_spread = 2
+
+// The changes on each day of the window.
+pub type Daily = [u32; window_days]
+
+pub const no_changes: Daily = [0; window_days]
+
+pub type Pace = quiet | occasional | busy
+
+// A pace depends on how many days had a change, and not on how much changed.
+pub fn pace(daily: Daily) -> Pace {
+  active_days = daily.count(changes => changes > 0)
+  if active_days <= quiet_days {
+    :quiet
+  } else if active_days < busy_days {
+    :occasional
+  } else {
+    :busy
+  }
+}
+
+// The most changes that one day may count for in this branch.
+fn daily_cap(daily: Daily) -> Int {
+  if pace(daily) != :busy { return 1 }
+
+  ordinary_spread * Int(daily.sorted()[window_days - busy_days])
+}
+
+// Returns what each of a branch's days counts for.
+pub fn steadied(daily: Daily) -> Daily {
+  cap = daily_cap(daily)
+  var counted = daily
+  for day in 0..window_days { counted[day] = u32(min(Int(daily[day]), cap)) }
+  counted
+}
+
+pub fn add_hours(edit daily: Daily, hours: [Hour], now: Hour) {
+  for hour in hours {
+    if day_of(hour, now) is some(day) { daily[day] += 1 }
+  }
+}
+
+// Returns how many changes each folder counts for, over the whole window. These can be added up for
+// any set of folders.
+pub fn changes_by_folder(tree: Tree, now: Hour) -> List<F64> {
+  folders = tree.folders
+
+  // Going up, a branch has its own folder's changes and what its children's branches count for.
+  var branches = List.filled(folders.size, no_changes)
+  for id in reverse 0..folders.size {
+    add_hours(edit branches[id], folders[id].changed, now)
+    if id == top { break }
+
+    for day, changes in steadied(branches[id]) { branches[folders[id].parent][day] += changes }
+  }
+
+  // Going down, every change in a capped branch loses the same share of its worth.
+  caps = branches.map(daily_cap)
+  var totals = List.filled(folders.size, 0.0), worth = List.filled(folders.size, 0.0)
+  for day in 0..window_days {
+    for id, folder in folders {
+      changes = Int(branches[id][day])
+      if changes == 0 { continue }
+
+      inherited = if id == top { 1.0 } else { worth[folder.parent] }
+      worth[id] = inherited * F64(min(changes, caps[id])) / F64(changes)
+      totals[id] += worth[id] * F64(folder.changed.count(hour => day_of(hour, now) == day))
+    }
+  }
+
+  totals
+}

@@ -1,0 +1,86 @@
+import ./tree { Folder }
+
+const now = 500_000
+
+// The hours from `start` hours ago, going further back.
+fn hours(start: Int, count: Size, step: Int = 1) -> List<Hour> {
+  List.filled_by(count, n => now - start - n * step)
+}
+
+fn Tree.grow(edit self, parent: Size, take changed: List<Hour> = []) -> Size {
+  @add(Folder { name: "", parent, changed })
+}
+
+fn is_about(actual: F64, expected: F64) -> Bool { (actual - expected).abs() < 1e-6 }
+
+test "steady work counts in full, and branches add up" {
+  var tree = Tree.new()
+  hourly = tree.grow(top, hours(0, 672))
+  daily = tree.grow(top, hours(3, 28, 24))
+  once = tree.grow(top, hours(100, 1))
+  changes = changes_by_folder(tree, now)
+  expect [top, hourly, daily, once].map(id => changes[id]) == [0.0, 672.0, 28.0, 1.0]
+}
+
+test "a branch that gets a new folder every day is busy, though no folder of it is" {
+  var tree = Tree.new()
+  for hour in hours(0, 28, 24) { _ = tree.grow(top, [hour, hour - 1]) }
+  for hour in hours(5, 28, 24) { _ = tree.grow(top, [hour]) }
+  expect is_about(changes_by_folder(tree, now).sum(), 56.0)
+}
+
+test "an import of 5,000 folders counts once, and takes nothing from a busy neighbor" {
+  var tree = Tree.new()
+  news = tree.grow(top, hours(0, 672))
+  archive = tree.grow(top)
+  for _ in 0..5000 { _ = tree.grow(archive, hours(30, 3)) }
+  changes = changes_by_folder(tree, now)
+  expect changes[news] == 672.0
+  expect is_about(changes[archive..].sum(), 1.0)
+}
+
+test "an import into a busy branch counts as two of its ordinary days" {
+  var tree = Tree.new()
+  _ = tree.grow(top, hours(0, 28, 24))
+  for _ in 0..5000 { _ = tree.grow(top, hours(30, 1)) }
+  expect is_about(changes_by_folder(tree, now).sum(), 29.0)
+}
+
+test "the paces meet at 4 and at 14 days" {
+  paces = [0, 4, 5, 13, 14, 28].map(days => {
+    var daily = no_changes
+    add_hours(edit daily, hours(0, days, 24), now)
+    pace(daily)
+  })
+
+  expect paces == [:quiet, :quiet, :occasional, :occasional, :busy, :busy]
+}
+
+type Age = Int where 0 <= it < 700
+type Length = Int where 1 <= it <= 193  // An import of 8 days can touch this many hours.
+
+test "no import makes a quiet branch count as much as one that changes every other day" (
+  parents: List<u8>,
+  earlier: [Age; 4],
+  start: Age,
+  length: Length,
+) {
+  var tree = Tree.new()
+  busy = tree.grow(top, hours(0, 672))
+  branch = tree.grow(top)
+  for parent in parents {
+    _ = tree.grow(branch + Int(parent) % (tree.folders.size - branch))
+  }
+
+  var daily = no_changes
+  for id in branch..tree.folders.size {
+    for age in earlier { tree.note_change(id, now - age) }
+    for hour in hours(start, length) { tree.note_change(id, hour) }
+    add_hours(edit daily, tree.folders[id].changed, now)
+  }
+
+  changes = changes_by_folder(tree, now)
+  expect pace(daily) != :busy
+  expect changes[branch..].sum() < 13.001
+  expect changes[busy] == 672.0
+}
