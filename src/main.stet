@@ -5,20 +5,25 @@ import cli
 import io
 import system
 import ./budget { Reserve, Watches }
+import ./history
 import ./kernel
 import ./report { report }
 import ./survey { Dates, survey }
+import ./window { hour_of }
 
 // Plans which branches of a tree to watch, and how often to rescan the rest.
 data Options {
   root: cli.File,
   limit: Watches?,                  // the limit on watches, if not the kernel's
   reserve: Reserve = :percent(10),  // room for growth, as a count or a percentage of the limit
+  history: cli.File?,               // where to keep what this survey and earlier ones saw
   dates: Dates = :changed,          // which file date to go by: ctime or mtime
 }
 
 Options is cli.Cli {
-  root as "FOLDER", limit as "--limit N", reserve as "--reserve N|N%"
+  root as "FOLDER"
+  limit as "--limit N"
+  reserve as "--reserve N|N%"
   dates as "--dates"
 }
 
@@ -29,7 +34,13 @@ fn run(options: Options) -> Bool {
   limit = options.limit else kernel.watch_limit()
   spendable = budget.spendable(limit, options.reserve) else fail ReserveOverLimit { limit }
 
-  found = survey(options.root.path(), options.dates)
+  real_root = io.real_path(options.root.path())
+  if options.history is some(file) { history.check(file.path(), real_root) }
+
+  var found = survey(options.root.path(), options.dates)
+  now = hour_of(Clock.now())
+  if options.history is some(file) { history.merge(file.path(), real_root, edit found.tree, now) }
+
   io.with_stdout(print => print(report(options.root.text(), found, limit, spendable)))
   found.is_complete()
 }
@@ -44,6 +55,7 @@ fn main() -> u8 {
     return complain(2, match e {
       io.Error(failure) => "{failure}"
       kernel.UnknownLimit(unknown) => "give --limit, as the kernel's is unknown: {unknown.why}"
+      history.Refusal(refusal) => "the --history file {refusal.message}"
       ReserveOverLimit(over) => "--reserve is more than the limit of {over.limit}"
     })
   }

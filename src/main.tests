@@ -1,5 +1,9 @@
 // These tests run the real main on a simulated machine.
-import server/scenarios { CommandResult, main_host, run_command }
+import tasks
+import server/scenarios {
+  CommandResult, check_all_or_nothing, check_concurrent, main_host, read_file, run_command,
+  write_file,
+}
 
 // Runs a test's commands on a machine whose tree, "site", has six folders.
 fn with_site(scene: fn()) {
@@ -56,5 +60,35 @@ test "a budget that makes no sense is refused" with scenarios {
     expect run_command("site --limit 3 --reserve 4")
       == refusal("--reserve is more than the limit of 3")
     expect run_command("site {each("--limit -1", "--reserve 100%", "--reserve x")}").exit_code == 2
+  })
+}
+
+test "a history is only used for its own tree, and no other file is overwritten" with scenarios {
+  with_site(() => {
+    expect run_command("site --history seen").exit_code == 0
+    expect run_command("/here/site/ --history seen").exit_code == 0
+    expect run_command("site/news --history seen")
+      == refusal("the --history file is the history of another folder")
+
+    write_file("notes", "Dear all,\n")
+    expect run_command("site --history notes")
+      == refusal("the --history file isn't a history file, or is damaged")
+    expect read_file("notes") == "Dear all,\n"
+  })
+}
+
+test "two surveys at once leave the history as one after the other would" with scenarios {
+  with_site(() => check_concurrent("site --history seen", "site --history seen --dates modified"))
+}
+
+test "whatever fails, the history is the old one or the new one" with scenarios {
+  with_site(() => {
+    expect run_command("site --history seen").exit_code == 0
+
+    // A survey that meets an error still adds what it did see. The top's date is the one that it
+    // can't go on without, so a change there leaves just one possible new history.
+    _ = tasks.sleep(2h)
+    write_file("site/new", "")
+    check_all_or_nothing("site --history seen")
   })
 }
