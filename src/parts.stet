@@ -1,0 +1,125 @@
+// Given the parts of a plan, decides which are watched and how often the others are rescanned.
+import ./budget { Watches }
+
+// Each interval divides a day, so that the time spent on rescans in a day is exact.
+pub table Interval | scans_per_day: Int {
+  daily            | 1
+  every_12h        | 2
+  every_6h         | 4
+  every_2h         | 12
+  hourly           | 24
+  every_30m        | 48
+  every_15m        | 96
+  every_5m         | 288
+  every_2m         | 720
+  every_minute     | 1440
+}
+
+pub fn Interval.period(self) -> Duration { 24h / @scans_per_day }
+
+pub type Treatment = watched | rescanned(Interval)
+
+// What a set of folders adds up to.
+pub data Totals { folders: Size = 0, changes: F64 = 0.0, scan_micros: Size = 0 }
+
+pub fn Totals.plus(self, other: Totals) -> Totals {
+  Totals {
+    folders: @folders + other.folders,
+    changes: @changes + other.changes,
+    scan_micros: @scan_micros + other.scan_micros,
+  }
+}
+
+// The folder `root` and all that's below it, apart from the other parts that begin there.
+pub data Part { root: Size, totals: Totals, treatment: Treatment }
+
+pub data Supply { watches: Watches, scan_micros_per_day: Size }
+
+fn Part.watches(self) -> Int {
+  if @treatment == :watched { @totals.folders } else { 0 }
+}
+
+fn Part.scan_micros_per_day(self) -> Int {
+  match @treatment {
+    :watched => 0
+    :rescanned(interval) => @totals.scan_micros * interval.scans_per_day
+  }
+}
+
+// A change comes at any time, so on average it waits half an interval.
+pub fn Part.delay(self) -> Duration {
+  match @treatment {
+    :watched => 0s
+    :rescanned(interval) => interval.period() / 2
+  }
+}
+
+pub fn watches_used(parts: [Part]) -> Int { parts.sum(part => part.watches()) }
+
+pub fn scan_micros_per_day(parts: [Part]) -> Int { parts.sum(part => part.scan_micros_per_day()) }
+
+// How long a change waits to be noticed, in seconds, on average over all of the tree's changes.
+pub fn expected_delay(parts: [Part]) -> F64 {
+  waited = parts.sum(part => part.totals.changes * part.delay().float_seconds())
+  if waited == 0.0 { 0.0 } else { waited / parts.sum(part => part.totals.changes) }
+}
+
+// Gives each part its treatment. Those that come in as watched are first in line for watches.
+pub fn allot(edit parts: [Part], supply: Supply) {
+  grant_watches(edit parts, supply.watches)
+  shorten_intervals(edit parts, supply.scan_micros_per_day)
+}
+
+// Watches each part that still fits when its turn comes, and has the others rescanned daily.
+fn grant_watches(edit parts: [Part], watches: Watches) {
+  queue = List.filled_by(parts.size, at => at).sorted_by(at => {
+    part = parts[at]
+    (part.treatment != :watched, -part.totals.changes / F64(part.totals.folders))
+  })
+
+  for edit part in parts { part.treatment = :rescanned(:daily) }
+
+  var left: Int = watches
+  for at in queue {
+    if parts[at].treatment == :watched or parts[at].totals.folders > left { continue }
+
+    parts[at].treatment = :watched
+    left -= parts[at].totals.folders
+  }
+}
+
+// Moving one part to the next shorter interval. `worth` is the delay saved for the scanning added.
+data Speedup { at: Size, from: Interval, to: Interval, worth: F64 }
+
+// Spends the allowance on the most worthwhile speedups. A part's speedups are each worth less than
+// the one before, so they come up in order.
+fn shorten_intervals(edit parts: [Part], allowance: Size) {
+  var left = allowance - scan_micros_per_day(parts)
+  for speedup in speedups(parts).sorted_by(each_one => -each_one.worth) {
+    part = parts[speedup.at]
+    if part.treatment != :rescanned(speedup.from) { continue }
+
+    faster = Part { ..part, treatment: :rescanned(speedup.to) }
+    added = faster.scan_micros_per_day() - part.scan_micros_per_day()
+    if added > left { continue }
+
+    parts[speedup.at] = faster
+    left -= added
+  }
+}
+
+fn speedups(parts: [Part]) -> List<Speedup> {
+  var all = List<Speedup>()
+  for at, part in parts {
+    if part.treatment == :watched { continue }
+
+    for step in 1..Interval.all.size {
+      (from, to) = (Interval.all[step - 1], Interval.all[step])
+      saved = part.totals.changes * (from.period() - to.period()).float_seconds()
+      added = F64(part.totals.scan_micros) * F64(to.scans_per_day - from.scans_per_day)
+      all.push(Speedup { at, from, to, worth: saved / added })
+    }
+  }
+
+  all
+}

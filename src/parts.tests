@@ -1,0 +1,47 @@
+fn part(
+  folders: Size,
+  changes: F64,
+  scan_micros: Size,
+  treatment: Treatment = :rescanned(:daily),
+) -> Part {
+  Part { root: 0, totals: Totals { folders, changes, scan_micros }, treatment }
+}
+
+fn allotted(
+  take parts: List<Part>,
+  watches: Watches,
+  scan_micros_per_day: Size,
+) -> List<Treatment> {
+  allot(edit parts, Supply { watches, scan_micros_per_day })
+  parts.map(each_one => each_one.treatment)
+}
+
+const daily: Treatment = :rescanned(:daily)
+
+test "watches go to the parts that asked, and what's left to the liveliest that fit" {
+  parts = [part(2, 1.0, 9), part(9, 900.0, 9), part(2, 50.0, 9), part(5, 1.0, 9, :watched)]
+  expect allotted(parts, 8, 0) == [daily, daily, :watched, :watched]
+}
+
+test "asking for watches that don't exist gets none" {
+  expect allotted([part(5, 1.0, 9, :watched)], 4, 0) == [daily]
+}
+
+test "a part that changes more, or is quicker to list, is rescanned more often" {
+  expect allotted([part(1, 1.0, 100), part(1, 144.0, 100), part(1, 1.0, 1)], 0, 1312)
+    == [daily, :rescanned(:every_2h), :rescanned(:every_2h)]
+}
+
+test "the allowance may be used to the last microsecond" {
+  expect allotted([part(1, 1.0, 10)], 0, 240) == [:rescanned(:hourly)]
+  expect allotted([part(1, 1.0, 10)], 0, 239) == [:rescanned(:every_2h)]
+}
+
+test "with no time to spare, everything is still rescanned daily" {
+  expect allotted([part(1, 1.0, 10), part(1, 99.0, 1)], 0, 5) == [daily, daily]
+}
+
+test "the expected delay is weighted by changes, and not by folders" {
+  expect expected_delay([part(1, 3.0, 1, :watched), part(500, 1.0, 1, :rescanned(:hourly))])
+    == 450.0
+}
