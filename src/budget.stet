@@ -1,4 +1,4 @@
-// How many watches a plan may spend.
+// How many watches a plan may spend, and how much time on rescans.
 
 // The kernel keeps its limit in a C int.
 pub const max_limit = 2_147_483_647
@@ -49,6 +49,29 @@ pub fn spendable(limit: Watches, reserve: Reserve) -> Watches? {
     :watches(count) => Watches.of(limit - count)
     :percent(percent) => limit * (100 - percent) / 100
   }
+}
+
+// The share of the time that one scanner may spend on rescans.
+pub data ScanLoad { percent: F64 } where 0.0 < percent <= 100.0
+
+pub ScanLoad is Shown, FromText {
+  misfit = "must be a percentage above 0% and up to 100%"
+
+  fn text(self) -> Text { "{@percent}%" }
+
+  fn read(text: Str) -> ScanLoad? {
+    percent = try text.trim_suffix("%").to_float()
+    if 0.0 < percent <= 100.0 { ScanLoad { percent } } else { none }
+  }
+}
+
+pub fn ScanLoad.micros_per_day(self) -> Size {
+  (F64(24h.micros() / 100) * @percent).round().to_int() else panic("it's at most a day")
+}
+
+test "a scan load is a percentage, which may be a fraction" {
+  expect ScanLoad.read("0.5%")?.micros_per_day() == 432_000_000
+  expect ScanLoad.read(each("", "0", "101%", "-1", "NaN", "inf")) is none
 }
 
 test "a percentage that's set aside is rounded up" {

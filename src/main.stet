@@ -4,26 +4,30 @@
 import cli
 import io
 import system
-import ./budget { Reserve, Watches }
+import ./budget { Reserve, ScanLoad, Watches }
 import ./history
 import ./kernel
-import ./report { report }
+import ./parts { Supply }
+import ./plan { Estimate, Plan }
+import ./report
 import ./survey { Dates, survey }
 import ./window { hour_of }
 
 // Plans which branches of a tree to watch, and how often to rescan the rest.
 data Options {
   root: cli.File,
-  limit: Watches?,                  // the limit on watches, if not the kernel's
+  limit: Watches?,  // the limit on watches, if not the kernel's
   reserve: Reserve = :percent(10),  // room for growth, as a count or a percentage of the limit
-  history: cli.File?,               // where to keep what this survey and earlier ones saw
-  dates: Dates = :changed,          // which file date to go by: ctime or mtime
+  scan_load: ScanLoad = ScanLoad { percent: 5.0 },  // the share of the time that rescans may take
+  history: cli.File?,  // where to keep what this survey and earlier ones saw
+  dates: Dates = :changed,  // which file date to go by: ctime or mtime
 }
 
 Options is cli.Cli {
   root as "FOLDER"
   limit as "--limit N"
   reserve as "--reserve N|N%"
+  scan_load as "--scan-load N%"
   dates as "--dates"
 }
 
@@ -41,8 +45,20 @@ fn run(options: Options) -> Bool {
   now = hour_of(Clock.now())
   if options.history is some(file) { history.merge(file.path(), real_root, edit found.tree, now) }
 
-  io.with_stdout(print => print(report(options.root.text(), found, limit, spendable)))
-  found.is_complete()
+  is_complete = found.is_complete()
+  estimate = Estimate.of(take found.tree, now)
+  supply = Supply { watches: spendable, scan_micros_per_day: options.scan_load.micros_per_day() }
+  plan = Plan.of(estimate, Map(), supply)
+
+  sections = [
+    report.survey_text(options.root.text(), estimate, plan),
+    report.plan_text(estimate, plan),
+    report.outcome_text(plan, limit, spendable, options.scan_load),
+    report.gaps_text(found.gaps),
+  ]
+
+  io.with_stdout(print => print(sections.filter(text => not text.is_empty()).join("\n")))
+  is_complete
 }
 
 fn complain(exit_code: u8, message: Str) -> u8 {

@@ -50,8 +50,8 @@ test "the top has to be a folder" with scenarios {
 
 test "the limit is the kernel's, less a tenth, unless the options say otherwise" with scenarios {
   with_site(() => {
-    expect run_command("site").stdout.contains("Limit: 8,192, of which 820 set aside")
-    expect run_command("site --limit 9 --reserve 2").stdout.contains("Limit: 9, of which 2 set")
+    expect run_command("site").stdout.contains("6 of 8,192, with 820 set aside")
+    expect run_command("site --limit 9 --reserve 2").stdout.contains("6 of 9, with 2 set aside")
   })
 }
 
@@ -90,5 +90,31 @@ test "whatever fails, the history is the old one or the new one" with scenarios 
     _ = tasks.sleep(2h)
     write_file("site/new", "")
     check_all_or_nothing("site --history seen")
+  })
+}
+
+test "a tree that fits the budget is watched whole" with scenarios {
+  with_site(() => {
+    expect run_command("site --limit 7 --reserve 1") == CommandResult {
+      stdout: """
+        Surveyed 6 folders in site. A full scan takes <0.1 ms.
+
+        Action  Folders     Scan  Changes/day  Pace   Branch
+        watch         6  <0.1 ms          0.1  quiet  .
+
+        Watches: 6 of 7, with 1 set aside for growth.
+        Rescans: 0% of the time, within the 5% allowed.
+        Expected delay: 0 s until a change is noticed.
+
+        """,
+    }
+  })
+}
+
+test "the plan says so if even daily rescans take too long" with scenarios {
+  with_site(() => {
+    output = run_command("site --limit 0 --scan-load 0.000000001%").stdout
+    expect output.contains("rescan every 24 h") and output.contains("OVER the")
+    expect output.contains("Expected delay: 12 h")
   })
 }

@@ -1,22 +1,76 @@
 // Words the results for the administrator.
 import system
-import ./survey { Gap, Survey }
+import unicode
+import ./budget { ScanLoad }
+import ./parts { Part, expected_delay, scan_micros_per_day, watches_used }
+import ./plan { Estimate, Plan }
+import ./survey { Gap }
+import ./window { window_days }
 
 // The plan is meant to be short, so only this many unreadable paths are named.
 const gaps_shown = 5
 
-pub fn report(root: Str, found: Survey, limit: Int, spendable: Int) -> Text {
-  folders = found.tree.folders
-  scan_time = duration_text(folders.sum(folder => folder.scan_micros) * 1us)
-  "Surveyed {counted(folders.size, "folder")} in {path_text(root)}. A full scan takes {scan_time}.\n"
-    + "Limit: {limit.with_commas()}, of which {(limit - spendable).with_commas()} set aside for growth.\n"
-    + gaps_text(found.gaps)
+pub fn survey_text(root: Str, estimate: Estimate, plan: Plan) -> Text {
+  folders = counted(estimate.tree.folders.size, "folder")
+  scan_time = duration_text(plan.parts.sum(part => part.totals.scan_micros) * 1us)
+  "Surveyed {folders} in {path_text(root)}. A full scan takes {scan_time}.\n"
 }
 
-fn gaps_text(gaps: [Gap]) -> Text {
+pub fn plan_text(estimate: Estimate, plan: Plan) -> Text {
+  paces = plan.paces(estimate)
+  var rows: List<List<Text>> = [["Action", "Folders", "Scan", "Changes/day", "Pace", "Branch"]]
+  for at, part in plan.parts {
+    rows.push([
+      action_text(part),
+      part.totals.folders.with_commas(),
+      duration_text(part.totals.scan_micros * 1us),
+      rounded(part.totals.changes / F64(window_days)),
+      paces[at].name,
+      path_text(estimate.tree.path(part.root)),
+    ])
+  }
+
+  text = unicode.format_table(rows, [:left, :right, :right, :right])
+  if plan.parts.size == 1 { return text }
+
+  text + "Each folder belongs to the nearest listed branch at or above it.\n"
+}
+
+fn action_text(part: Part) -> Text {
+  match part.treatment {
+    :watched => "watch"
+    :rescanned(interval) => "rescan every {duration_text(interval.period())}"
+  }
+}
+
+pub fn outcome_text(plan: Plan, limit: Int, spendable: Int, allowed: ScanLoad) -> Text {
+  used = watches_used(plan.parts).with_commas()
+  scanning = scan_micros_per_day(plan.parts)
+  load = "{rounded(100.0 * F64(scanning) / F64(24h.micros()))}% of the time"
+  verdict = if scanning <= allowed.micros_per_day() {
+    "within the {allowed} allowed."
+  } else {
+    "OVER the {allowed} allowed, though none is more than daily."
+  }
+
+  """
+    Watches: {used} of {limit.with_commas()}, with {(limit - spendable).with_commas()} set aside for growth.
+    Rescans: {load}, {verdict}
+    Expected delay: {delay_text(expected_delay(plan.parts))} until a change is noticed.
+
+    """
+}
+
+fn delay_text(seconds: F64) -> Text {
+  if 0.0 < seconds < 0.1 { return "<0.1 s" }
+
+  duration_text(Duration.from_float_seconds(seconds) else panic("no delay is over 12 hours"))
+}
+
+pub fn gaps_text(gaps: [Gap]) -> Text {
   if gaps.is_empty() { return "" }
 
-  var text = "\nLeft out, since {counted(gaps.size, "path")} couldn't be read:\n"
+  var text = "Left out, since {counted(gaps.size, "path")} couldn't be read:\n"
   for gap in gaps.first_items(gaps_shown) { text.add("  {path_text(gap.path)}: {gap.reason}\n") }
   if gaps.size > gaps_shown {
     text.add("  and {(gaps.size - gaps_shown).with_commas()} more\n")
@@ -25,8 +79,8 @@ fn gaps_text(gaps: [Gap]) -> Text {
   text
 }
 
-fn counted(count: Int, noun: Str, plural_ending: Str = "s") -> Text {
-  "{count.with_commas()} {noun}{if count == 1 { "" } else { plural_ending }}"
+fn counted(count: Int, noun: Str) -> Text {
+  "{count.with_commas()} {noun}{if count == 1 { "" } else { "s" }}"
 }
 
 // Other people chose these names, so whatever could garble a terminal or forge a line is written as

@@ -15,4 +15,4 @@ ln -s nowhere site/dangling
 expect_text 'Surveyed 5 folders'
 
 limit=$(sort -n /proc/sys/fs/inotify/max_user_watches /proc/sys/user/max_inotify_watches | head -n 1)
-tr -d , < out | grep -q "^Limit: $limit " || { echo "expected a limit of $limit"; cat out; exit 1; }
+tr -d , < out | grep -q "^Watches: 5 of $limit " || { echo "expected a limit of $limit"; cat out; exit 1; }
