@@ -7,9 +7,11 @@ import system
 import ./budget { Reserve, ScanLoad, Watches }
 import ./history
 import ./kernel
+import ./outline { outline }
 import ./parts { Supply }
 import ./plan { Estimate, Plan }
 import ./report
+import ./search { propose }
 import ./survey { Dates, survey }
 import ./window { hour_of }
 
@@ -19,9 +21,12 @@ data Options {
   limit: Watches?,  // the limit on watches, if not the kernel's
   reserve: Reserve = :percent(10),  // room for growth, as a count or a percentage of the limit
   scan_load: ScanLoad = ScanLoad { percent: 5.0 },  // the share of the time that rescans may take
+  parts: PartCount = 20,  // the most lines that the plan may have
   history: cli.File?,  // where to keep what this survey and earlier ones saw
   dates: Dates = :changed,  // which file date to go by: ctime or mtime
 }
+
+type PartCount = Size where it > 0, "must be 1 or more"
 
 Options is cli.Cli {
   root as "FOLDER"
@@ -48,7 +53,7 @@ fn run(options: Options) -> Bool {
   is_complete = found.is_complete()
   estimate = Estimate.of(take found.tree, now)
   supply = Supply { watches: spendable, scan_micros_per_day: options.scan_load.micros_per_day() }
-  plan = Plan.of(estimate, Map(), supply)
+  plan = Plan.of(estimate, propose(outline(estimate), supply, options.parts), supply)
 
   sections = [
     report.survey_text(options.root.text(), estimate, plan),

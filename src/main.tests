@@ -118,3 +118,11 @@ test "the plan says so if even daily rescans take too long" with scenarios {
     expect output.contains("Expected delay: 12 h")
   })
 }
+
+test "--parts bounds the plan" with scenarios {
+  with_site(() => {
+    expect run_command("site --limit 3 --reserve 0").stdout.contains("Watches: 3 of 3")
+    expect run_command("site --limit 3 --reserve 0 --parts 1").stdout.contains("Watches: 0 of 3")
+    expect run_command("site --parts 0").exit_code == 2
+  })
+}

@@ -30,6 +30,15 @@ pub fn Totals.plus(self, other: Totals) -> Totals {
   }
 }
 
+// `other` has to be for some of the same folders.
+pub fn Totals.minus(self, other: Totals) -> Totals {
+  Totals {
+    folders: @folders - other.folders,
+    changes: max(@changes - other.changes, 0.0),  // Rounding could take it just below.
+    scan_micros: @scan_micros - other.scan_micros,
+  }
+}
+
 // The folder `root` and all that's below it, apart from the other parts that begin there.
 pub data Part { root: Size, totals: Totals, treatment: Treatment }
 

@@ -1,0 +1,181 @@
+// Searches for a short division of the tree with a low expected delay.
+//
+// The best one is a kind of knapsack problem, so this is a heuristic. It starts with the tree as
+// one part, and keeps making the most promising split. A watch is given a price, so that a large
+// branch doesn't take the watches that livelier ones would use better. The right price isn't known,
+// so it tries several, and judges every division that it meets by the delay that it would really
+// have.
+import ./outline { Branch }
+import ./parts { Part, Supply, Totals, Treatment, allot, expected_delay, watches_used }
+import ./plan { Proposal }
+
+// A shorter plan is preferred if its delay is at most this many times the best one's.
+const brevity_margin = 1.01
+
+// A gain that's smaller than this share of the whole is only an error of rounding.
+const rounding_noise = 1e-9
+
+// What a split must gain for each watch that it takes. At 1, spending the whole supply would have
+// to end all of the delay that's left.
+const prices = [16.0, 4.0, 2.0, 1.0, 0.5, 0.25, 0.1, 0.02, 0.0]
+
+// Two guesses at how much delay a part adds if it isn't watched.
+type Regime = scarce_scans | ample_scans
+
+fn Regime.burden(self, totals: Totals) -> F64 {
+  match self {
+    // With the best intervals, the delay grows with the sum of this over the rescanned parts.
+    :scarce_scans => (totals.changes * F64(totals.scan_micros)).sqrt()
+    // Every part has the shortest interval anyway.
+    :ample_scans => totals.changes
+  }
+}
+
+// Parts whose roots are positions in the outline, with their treatments allotted.
+data Division { parts: List<Part>, delay: F64 }
+
+fn Division.of(take parts: List<Part>, supply: Supply) -> Division {
+  allot(edit parts, supply)
+  delay = expected_delay(parts)
+  Division { parts, delay }
+}
+
+pub fn propose(branches: [Branch], supply: Supply, max_parts: Size) -> Proposal {
+  var best = Division.of(Draft.new(branches).parts, supply)
+  for regime in Regime.all {
+    for first in 0..prices.size {
+      var draft = Draft.new(branches)
+      for price in prices[first..] {
+        while best.delay > 0.0 and draft.best_move(regime, price, supply, max_parts) is some(move) {
+          draft.apply(move)
+          division = Division.of(draft.parts, supply)
+          if division.delay < best.delay { best = division }
+        }
+      }
+    }
+  }
+
+  shortest = shortened(best, branches, supply)
+  Map.of(shortest.parts, part => (branches[part.root].folder, part.treatment == :watched))
+}
+
+// A division that's being worked on. Its parts are only watched where a move has said so.
+type Draft {
+  branches: [Branch],
+  parts: List<Part>,
+  owners: List<Size>,       // the position in `parts` of each branch's part
+  remaining: List<Totals>,  // each branch's totals, less the parts that begin below it
+}
+
+fn Draft.new(branches: [Branch]) -> Draft {
+  Draft {
+    branches,
+    parts: [Part { root: 0, totals: branches[0].totals, treatment: treatment(false) }],
+    owners: List.filled(branches.size, 0),
+    remaining: branches.map(branch => branch.totals),
+  }
+}
+
+fn treatment(is_watched: Bool) -> Treatment {
+  if is_watched { :watched } else { :rescanned(:daily) }
+}
+
+// Makes a branch into a part, unless it is one, and says which side of that split is watched.
+data Move { branch: Size, watched: Side }
+
+type Side = inside | outside | neither
+
+// Each move either adds a part or watches one that wasn't, so they come to an end.
+fn Draft.best_move(self, regime: Regime, price: F64, supply: Supply, max_parts: Size) -> Move? {
+  free_watches = supply.watches - watches_used(@parts)
+  burden =
+    @parts.sum(part => if part.treatment == :watched { 0.0 } else { regime.burden(part.totals) })
+  watch_cost = price * burden / F64(max(supply.watches, 1))
+
+  var best: Move? = none, best_gain = burden * rounding_noise
+  for branch, inside in @remaining {
+    part = @parts[@owners[branch]]
+    was_watched = part.treatment == :watched
+    is_split = branch != part.root
+    if is_split and @parts.size >= max_parts { continue }
+    if not is_split and was_watched { continue }
+
+    outside = part.totals.minus(inside)
+    room = free_watches + if was_watched { part.totals.folders } else { 0 }
+    before = if was_watched {
+      watch_cost * F64(part.totals.folders)
+    } else {
+      regime.burden(part.totals)
+    }
+
+    for watched in Side.all {
+      if not is_split and watched != :inside { continue }
+
+      (watches, burden_left) = match watched {
+        :inside => (inside.folders, regime.burden(outside))
+        :outside => (outside.folders, regime.burden(inside))
+        :neither => (0, regime.burden(inside) + regime.burden(outside))
+      }
+
+      gain = before - burden_left - watch_cost * F64(watches)
+      if watches <= room and gain > best_gain {
+        (best, best_gain) = (Move { branch, watched }, gain)
+      }
+    }
+  }
+
+  best
+}
+
+fn Draft.apply(edit self, move: Move) {
+  owner = @owners[move.branch]
+  if move.branch != @parts[owner].root {
+    @split(move.branch)
+    @parts[owner].treatment = treatment(move.watched == :outside)
+  }
+
+  @parts[@owners[move.branch]].treatment = treatment(move.watched == :inside)
+}
+
+fn Draft.split(edit self, root: Size) {
+  (old_owner, new_owner, inside) = (@owners[root], @parts.size, @remaining[root])
+  var above = root
+  while above != @parts[old_owner].root {
+    above = @branches[above].parent
+    @remaining[above] = @remaining[above].minus(inside)
+  }
+
+  @parts[old_owner].totals = @remaining[above]
+  @parts.push(Part { root, totals: inside, treatment: treatment(false) })
+  @owners[root] = new_owner
+  for branch in root + 1..@branches.size {
+    if @owners[branch] == old_owner { @owners[branch] = @owners[@branches[branch].parent] }
+  }
+}
+
+// Merges away the parts that aren't worth their line in the plan, the least useful first.
+fn shortened(take division: Division, branches: [Branch], supply: Supply) -> Division {
+  acceptable = division.delay * brevity_margin
+  loop {
+    choices = List.filled_by(
+      division.parts.size - 1,
+      at => merged(division.parts, at + 1, branches, supply),
+    )
+    shorter = choices.min_by(choice => choice.delay) else return division
+    if shorter.delay > acceptable { return division }
+    division = shorter
+  }
+}
+
+// Joins a part, which isn't the top's, to the one above it.
+fn merged(parts: [Part], at: Size, branches: [Branch], supply: Supply) -> Division {
+  var joined = copy parts
+  gone = joined.remove(at)
+  var above = gone.root
+  loop {
+    above = branches[above].parent
+    owner = joined.find_where(part => part.root == above) else continue
+    joined[owner].totals = joined[owner].totals.plus(gone.totals)
+    return Division.of(joined, supply)
+  }
+}

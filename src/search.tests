@@ -1,0 +1,98 @@
+import random
+import ./outline { outline }
+import ./parts { scan_micros_per_day }
+import ./plan { Estimate, Plan }
+import ./tree { Folder, Tree, top }
+import ./window { Hour }
+
+fn every_nth_hour(step: Int) -> List<Hour> { List.filled_by(672 / step, n => -n * step) }
+
+// Adds a branch of `size` folders that take a millisecond each, and returns its top.
+fn Tree.grow(edit self, parent: Size, name: Str, size: Size, changed: [Hour] = []) -> Size {
+  root = @add(Folder { name, parent, scan_micros: 1000, changed: copy changed })
+  for n in 1..size {
+    _ = @add(Folder { name: "{n}", parent: root, scan_micros: 1000, changed: copy changed })
+  }
+
+  root
+}
+
+fn planned(estimate: Estimate, supply: Supply, max_parts: Size) -> Plan {
+  Plan.of(estimate, propose(outline(estimate), supply, max_parts), supply)
+}
+
+fn described(take tree: Tree, watches: u16, max_parts: Size = 20) -> List<Text> {
+  estimate = Estimate.of(tree, 0)
+  plan = planned(estimate, Supply { watches, scan_micros_per_day: 10_000_000 }, max_parts)
+  plan.parts.map(part => "{estimate.tree.path(part.root)} {part.delay() * 2}")
+}
+
+test "a tree that fits is one watched part" {
+  var tree = Tree.new()
+  _ = tree.grow(top, "news", 5, every_nth_hour(1))
+  _ = tree.grow(top, "archive", 5)
+  expect described(tree, 11) == [". 0s"]
+}
+
+test "the busiest branch is watched, and the others are rescanned as they deserve" {
+  var tree = Tree.new()
+  _ = tree.grow(top, "archive", 2000)
+  _ = tree.grow(top, "news", 10, every_nth_hour(1))
+  _ = tree.grow(top, "wiki", 20, every_nth_hour(24))
+  expect described(tree, 10, 3) == [". 300s", "archive 43200s", "news 0s"]
+}
+
+test "a busy branch is watched without the archives in it" {
+  var tree = Tree.new()
+  team = tree.grow(top, "team", 30, every_nth_hour(2))
+  for name in ["old", "older"] { _ = tree.grow(team, name, 500) }
+  expect described(tree, 31, 3).map(line => line.ends_with(" 0s")) == [true, false, false]
+}
+
+test "two small branches beat one that takes every watch" {
+  var tree = Tree.new()
+  _ = tree.grow(top, "archive", 500)
+  _ = tree.grow(top, "large", 20, every_nth_hour(3))
+  for name in ["a", "b"] { _ = tree.grow(top, name, 10, every_nth_hour(2)) }
+  expect described(tree, 20, 4).filter(line => line.ends_with(" 0s")) == ["a 0s", "b 0s"]
+}
+
+test "a bulk import doesn't take the watches of a branch that's in use" {
+  var tree = Tree.new()
+  _ = tree.grow(top, "imported", 100, List.filled_by(72, hour => -hour))
+  wiki = tree.grow(top, "wiki", 100)
+  for day in 0..20 { tree.note_change(wiki + day, -24 * day) }
+  expect described(tree, 100, 2).has("wiki 0s")
+}
+
+fn random_estimate(edit rng: random.Rng, size: Size) -> Estimate {
+  var tree = Tree.new()
+  for id in 1..size {
+    changed = if rng.below(2) == 0 { [] } else { every_nth_hour(1 << rng.below(8)) }
+    _ = tree.add(Folder {
+      name: "",
+      parent: rng.below(id),
+      scan_micros: 10 << rng.below(8),
+      changed,
+    })
+  }
+
+  Estimate.of(tree, 0)
+}
+
+test "every plan is short and affordable" (
+  seed: u64,
+  size: u8,
+  watches: u8,
+  extra_parts: u8,
+  allowance: u32,
+) {
+  var rng = random.new(seed)
+  estimate = random_estimate(edit rng, 1 + Int(size) % 40)
+  max_parts = 1 + Int(extra_parts)
+  plan = planned(estimate, Supply { watches, scan_micros_per_day: allowance }, max_parts)
+  expect plan.parts.size <= max_parts
+  expect watches_used(plan.parts) <= watches
+  expect scan_micros_per_day(plan.parts) <= allowance
+    or plan.parts.all(part => part.treatment is :watched | :rescanned(:daily))
+}
