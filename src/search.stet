@@ -1,13 +1,14 @@
 // Searches for a short division of the tree with a low expected delay.
 //
-// The best one is a kind of knapsack problem, so this is a heuristic. It starts with the tree as
-// one part, and keeps making the most promising split. A watch is given a price, so that a large
-// branch doesn't take the watches that livelier ones would use better. The right price isn't known,
-// so it tries several, and judges every division that it meets by the delay that it would really
-// have.
+// Finding the best one is a kind of knapsack problem, so this is a heuristic. It starts from each
+// of the watch sets that pricing offers, and keeps making the most promising split. A watch has a
+// price here too, so that a large branch doesn't take the watches that livelier ones would use
+// better. The right price isn't known, so it tries several, and judges every division that it meets
+// by the delay that it would really have.
 import ./outline { Branch }
 import ./parts { Part, Supply, Totals, Treatment, allot, expected_delay, watches_used }
 import ./plan { Proposal }
+import ./pricing { watch_sets }
 
 // A shorter plan is preferred if its delay is at most this many times the best one's.
 const brevity_margin = 1.01
@@ -17,7 +18,7 @@ const rounding_noise = 1e-9
 
 // What a split must gain for each watch that it takes. At 1, spending the whole supply would have
 // to end all of the delay that's left.
-const prices = [16.0, 4.0, 2.0, 1.0, 0.5, 0.25, 0.1, 0.02, 0.0]
+const prices = [8.0, 2.0, 0.5, 0.1, 0.0]
 
 // Two guesses at how much delay a part adds if it isn't watched.
 type Regime = scarce_scans | ample_scans
@@ -43,14 +44,11 @@ fn Division.of(take parts: List<Part>, supply: Supply) -> Division {
 pub fn propose(branches: [Branch], supply: Supply, max_parts: Size) -> Proposal {
   var best = Division.of(Draft.new(branches).parts, supply)
   for regime in Regime.all {
-    for first in 0..prices.size {
-      var draft = Draft.new(branches)
-      for price in prices[first..] {
-        while best.delay > 0.0 and draft.best_move(regime, price, supply, max_parts) is some(move) {
-          draft.apply(move)
-          division = Division.of(draft.parts, supply)
-          if division.delay < best.delay { best = division }
-        }
+    for set in watch_sets(branches, supply.watches, max_parts, totals => regime.burden(totals)) {
+      start = Draft.watching(branches, set)
+      for first in 0..prices.size {
+        found = refined(start, regime, prices[first..], supply, max_parts)
+        if found.delay < best.delay { best = found }
       }
     }
   }
@@ -59,7 +57,27 @@ pub fn propose(branches: [Branch], supply: Supply, max_parts: Size) -> Proposal 
   Map.of(shortest.parts, part => (branches[part.root].folder, part.treatment == :watched))
 }
 
-// A division that's being worked on. Its parts are only watched where a move has said so.
+// Makes every move that gains at each price in turn, and returns the best division along the way.
+fn refined(
+  take draft: Draft,
+  regime: Regime,
+  falling_prices: [F64],
+  supply: Supply,
+  max_parts: Size,
+) -> Division {
+  var best = Division.of(draft.parts, supply)
+  for price in falling_prices {
+    while best.delay > 0.0 and draft.best_move(regime, price, supply, max_parts) is some(move) {
+      draft.apply(move)
+      division = Division.of(draft.parts, supply)
+      if division.delay < best.delay { best = division }
+    }
+  }
+
+  best
+}
+
+// A division that's being worked on. Its parts are only watched where that was chosen.
 type Draft {
   branches: [Branch],
   parts: List<Part>,
@@ -74,6 +92,16 @@ fn Draft.new(branches: [Branch]) -> Draft {
     owners: List.filled(branches.size, 0),
     remaining: branches.map(branch => branch.totals),
   }
+}
+
+fn Draft.watching(branches: [Branch], set: [Bool]) -> Draft {
+  var draft = Draft.new(branches)
+  for at, branch in branches {
+    if set[at] != set[branch.parent] { draft.split(at) }
+  }
+
+  for edit part in draft.parts { part.treatment = treatment(set[part.root]) }
+  draft
 }
 
 fn treatment(is_watched: Bool) -> Treatment {

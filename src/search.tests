@@ -49,6 +49,13 @@ test "a busy branch is watched without the archives in it" {
   expect described(tree, 31, 3).map(line => line.ends_with(" 0s")) == [true, false, false]
 }
 
+test "one busy folder is watched without any of its large subfolders" {
+  var tree = Tree.new()
+  inbox = tree.grow(top, "inbox", 1, every_nth_hour(1))
+  for year in 2020..2026 { _ = tree.grow(inbox, "{year}", 100) }
+  expect described(tree, 2)[0] == ". 0s"
+}
+
 test "two small branches beat one that takes every watch" {
   var tree = Tree.new()
   _ = tree.grow(top, "archive", 500)
@@ -78,6 +85,38 @@ fn random_estimate(edit rng: random.Rng, size: Size) -> Estimate {
   }
 
   Estimate.of(tree, 0)
+}
+
+// Tries every way to divide the tree, and every choice of parts to watch.
+fn least_delay(estimate: Estimate, supply: Supply, max_parts: Size) -> F64 {
+  size = estimate.tree.folders.size
+  var least = F64.infinity()
+  for choice in 0..Int(3).pow(size) {
+    var proposal: Proposal = Map(), digits = choice
+    for id in 0..size {
+      if digits % 3 > 0 { proposal[id] = digits % 3 == 2 }
+      digits /= 3
+    }
+
+    if proposal.has(top) and proposal.size <= max_parts {
+      least = min(least, expected_delay(Plan.of(estimate, proposal, supply).parts))
+    }
+  }
+
+  least
+}
+
+test "on small trees the search comes close to trying everything" {
+  var rng = random.new(1), ratios = List<F64>()
+  for _ in 0..200 {
+    estimate = random_estimate(edit rng, 8)
+    supply = Supply { watches: rng.below(7), scan_micros_per_day: 20_000 << rng.below(9) }
+    found = expected_delay(planned(estimate, supply, 4).parts)
+    ratios.push(found / least_delay(estimate, supply, 4))
+  }
+
+  expect ratios.count(ratio => ratio <= brevity_margin) >= 150
+  expect ratios.count(ratio => ratio <= 1.5) >= 180
 }
 
 test "every plan is short and affordable" (
