@@ -51,6 +51,16 @@ pub fn spendable(limit: Watches, reserve: Reserve) -> Watches? {
   }
 }
 
+// Returns the lowest limit at which this many watches may be spent.
+pub fn least_limit(watches: Size, reserve: Reserve) -> Int {
+  claim leaves_room(result, reserve, watches) and not leaves_room(result - 1, reserve, watches)
+
+  match reserve {
+    :watches(count) => watches + count
+    :percent(percent) => (watches * 100).ceil_div(100 - percent)
+  }
+}
+
 // The share of the time that one scanner may spend on rescans.
 pub data ScanLoad { percent: F64 } where 0.0 < percent <= 100.0
 

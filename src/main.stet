@@ -4,14 +4,12 @@
 import cli
 import io
 import system
+import ./advice { PartCount, Terms, advise }
 import ./budget { Reserve, ScanLoad, Watches }
 import ./history
 import ./kernel
-import ./outline { outline }
-import ./parts { Supply }
-import ./plan { Estimate, Plan }
-import ./report
-import ./search { propose }
+import ./plan { Estimate }
+import ./report { report }
 import ./survey { Dates, survey }
 import ./window { hour_of }
 
@@ -26,8 +24,6 @@ data Options {
   dates: Dates = :changed,  // which file date to go by: ctime or mtime
 }
 
-type PartCount = Size where it > 0, "must be 1 or more"
-
 Options is cli.Cli {
   root as "FOLDER"
   limit as "--limit N"
@@ -38,31 +34,27 @@ Options is cli.Cli {
 
 data ReserveOverLimit { limit: Watches }
 
+fn terms_of(options: Options) -> Terms {
+  limit = options.limit else kernel.watch_limit()
+  if budget.spendable(limit, options.reserve) is none { fail ReserveOverLimit { limit } }
+
+  Terms { limit, reserve: options.reserve, scan_load: options.scan_load, max_parts: options.parts }
+}
+
 // Returns whether the survey was complete.
 fn run(options: Options) -> Bool {
-  limit = options.limit else kernel.watch_limit()
-  spendable = budget.spendable(limit, options.reserve) else fail ReserveOverLimit { limit }
-
+  terms = terms_of(options)
   real_root = io.real_path(options.root.path())
   if options.history is some(file) { history.check(file.path(), real_root) }
 
   var found = survey(options.root.path(), options.dates)
+  is_complete = found.is_complete()
   now = hour_of(Clock.now())
   if options.history is some(file) { history.merge(file.path(), real_root, edit found.tree, now) }
 
-  is_complete = found.is_complete()
   estimate = Estimate.of(take found.tree, now)
-  supply = Supply { watches: spendable, scan_micros_per_day: options.scan_load.micros_per_day() }
-  plan = Plan.of(estimate, propose(outline(estimate), supply, options.parts), supply)
-
-  sections = [
-    report.survey_text(options.root.text(), estimate, plan),
-    report.plan_text(estimate, plan),
-    report.outcome_text(plan, limit, spendable, options.scan_load),
-    report.gaps_text(found.gaps),
-  ]
-
-  io.with_stdout(print => print(sections.filter(text => not text.is_empty()).join("\n")))
+  text = report(options.root.text(), estimate, found.gaps, terms, advise(estimate, terms))
+  io.with_stdout(print => print(text))
   is_complete
 }
 

@@ -106,6 +106,8 @@ test "a tree that fits the budget is watched whole" with scenarios {
         Rescans: 0% of the time, within the 5% allowed.
         Expected delay: 0 s until a change is noticed.
 
+        Raising the limit would gain nothing.
+
         """,
     }
   })
@@ -124,5 +126,39 @@ test "--parts bounds the plan" with scenarios {
     expect run_command("site --limit 3 --reserve 0").stdout.contains("Watches: 3 of 3")
     expect run_command("site --limit 3 --reserve 0 --parts 1").stdout.contains("Watches: 0 of 3")
     expect run_command("site --parts 0").exit_code == 2
+  })
+}
+
+// One survey sees a single change of the news, since each save replaces the date of the last.
+test "daily surveys find the branch that's busy, and an import doesn't displace it" with scenarios {
+  with_site(() => {
+    command = "site --limit 2 --reserve 1 --scan-load 0.0000001 --history seen"
+    _ = tasks.sleep(1000h)
+    for day in 0..20 {
+      write_file("site/news/a", "day {day}")
+      expect run_command(command).exit_code == 0
+      _ = tasks.sleep(24h)
+    }
+
+    for n in 0..30 { write_file("site/archive/2020/{n}/file", "") }
+    expect run_command(command).stdout == """
+      Surveyed 36 folders in site. A full scan takes <0.1 ms.
+
+      Action             Folders     Scan  Changes/day  Pace   Branch
+      rescan every 6 h         4  <0.1 ms         <0.1  quiet  .
+      rescan every 12 h       31  <0.1 ms          0.1  quiet  archive/2020
+      watch                    1  <0.1 ms          0.7  busy   news
+      Each folder belongs to the nearest listed branch at or above it.
+
+      Watches: 1 of 2, with 1 set aside for growth.
+      Rescans: <0.1% of the time, within the 1e-7% allowed.
+      Expected delay: 31.4 min until a change is noticed.
+
+      Raised limit  Expected delay      Gain
+                 4        30.3 min   1.1 min
+                 8        26.4 min     5 min
+                37             0 s  31.4 min
+
+      """
   })
 }

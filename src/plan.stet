@@ -1,7 +1,7 @@
 // Turns a proposed division of the tree into a plan. Whatever is proposed, the plan covers every
 // folder once and stays within the supply of watches.
 import ./activity { Pace, add_hours, changes_by_folder, no_changes, pace }
-import ./parts { Part, Supply, Totals, allot }
+import ./parts { Part, Supply, Totals, allot, expected_delay }
 import ./tree { Tree, top }
 import ./window { Hour }
 
@@ -53,6 +53,11 @@ fn divide(estimate: Estimate, proposal: Proposal) -> Plan {
   }
 
   Plan { parts, owners }
+}
+
+// How long a change waits to be noticed, on average.
+pub fn Plan.delay(self) -> Duration {
+  Duration.from_float_seconds(expected_delay(@parts)) else panic("no part waits over a day")
 }
 
 // Returns the pace of each part.

@@ -1,8 +1,8 @@
 // Words the results for the administrator.
 import system
 import unicode
-import ./budget { ScanLoad }
-import ./parts { Part, expected_delay, scan_micros_per_day, watches_used }
+import ./advice { Advice, Terms }
+import ./parts { Part, scan_micros_per_day, watches_used }
 import ./plan { Estimate, Plan }
 import ./survey { Gap }
 import ./window { window_days }
@@ -10,13 +10,25 @@ import ./window { window_days }
 // The plan is meant to be short, so only this many unreadable paths are named.
 const gaps_shown = 5
 
-pub fn survey_text(root: Str, estimate: Estimate, plan: Plan) -> Text {
+pub fn report(root: Str, estimate: Estimate, gaps: [Gap], terms: Terms, advice: Advice) -> Text {
+  var sections: List<Text> = [
+    survey_text(root, estimate, advice.plan),
+    plan_text(estimate, advice.plan),
+    outcome_text(advice, terms),
+    raises_text(advice),
+  ]
+
+  if not gaps.is_empty() { sections.push(gaps_text(gaps)) }
+  sections.join("\n")
+}
+
+fn survey_text(root: Str, estimate: Estimate, plan: Plan) -> Text {
   folders = counted(estimate.tree.folders.size, "folder")
   scan_time = duration_text(plan.parts.sum(part => part.totals.scan_micros) * 1us)
   "Surveyed {folders} in {path_text(root)}. A full scan takes {scan_time}.\n"
 }
 
-pub fn plan_text(estimate: Estimate, plan: Plan) -> Text {
+fn plan_text(estimate: Estimate, plan: Plan) -> Text {
   paces = plan.paces(estimate)
   var rows: List<List<Text>> = [["Action", "Folders", "Scan", "Changes/day", "Pace", "Branch"]]
   for at, part in plan.parts {
@@ -43,33 +55,39 @@ fn action_text(part: Part) -> Text {
   }
 }
 
-pub fn outcome_text(plan: Plan, limit: Int, spendable: Int, allowed: ScanLoad) -> Text {
-  used = watches_used(plan.parts).with_commas()
-  scanning = scan_micros_per_day(plan.parts)
-  load = "{rounded(100.0 * F64(scanning) / F64(24h.micros()))}% of the time"
-  verdict = if scanning <= allowed.micros_per_day() {
-    "within the {allowed} allowed."
+fn outcome_text(advice: Advice, terms: Terms) -> Text {
+  supply = terms.supply()
+  used = watches_used(advice.plan.parts).with_commas()
+  set_aside = (terms.limit - supply.watches).with_commas()
+  scanning = scan_micros_per_day(advice.plan.parts)
+  load = rounded(100.0 * F64(scanning) / F64(24h.micros()))
+  verdict = if scanning <= supply.scan_micros_per_day {
+    "within the {terms.scan_load} allowed"
   } else {
-    "OVER the {allowed} allowed, though none is more than daily."
+    "OVER the {terms.scan_load} allowed, though none is more than daily"
   }
 
   """
-    Watches: {used} of {limit.with_commas()}, with {(limit - spendable).with_commas()} set aside for growth.
-    Rescans: {load}, {verdict}
-    Expected delay: {delay_text(expected_delay(plan.parts))} until a change is noticed.
+    Watches: {used} of {terms.limit.with_commas()}, with {set_aside} set aside for growth.
+    Rescans: {load}% of the time, {verdict}.
+    Expected delay: {duration_text(advice.delay)} until a change is noticed.
 
     """
 }
 
-fn delay_text(seconds: F64) -> Text {
-  if 0.0 < seconds < 0.1 { return "<0.1 s" }
+fn raises_text(advice: Advice) -> Text {
+  if advice.raises.is_empty() { return "Raising the limit would gain nothing.\n" }
 
-  duration_text(Duration.from_float_seconds(seconds) else panic("no delay is over 12 hours"))
+  var rows: List<List<Text>> = [["Raised limit", "Expected delay", "Gain"]]
+  for raise in advice.raises {
+    gain = advice.delay - raise.delay
+    rows.push([raise.limit.with_commas(), duration_text(raise.delay), duration_text(gain)])
+  }
+
+  unicode.format_table(rows, [:right, :right, :right])
 }
 
-pub fn gaps_text(gaps: [Gap]) -> Text {
-  if gaps.is_empty() { return "" }
-
+fn gaps_text(gaps: [Gap]) -> Text {
   var text = "Left out, since {counted(gaps.size, "path")} couldn't be read:\n"
   for gap in gaps.first_items(gaps_shown) { text.add("  {path_text(gap.path)}: {gap.reason}\n") }
   if gaps.size > gaps_shown {

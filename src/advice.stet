@@ -1,0 +1,53 @@
+// The plan for the present limit, and what higher limits would gain.
+import ./budget { Reserve, ScanLoad, Watches, least_limit, spendable }
+import ./outline { Branch, outline }
+import ./parts { Supply }
+import ./plan { Estimate, Plan }
+import ./search { propose }
+
+pub type PartCount = Size where it > 0, "must be 1 or more"
+
+// What the administrator allows.
+pub data Terms { limit: Watches, reserve: Reserve, scan_load: ScanLoad, max_parts: PartCount }
+  where spendable(limit, reserve) is not none
+
+pub fn Terms.supply(self) -> Supply {
+  Supply {
+    watches: spendable(@limit, @reserve) else panic("the reserve fits in the limit"),
+    scan_micros_per_day: @scan_load.micros_per_day(),
+  }
+}
+
+// The expected delay at a higher limit.
+pub data Raise { limit: Watches, delay: Duration }
+
+pub data Advice { plan: Plan, delay: Duration, raises: List<Raise> }
+
+pub fn advise(estimate: Estimate, terms: Terms) -> Advice {
+  branches = outline(estimate)
+  plan = plan_for(estimate, branches, terms)
+  delay = plan.delay()
+
+  var raises = List<Raise>(), least_delay = delay
+  for limit in higher_limits(terms, estimate.tree.folders.size) {
+    // A plan for a lower limit fits this one too, so it stands if the search finds none as good.
+    least_delay = min(least_delay, plan_for(estimate, branches, Terms { ..terms, limit }).delay())
+    raises.push(Raise { limit, delay: least_delay })
+  }
+
+  Advice { plan, delay, raises }
+}
+
+fn plan_for(estimate: Estimate, branches: [Branch], terms: Terms) -> Plan {
+  supply = terms.supply()
+  Plan.of(estimate, propose(branches, supply, terms.max_parts), supply)
+}
+
+// Returns twice and four times the limit, as far as that's of any use, and then the lowest limit at
+// which all of these folders can be watched.
+fn higher_limits(terms: Terms, folders: Size) -> List<Watches> {
+  enough = least_limit(folders, terms.reserve)
+  var limits = [2 * terms.limit, 4 * terms.limit].filter(limit => limit < enough)
+  limits.push(enough)
+  limits.filter(limit => limit > terms.limit).filter_map(limit => Watches.of(limit))
+}

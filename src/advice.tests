@@ -1,0 +1,31 @@
+import ./tree { Folder, Tree }
+import ./window { Hour }
+
+fn terms(limit: Watches, reserve: Reserve = :percent(10)) -> Terms {
+  Terms { limit, reserve, scan_load: ScanLoad { percent: 0.001 }, max_parts: 4 }
+}
+
+test "higher limits stop at the one that's enough" {
+  expect higher_limits(terms(100), 9000) == [200, 400, 10_000]
+  expect higher_limits(terms(100), 180) == [200]
+  expect higher_limits(terms(100), 91) == [102]
+  expect higher_limits(terms(100), 90).is_empty()
+  expect higher_limits(terms(0), 9) == [10]
+}
+
+test "no limit is suggested that the kernel would refuse" {
+  expect higher_limits(terms(1_000_000_000, :percent(99)), 90_000_000) == [2_000_000_000]
+}
+
+test "the delay falls with each raise, until there's none" (parents: List<u8>, limit: u8) {
+  var tree = Tree.new()
+  for n, parent in parents.first_items(30) {
+    changed: List<Hour> = List.filled_by(Int(parent) % 28, day => -24 * day)
+    _ = tree.add(Folder { name: "", parent: Int(parent) % (n + 1), scan_micros: 900, changed })
+  }
+
+  advice = advise(Estimate.of(tree, 0), terms(limit))
+  delays = [advice.delay] + advice.raises.map(raise => raise.delay)
+  expect delays.reversed().is_sorted()
+  expect delays.last() == 0s
+}
