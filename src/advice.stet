@@ -29,7 +29,7 @@ pub fn advise(estimate: Estimate, terms: Terms) -> Advice {
   delay = plan.delay()
 
   var raises = List<Raise>(), least_delay = delay
-  for limit in higher_limits(terms, estimate.tree.folders.size) {
+  for limit in higher_limits(terms, estimate.tree.folders.count(folder => not folder.is_remote)) {
     // A plan for a lower limit fits this one too, so it stands if the search finds none as good.
     least_delay = min(least_delay, plan_for(estimate, branches, Terms { ..terms, limit }).delay())
     raises.push(Raise { limit, delay: least_delay })

@@ -26,3 +26,34 @@ fn read_limit(path: Path) -> Watches? {
   number = text.trim().to_int() else fail UnknownLimit { why: "{path} isn't a number" }
   Watches.of(number) else fail UnknownLimit { why: "{path} is out of range" }
 }
+
+// Kinds of file system that can change without this kernel knowing, so that a watch is accepted and
+// then stays silent. An idle automount point shows as autofs, and usually leads to one of the
+// others.
+const remote_kinds = [
+  "9p", "afs", "autofs", "beegfs", "ceph", "cifs", "coda", "fuse", "gfs2", "gpfs", "lustre", "nfs",
+  "nfs4", "ocfs2", "smb3", "vboxsf", "virtiofs",
+]
+
+// Whether the file system with this device number, as `stat` gives it, is of a remote kind.
+pub fn is_remote(device: Int) -> Bool {
+  mounts = io.read("/proc/self/mountinfo") catch io.Error { reason: :missing, .. } { return false }
+  kind = kind_of(device, mounts.utf8_lossy()) else return false  // Btrfs subvolumes aren't listed.
+  remote_kinds.has(kind.cut('.').0)  // A kind may have a subtype, as fuse.sshfs does.
+}
+
+// A line is like "36 25 0:53 / /srv rw shared:1 - nfs4 server:/srv rw". Spaces in paths are
+// escaped.
+fn kind_of(device: Int, mounts: Str) -> Text? {
+  major = ((device >> 8) & 0xfff) | ((device >> 32) & 0xffff_f000)
+  minor = (device & 0xff) | ((device >> 12) & 0xffff_ff00)
+  number = "{major}:{minor}"
+  for line in mounts.lines() {
+    if line.words().get(2) != number { continue }
+
+    after_options = try line.cut_text(" - ").1
+    return try after_options.words().first()
+  }
+
+  none
+}

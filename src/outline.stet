@@ -20,7 +20,13 @@ pub fn outline(estimate: Estimate, max_branches: Size = 10_000) -> List<Branch> 
 
   // A parent's share is never less than its child's, and the sort is stable, so every branch that's
   // kept has its parent kept too.
-  shares = totals.map(branch => largest_share(branch, totals[0]))
+  shares = List.filled_by(folders.size, id => {
+    // However small a remote mount is, what's around it can't be watched until it's split off.
+    above = totals[folders[id].parent]
+    is_obstacle = totals[id].remote_folders > 0 and above.remote_folders < above.folders
+    if is_obstacle { 1.0 } else { largest_share(totals[id], totals[0]) }
+  })
+
   by_share = List.filled_by(folders.size, id => id).sorted_by(id => -shares[id])
   kept = by_share.first_items(max_branches).sorted()
 

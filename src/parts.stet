@@ -20,13 +20,23 @@ pub fn Interval.period(self) -> Duration { 24h / @scans_per_day }
 pub type Treatment = watched | rescanned(Interval)
 
 // What a set of folders adds up to.
-pub data Totals { folders: Size = 0, changes: F64 = 0.0, scan_micros: Size = 0 }
+pub data Totals {
+  folders: Size = 0,
+  changes: F64 = 0.0,
+  scan_micros: Size = 0,
+  remote_folders: Size = 0,
+}
+
+pub fn Totals.can_be_watched(self, watches: Int) -> Bool {
+  @remote_folders == 0 and @folders <= watches
+}
 
 pub fn Totals.plus(self, other: Totals) -> Totals {
   Totals {
     folders: @folders + other.folders,
     changes: @changes + other.changes,
     scan_micros: @scan_micros + other.scan_micros,
+    remote_folders: @remote_folders + other.remote_folders,
   }
 }
 
@@ -36,6 +46,7 @@ pub fn Totals.minus(self, other: Totals) -> Totals {
     folders: @folders - other.folders,
     changes: max(@changes - other.changes, 0.0),  // Rounding could take it just below.
     scan_micros: @scan_micros - other.scan_micros,
+    remote_folders: @remote_folders - other.remote_folders,
   }
 }
 
@@ -90,7 +101,7 @@ fn grant_watches(edit parts: [Part], watches: Watches) {
 
   var left: Int = watches
   for at in queue {
-    if parts[at].treatment == :watched or parts[at].totals.folders > left { continue }
+    if parts[at].treatment == :watched or not parts[at].totals.can_be_watched(left) { continue }
 
     parts[at].treatment = :watched
     left -= parts[at].totals.folders

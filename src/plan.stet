@@ -18,7 +18,13 @@ pub fn Estimate.of(take tree: Tree, now: Hour) -> Estimate {
 // What one folder adds to its part. No listing is free, even if the clock was too coarse to time
 // it.
 pub fn Estimate.totals_of(self, id: Size) -> Totals {
-  Totals { folders: 1, changes: @changes[id], scan_micros: max(@tree.folders[id].scan_micros, 1) }
+  folder = @tree.folders[id]
+  Totals {
+    folders: 1,
+    changes: @changes[id],
+    scan_micros: max(folder.scan_micros, 1),
+    remote_folders: Int(folder.is_remote),
+  }
 }
 
 // The folders at which a part should begin, and whether it should be watched. The top always

@@ -33,6 +33,7 @@ pub fn watch_sets(
     parent: branches[at].parent,
     folders: own[at].folders,
     burden: burden(own[at]) / whole,
+    is_remote: own[at].remote_folders > 0,
   })
 
   var sets: List<WatchSet> = [List.filled(stakes.size, false)]
@@ -45,7 +46,7 @@ pub fn watch_sets(
 }
 
 // A branch's own folders, and their share of the whole burden.
-data Stake { parent: Size, folders: Size, burden: F64 }
+data Stake { parent: Size, folders: Size, burden: F64, is_remote: Bool = false }
 
 fn part_count(stakes: [Stake], set: [Bool]) -> Int {
   var count = 1
@@ -73,7 +74,10 @@ fn largest_affordable(stakes: [Stake], watches: Int, part_price: F64) -> WatchSe
 fn cheapest(stakes: [Stake], watch_price: F64, part_price: F64) -> WatchSet {
   // What a branch saves if its top is watched. A child that would rather differ from its parent
   // can, for the price of a part, so it sways the parent by no more than that.
-  var savings = stakes.map(stake => stake.burden - watch_price * F64(stake.folders))
+  var savings = stakes.map(stake => {
+    if stake.is_remote { -F64.infinity() } else { stake.burden - watch_price * F64(stake.folders) }
+  })
+
   for at in reverse 1..stakes.size {
     savings[stakes[at].parent] += savings[at].clamp(-part_price, part_price)
   }

@@ -25,7 +25,11 @@ pub fn report(root: Str, estimate: Estimate, gaps: [Gap], terms: Terms, advice: 
 fn survey_text(root: Str, estimate: Estimate, plan: Plan) -> Text {
   folders = counted(estimate.tree.folders.size, "folder")
   scan_time = duration_text(plan.parts.sum(part => part.totals.scan_micros) * 1us)
-  "Surveyed {folders} in {path_text(root)}. A full scan takes {scan_time}.\n"
+  text = "Surveyed {folders} in {path_text(root)}. A full scan takes {scan_time}.\n"
+  remote = plan.parts.sum(part => part.totals.remote_folders)
+  if remote == 0 { return text }
+
+  text + "A watch would miss changes in {counted(remote, "folder")} on network or FUSE mounts.\n"
 }
 
 fn plan_text(estimate: Estimate, plan: Plan) -> Text {

@@ -139,14 +139,14 @@ fn Draft.best_move(self, regime: Regime, price: F64, supply: Supply, max_parts: 
     for watched in Side.all {
       if not is_split and watched != :inside { continue }
 
-      (watches, burden_left) = match watched {
-        :inside => (inside.folders, regime.burden(outside))
-        :outside => (outside.folders, regime.burden(inside))
-        :neither => (0, regime.burden(inside) + regime.burden(outside))
+      (covered, burden_left) = match watched {
+        :inside => (inside, regime.burden(outside))
+        :outside => (outside, regime.burden(inside))
+        :neither => (Totals {}, regime.burden(inside) + regime.burden(outside))
       }
 
-      gain = before - burden_left - watch_cost * F64(watches)
-      if watches <= room and gain > best_gain {
+      gain = before - burden_left - watch_cost * F64(covered.folders)
+      if covered.can_be_watched(room) and gain > best_gain {
         (best, best_gain) = (Move { branch, watched }, gain)
       }
     }

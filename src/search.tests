@@ -72,6 +72,13 @@ test "a bulk import doesn't take the watches of a branch that's in use" {
   expect described(tree, 100, 2).has("wiki 0s")
 }
 
+test "everything around the remote mounts is watched, and they aren't" {
+  var tree = Tree.new()
+  _ = tree.grow(top, "local", 11_000, every_nth_hour(300))
+  for name in ["a", "b", "c"] { _ = tree.add(Folder { name, parent: top, is_remote: true }) }
+  expect described(tree, 20_000) == [". 0s", "a 60s", "b 60s", "c 60s"]
+}
+
 fn random_estimate(edit rng: random.Rng, size: Size) -> Estimate {
   var tree = Tree.new()
   for id in 1..size {

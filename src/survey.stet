@@ -5,6 +5,7 @@ import file_trees { WalkEntry }
 import io
 import system { FsError }
 import unix { Metadata }
+import ./kernel
 import ./tree { Folder, Tree, top }
 import ./window { day_of, hour_of }
 
@@ -26,13 +27,14 @@ type Walk {
   gaps: List<Gap> = [],
   open: List<Size> = [top],  // the folders from the top down to the one that's being listed
   is_opening: Bool = false,  // whether the last event was the finding of a folder
+  remote_devices: Map<Int, Bool> = Map(),
   timed_until: MonotonicTime,
 }
 
 pub fn survey(root: Path, dates: Dates = :changed) -> Survey {
   var walk = Walk { dates, tree: Tree.new(), timed_until: Clock.monotonic() }
   folder = io.Folder.open_to_read(root)
-  walk.note_date(file_details.metadata_of(folder))
+  walk.note_folder(file_details.metadata_of(folder))
   file_trees.walk_in(folder, entry => {
     walk.visit(entry)
     :enter
@@ -65,20 +67,39 @@ fn Walk.current(self) -> Size { @open[@open.size - 1] }
 
 fn Walk.enter(edit self, entry: WalkEntry) {
   @return_to_parent(entry)
-  folder = Folder { name: system.decode_file_name(entry.name), parent: @current() }
-  @open.push(@tree.add(folder))
-  @read_date(entry)
+  @open.push(@tree.add(Folder {
+    name: system.decode_file_name(entry.name),
+    parent: @current(),
+    is_remote: @tree.folders[@current()].is_remote,
+  }))
+
+  if @read_metadata(entry) is some(metadata) { @note_folder(metadata) }
 }
 
 // A rescan has to look at each file as this does, so the time counts as part of the listing.
 fn Walk.examine(edit self, entry: WalkEntry) {
   if @open.size > entry.depth { @return_to_parent(entry) }
-  @read_date(entry)
+  if @read_metadata(entry) is some(metadata) { @note_date(metadata) }
 }
 
-fn Walk.read_date(edit self, entry: WalkEntry) {
-  metadata = file_trees.metadata_of(entry) catch e { return @note_gap(entry, e.reason) }
-  if metadata is some(found) { @note_date(found) }
+fn Walk.read_metadata(edit self, entry: WalkEntry) -> Metadata? {
+  file_trees.metadata_of(entry) catch e {
+    @note_gap(entry, e.reason)
+    none
+  }
+}
+
+fn Walk.note_folder(edit self, metadata: Metadata) {
+  // The kernel is asked when a device is first met, since the walk itself may have mounted it.
+  device = metadata.device
+  if not @remote_devices.has(device) {
+    @charge_time()
+    @remote_devices[device] = kernel.is_remote(device)
+    @timed_until = Clock.monotonic()  // Asking isn't part of the folder's listing.
+  }
+
+  @tree.set_remote(@current(), @remote_devices.get(device) == true)
+  @note_date(metadata)
 }
 
 fn Walk.note_date(edit self, metadata: Metadata) {

@@ -85,3 +85,12 @@ test "a date far in the past or the future is ignored" {
   file_details.set_times("site/d/file", date, date)
   expect survey("site", :modified).ages() == [[], [], [], [], []]
 }
+
+test "the walk enters other file systems, and knows the remote ones" {
+  Fs.mount("site/a")
+  Fs.mount("site/a/c")
+  device = file_details.metadata("site/a", false)?.device else panic("it exists")
+  Fs.write_file("/proc/self/mountinfo", "36 25 0:{device} / /here/site/a rw - cifs //server/a rw\n")
+  expect survey("site").tree.folders.map(folder => folder.is_remote)
+    == [false, true, true, false, false]
+}

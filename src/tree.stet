@@ -8,6 +8,7 @@ pub const top = 0
 pub data Folder {
   name: Text,
   parent: Size,              // The top is its own parent.
+  is_remote: Bool = false,   // whether a watch on it would miss changes
   scan_micros: Size = 0,     // how long it took to list, without its subfolders
   changed: List<Hour> = [],  // the hours in which it or a file directly in it changed, once each
 }
@@ -33,6 +34,8 @@ pub fn Tree.remove_last(edit self) {
 }
 
 pub fn Tree.add_scan_time(edit self, id: Size, micros: Size) { @folders[id].scan_micros += micros }
+
+pub fn Tree.set_remote(edit self, id: Size, is_remote: Bool) { @folders[id].is_remote = is_remote }
 
 pub fn Tree.note_change(edit self, id: Size, hour: Hour) { @folders[id].changed.push_unique(hour) }
 
