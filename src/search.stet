@@ -185,20 +185,23 @@ fn Draft.split(edit self, root: Size) {
 fn shortened(take division: Division, branches: [Branch], supply: Supply) -> Division {
   acceptable = division.delay * brevity_margin
   loop {
-    choices = List.filled_by(
-      division.parts.size - 1,
-      at => merged(division.parts, at + 1, branches, supply),
+    size_before = division.parts.size
+    losses = division.parts[1..].map(
+      part => (merged(division.parts, part.root, branches, supply).delay, part.root)
     )
-    shorter = choices.min_by(choice => choice.delay) else return division
-    if shorter.delay > acceptable { return division }
-    division = shorter
+    for (_, root) in losses.sorted_by(loss => loss.0) {
+      shorter = merged(division.parts, root, branches, supply)
+      if shorter.delay <= acceptable { division = shorter }
+    }
+
+    if division.parts.size == size_before { return division }
   }
 }
 
-// Joins a part, which isn't the top's, to the one above it.
-fn merged(parts: [Part], at: Size, branches: [Branch], supply: Supply) -> Division {
+// Joins the part that begins at `root`, which isn't the top, to the one above it.
+fn merged(parts: [Part], root: Size, branches: [Branch], supply: Supply) -> Division {
   var joined = copy parts
-  gone = joined.remove(at)
+  gone = joined.remove(joined.find_where(part => part.root == root) else panic("it's a part"))
   var above = gone.root
   loop {
     above = branches[above].parent
