@@ -41,6 +41,24 @@ test "a folder that's denied is named, and isn't an error" with scenarios {
   })
 }
 
+test "after any other error the plan is printed, but the exit code is 1" with scenarios {
+  with_site(() => {
+    var incomplete = 0
+    for calls in 0..40 {
+      main_host().edit_disk(disk => { disk.failing_calls = [calls] })
+      result = run_command("site")
+      if result.exit_code == 0 { expect result.stdout.starts_with("Surveyed 6 folders") }
+      if result.exit_code == 1 {
+        incomplete += 1
+        expect result.stdout.contains("1 path couldn't be read")
+        expect result.stderr == "watch-budget: errors left the survey incomplete\n"
+      }
+    }
+
+    expect incomplete > 0
+  })
+}
+
 test "the top has to be a folder" with scenarios {
   with_site(() => {
     expect run_command("nowhere") == refusal(`"nowhere": no such file or folder`)
@@ -103,7 +121,7 @@ test "a tree that fits the budget is watched whole" with scenarios {
         watch         6  <0.1 ms          0.1  quiet  .
 
         Watches: 6 of 7, with 1 set aside for growth.
-        Rescans: 0% of the time, within the 5% allowed.
+        Rescans: 0 s a day, within the 1.2 h allowed.
         Expected delay: 0 s until a change is noticed.
 
         Raising the limit would gain nothing.
@@ -151,7 +169,7 @@ test "daily surveys find the branch that's busy, and an import doesn't displace 
       Each folder belongs to the nearest listed branch at or above it.
 
       Watches: 1 of 2, with 1 set aside for growth.
-      Rescans: <0.1% of the time, within the 1e-7% allowed.
+      Rescans: 0.1 ms a day, within the 0.1 ms allowed.
       Expected delay: 31.4 min until a change is noticed.
 
       Raised limit  Expected delay      Gain

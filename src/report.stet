@@ -64,16 +64,16 @@ fn outcome_text(advice: Advice, terms: Terms) -> Text {
   used = watches_used(advice.plan.parts).with_commas()
   set_aside = (terms.limit - supply.watches).with_commas()
   scanning = scan_micros_per_day(advice.plan.parts)
-  load = rounded(100.0 * F64(scanning) / F64(24h.micros()))
+  allowed = "the {duration_text(supply.scan_micros_per_day * 1us)} allowed"
   verdict = if scanning <= supply.scan_micros_per_day {
-    "within the {terms.scan_load} allowed"
+    "within {allowed}"
   } else {
-    "OVER the {terms.scan_load} allowed, though none is more than daily"
+    "OVER {allowed}, though none is more than daily"
   }
 
   """
     Watches: {used} of {terms.limit.with_commas()}, with {set_aside} set aside for growth.
-    Rescans: {load}% of the time, {verdict}.
+    Rescans: {duration_text(scanning * 1us)} a day, {verdict}.
     Expected delay: {duration_text(advice.delay)} until a change is noticed.
 
     """
@@ -93,12 +93,22 @@ fn raises_text(advice: Advice) -> Text {
 
 fn gaps_text(gaps: [Gap]) -> Text {
   var text = "Left out, since {counted(gaps.size, "path")} couldn't be read:\n"
-  for gap in gaps.first_items(gaps_shown) { text.add("  {path_text(gap.path)}: {gap.reason}\n") }
+  errors_first = gaps.sorted_by(gap => gap.reason == :denied)
+  for gap in errors_first.first_items(gaps_shown) {
+    text.add("  {path_text(gap.path)}: {gap.reason}\n")
+  }
+
   if gaps.size > gaps_shown {
     text.add("  and {(gaps.size - gaps_shown).with_commas()} more\n")
   }
 
   text
+}
+
+test "an error isn't hidden behind the paths that were denied" {
+  denied = List.filled_by(6, n => Gap { path: "{n}", reason: :denied })
+  lines = gaps_text(denied + [Gap { path: "bad", reason: :other }]).lines().map(line => copy line)
+  expect lines.size == 7 and lines[1].starts_with("  bad: ") and lines[6] == "  and 2 more"
 }
 
 fn counted(count: Int, noun: Str) -> Text {
