@@ -21,6 +21,9 @@ pub type Pace = quiet | occasional | busy
 
 // A pace depends on how many days had a change, and not on how much changed.
 pub fn pace(daily: Daily) -> Pace {
+  claim (result == :quiet) == (daily.count(changes => changes > 0) <= 4)
+  claim (result == :busy) == (daily.count(changes => changes > 0) >= 14)
+
   active_days = daily.count(changes => changes > 0)
   if active_days <= quiet_days {
     :quiet
@@ -33,17 +36,65 @@ pub fn pace(daily: Daily) -> Pace {
 
 // The most changes that one day may count for in this branch.
 fn daily_cap(daily: Daily) -> Int {
+  claim result >= 1
+  claim pace(daily) == :busy or result == 1
+
   if pace(daily) != :busy { return 1 }
 
-  ordinary_spread * Int(daily.sorted()[window_days - busy_days])
+  active = daily.filter(changes => changes > 0).sorted()
+  ordinary_spread * Int(active[active.size - busy_days])
 }
 
 // Returns what each of a branch's days counts for.
 pub fn steadied(daily: Daily) -> Daily {
+  claim every day in 0..window_days {
+    result[day] <= daily[day] and (result[day] > 0) == (daily[day] > 0)
+  }
+
+  claim if pace(daily) != :busy {
+    every day in 0..window_days { result[day] <= 1 }
+  }
+
   cap = daily_cap(daily)
   var counted = daily
-  for day in 0..window_days { counted[day] = u32(min(Int(daily[day]), cap)) }
+  for day in 0..window_days {
+    invariant every done in 0..day { counted[done] == min(Int(daily[done]), cap) }
+
+    counted[day] = u32(min(Int(daily[day]), cap))
+  }
+
   counted
+}
+
+// An import that touches up to nine days in a row may add any number of changes to them. A branch
+// that was quiet still isn't busy, and counts for fewer changes than any branch that is.
+pub proof fn one_import_never_makes_busy(before: Daily, after: Daily, first_day: Int) {
+  require pace(before) == :quiet
+  require every day in 0..window_days {
+    first_day <= day < first_day + 9 or after[day] == before[day]
+  }
+
+  claim pace(after) != :busy
+  claim steadied(after).sum() <= 13
+}
+
+pub proof fn busy_counts_for_more(daily: Daily) {
+  require pace(daily) == :busy
+
+  claim steadied(daily).sum() >= 14
+
+  active_days_add_up(daily, steadied(daily))
+}
+
+proof fn active_days_add_up(daily: [u32], counted: [u32]) {
+  require counted.size == daily.size
+  require every day, changes in daily { changes == 0 or counted[day] > 0 }
+
+  claim counted.sum() >= daily.count(changes => changes > 0)
+
+  if daily.size > 0 {
+    active_days_add_up(daily[..daily.size - 1], counted[..daily.size - 1])
+  }
 }
 
 pub fn add_hours(edit daily: Daily, hours: [Hour], now: Hour) {

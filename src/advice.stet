@@ -1,5 +1,5 @@
 // The plan for the present limit, and what higher limits would gain.
-import ./budget { Reserve, ScanLoad, Watches, least_limit, spendable }
+import ./budget { Reserve, ScanLoad, Watches, least_limit, leaves_room, spendable }
 import ./outline { Branch, outline }
 import ./parts { Supply }
 import ./plan { Estimate, Plan }
@@ -24,6 +24,11 @@ pub data Raise { limit: Watches, delay: Duration }
 pub data Advice { plan: Plan, delay: Duration, raises: List<Raise> }
 
 pub fn advise(estimate: Estimate, terms: Terms) -> Advice {
+  claim result.plan.covers_once(estimate.tree.folders)
+  claim leaves_room(terms.limit, terms.reserve, result.plan.watches_needed())
+  claim every raise in result.raises { raise.limit > terms.limit and raise.delay <= result.delay }
+  claim every at in 1..result.raises.size { result.raises[at].delay <= result.raises[at - 1].delay }
+
   branches = outline(estimate)
   plan = plan_for(estimate, branches, terms)
   delay = plan.delay()
@@ -39,6 +44,9 @@ pub fn advise(estimate: Estimate, terms: Terms) -> Advice {
 }
 
 fn plan_for(estimate: Estimate, branches: [Branch], terms: Terms) -> Plan {
+  claim result.covers_once(estimate.tree.folders)
+  claim leaves_room(terms.limit, terms.reserve, result.watches_needed())
+
   supply = terms.supply()
   Plan.of(estimate, propose(branches, supply, terms.max_parts), supply)
 }

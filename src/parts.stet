@@ -74,9 +74,17 @@ pub fn Part.delay(self) -> Duration {
   }
 }
 
-pub fn watches_used(parts: [Part]) -> Int { parts.sum(part => part.watches()) }
+pub fn watches_used(parts: [Part]) -> Int {
+  claim result == watched_folders(parts)
 
-pub fn scan_micros_per_day(parts: [Part]) -> Int { parts.sum(part => part.scan_micros_per_day()) }
+  parts.sum(part => part.watches())
+}
+
+pub fn scan_micros_per_day(parts: [Part]) -> Int {
+  claim result == parts.sum(part => daily_work(part))
+
+  parts.sum(part => part.scan_micros_per_day())
+}
 
 // How long a change waits to be noticed, in seconds, on average over all of the tree's changes.
 pub fn expected_delay(parts: [Part]) -> F64 {
@@ -84,14 +92,54 @@ pub fn expected_delay(parts: [Part]) -> F64 {
   if waited == 0.0 { 0.0 } else { waited / parts.sum(part => part.totals.changes) }
 }
 
+pub spec fn watched_folders(parts: [Part]) -> Int {
+  parts.sum(part => if part.treatment == :watched { Int(part.totals.folders) } else { 0 })
+}
+
+spec fn daily_work(part: Part) -> Int {
+  if part.treatment is :rescanned(interval) {
+    part.totals.scan_micros * interval.scans_per_day
+  } else {
+    0
+  }
+}
+
+// The rescans fit in the allowance, or else none could be any rarer.
+pub spec fn is_affordable(parts: [Part], allowance: Int) -> Bool {
+  parts.sum(part => daily_work(part)) <= allowance
+    or every part in parts { part.treatment is :watched | :rescanned(:daily) }
+}
+
+pub spec fn watches_nothing_remote(parts: [Part]) -> Bool {
+  every part in parts {
+    part.treatment != :watched or part.totals.remote_folders == 0
+  }
+}
+
+pub spec fn have_same_folders(parts: [Part], others: [Part]) -> Bool {
+  parts.size == others.size and every at, part in parts {
+    part.root == others[at].root and identical(part.totals, others[at].totals)
+  }
+}
+
 // Gives each part its treatment. Those that come in as watched are first in line for watches.
 pub fn allot(edit parts: [Part], supply: Supply) {
+  claim have_same_folders(parts, old parts)
+  claim watched_folders(parts) <= supply.watches
+  claim watches_nothing_remote(parts)
+  claim is_affordable(parts, supply.scan_micros_per_day)
+
   grant_watches(edit parts, supply.watches)
   shorten_intervals(edit parts, supply.scan_micros_per_day)
 }
 
 // Watches each part that still fits when its turn comes, and has the others rescanned daily.
 fn grant_watches(edit parts: [Part], watches: Watches) {
+  claim have_same_folders(parts, old parts)
+  claim watched_folders(parts) <= watches
+  claim watches_nothing_remote(parts)
+  claim every part in parts { part.treatment is :watched | :rescanned(:daily) }
+
   queue = List.filled_by(parts.size, at => at).sorted_by(at => {
     part = parts[at]
     (part.treatment != :watched, -part.totals.changes / F64(part.totals.folders))
@@ -101,6 +149,8 @@ fn grant_watches(edit parts: [Part], watches: Watches) {
 
   var left: Int = watches
   for at in queue {
+    invariant left >= 0 and watched_folders(parts) + left == watches
+
     if parts[at].treatment == :watched or not parts[at].totals.can_be_watched(left) { continue }
 
     parts[at].treatment = :watched
@@ -114,8 +164,20 @@ data Speedup { at: Size, from: Interval, to: Interval, worth: F64 }
 // Spends the allowance on the most worthwhile speedups. A part's speedups are each worth less than
 // the one before, so they come up in order.
 fn shorten_intervals(edit parts: [Part], allowance: Size) {
+  claim have_same_folders(parts, old parts)
+  claim every at, part in parts {
+    (part.treatment == :watched) == ((old parts)[at].treatment == :watched)
+  }
+
+  claim watched_folders(parts) == watched_folders(old parts)
+  claim parts.sum(part => daily_work(part)) <= allowance or identical(parts, old parts)
+
   var left = allowance - scan_micros_per_day(parts)
+  if left < 0 { return }
+
   for speedup in speedups(parts).sorted_by(each_one => -each_one.worth) {
+    invariant left >= 0 and parts.sum(each_one => daily_work(each_one)) + left == allowance
+
     part = parts[speedup.at]
     if part.treatment != :rescanned(speedup.from) { continue }
 

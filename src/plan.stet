@@ -1,8 +1,8 @@
 // Turns a proposed division of the tree into a plan. Whatever is proposed, the plan covers every
 // folder once and stays within the supply of watches.
 import ./activity { Pace, add_hours, changes_by_folder, no_changes, pace }
-import ./parts { Part, Supply, Totals, allot, expected_delay }
-import ./tree { Tree, top }
+import ./parts { Part, Supply, Totals, allot, expected_delay, is_affordable, watched_folders }
+import ./tree { Folder, Tree, top }
 import ./window { Hour }
 
 // A surveyed tree, with an estimate of each folder's changes.
@@ -32,17 +32,124 @@ pub fn Estimate.totals_of(self, id: Size) -> Totals {
 pub type Proposal = Map<Size, Bool>
 
 // `owners` has the position in `parts` of each folder's part.
-pub type Plan { pub readonly parts: List<Part>, owners: List<Size> }
+pub type Plan { pub readonly parts: List<Part>, pub readonly owners: List<Size> }
+
+// How an administrator reads a plan: go up from a folder until you meet a listed branch.
+pub spec fn nearest_root(folders: [Folder], parts: [Part], id: Int) -> Int {
+  decreases id
+
+  if id <= 0 or id >= folders.size or parts.any(part => part.root == id) { return id }
+
+  parent = folders[id].parent
+  if parent < id { nearest_root(folders, parts, parent) } else { id }
+}
+
+// Read that way, each folder is in its owner's part, and in no other.
+pub spec fn Plan.covers_once(self, folders: [Folder]) -> Bool {
+  @owners.size == folders.size and every id, owner in @owners {
+    owner < @parts.size and every at, part in @parts {
+      (part.root == nearest_root(folders, @parts, id)) == (at == owner)
+    }
+  }
+}
+
+// Each folder in a watched part takes a watch. This counts the folders, and trusts no total.
+pub spec fn Plan.watches_needed(self) -> Int { watched_owners(@owners, @parts) }
+
+spec fn watched_owners(owners: [Size], parts: [Part]) -> Int {
+  owners.count(owner => owner < parts.size and parts[owner].treatment == :watched)
+}
+
+// What `divide` keeps true of the folders that it has been through.
+spec fn is_divided(folders: [Folder], owners: [Size], parts: [Part]) -> Bool {
+  owners.size <= folders.size
+    and (every owner in owners { owner < parts.size })
+    and (every at, part in parts { part.root < owners.size and owners[part.root] == at })
+    and (every id, owner in owners {
+      parts[owner].root == id or (folders[id].parent < id and owner == owners[folders[id].parent])
+    })
+}
+
+spec fn is_counted(owners: [Size], parts: [Part]) -> Bool {
+  every at, part in parts { part.totals.folders == owners.count(owner => owner == at) }
+}
+
+spec fn notes_remote(folders: [Folder], owners: [Size], parts: [Part]) -> Bool {
+  every id, owner in owners {
+    id < folders.size
+      and owner < parts.size
+      and (not folders[id].is_remote or parts[owner].totals.remote_folders > 0)
+  }
+}
+
+proof fn owner_is_nearest(folders: [Folder], owners: [Size], parts: [Part], id: Int) {
+  require is_divided(folders, owners, parts), 0 <= id < owners.size
+  decreases id
+
+  claim nearest_root(folders, parts, id) == parts[owners[id]].root
+
+  if parts[owners[id]].root != id { owner_is_nearest(folders, owners, parts, folders[id].parent) }
+}
+
+proof fn totals_add_up(owners: [Size], parts: [Part]) {
+  require is_counted(owners, parts)
+
+  claim watched_owners(owners, parts) == watched_folders(parts)
+
+  if parts.size > 0 {
+    totals_add_up(owners, parts[..parts.size - 1])
+    one_more_part(owners, parts)
+  }
+}
+
+proof fn one_more_part(owners: [Size], parts: [Part]) {
+  require parts.size > 0
+
+  spec last = parts.size - 1
+  claim watched_owners(owners, parts)
+    == watched_owners(owners, parts[..last])
+      + if parts[last].treatment == :watched { owners.count(owner => owner == last) } else { 0 }
+
+  if owners.size > 0 { one_more_part(owners[..owners.size - 1], parts) }
+}
 
 pub fn Plan.of(estimate: Estimate, proposal: Proposal, supply: Supply) -> Plan {
+  claim result.covers_once(estimate.tree.folders)
+  claim result.watches_needed() <= supply.watches
+  claim result.watches_needed() == watched_folders(result.parts)
+  claim is_affordable(result.parts, supply.scan_micros_per_day)
+  claim every id, owner in result.owners {
+    not (estimate.tree.folders[id].is_remote and result.parts[owner].treatment == :watched)
+  }
+
   var plan = divide(estimate, proposal)
   allot(edit plan.parts, supply)
+
+  spec folders = estimate.tree.folders
+  prove is_divided(folders, plan.owners, plan.parts)
+  prove every id, owner in plan.owners {
+    nearest_root(folders, plan.parts, id) == plan.parts[owner].root
+  } by {
+    owner_is_nearest(folders, plan.owners, plan.parts, id)
+  }
+
+  proof totals_add_up(plan.owners, plan.parts)
   plan
 }
 
 fn divide(estimate: Estimate, proposal: Proposal) -> Plan {
+  claim result.owners.size == estimate.tree.folders.size
+  claim is_divided(estimate.tree.folders, result.owners, result.parts)
+  claim is_counted(result.owners, result.parts)
+  claim notes_remote(estimate.tree.folders, result.owners, result.parts)
+
   var parts = List<Part>(), owners = List<Size>()
   for id, folder in estimate.tree.folders {
+    invariant owners.size == id
+    invariant is_divided(estimate.tree.folders, owners, parts)
+    invariant is_counted(owners, parts)
+    invariant notes_remote(estimate.tree.folders, owners, parts)
+
     if id == top or proposal.has(id) {
       is_wanted = proposal.get(id) == true
       owners.push(parts.size)

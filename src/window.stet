@@ -18,6 +18,15 @@ pub fn day_of(hour: Hour, now: Hour) -> Day? {
   Day.of((now - hour).floor_div(24))
 }
 
+// Whatever lasts up to eight days touches at most nine of the window's.
+pub proof fn eight_days_touch_nine(start: Moment, end: Moment, now: Hour) {
+  require start <= end, end - start <= 192h
+
+  claim if day_of(hour_of(start), now) is some(first) and day_of(hour_of(end), now) is some(last) {
+    0 <= first - last < 9
+  }
+}
+
 test "the window ends with this hour" {
   expect [1001, 1000, 977, 976, 329, 328].map(hour => day_of(hour, 1000) else -1)
     == [-1, 0, 0, 1, 27, -1]
