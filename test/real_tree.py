@@ -1,0 +1,102 @@
+#!/usr/bin/env python3
+"""Runs the built program on real trees, and reads its plans as an administrator would."""
+import collections
+import os
+import random
+import re
+import subprocess
+import time
+
+LONG_AGO = time.time() - 400 * 86400
+Row = collections.namedtuple("Row", "action folders scan changes pace branch")
+
+
+def survey(*arguments):
+    """Returns the output, and the plan's rows by branch."""
+    output = subprocess.check_output([os.environ["PROGRAM"], *arguments], text=True)
+    lines = [line for line in output.splitlines() if line.startswith(("watch ", "rescan "))]
+    rows = [Row(*re.split(r" {2,}", line)) for line in lines]
+    plan = {row.branch: row for row in rows}
+    assert len(plan) == len(rows), output
+    return output, plan
+
+
+def add_file(path, modified):
+    open(path, "w").close()
+    os.utime(path, (modified, modified))
+
+
+def part_of(folder, plan):
+    while folder not in plan:
+        folder = os.path.dirname(folder) or "."
+    return folder
+
+
+def large_tree_is_covered_within_the_limit():
+    rng = random.Random(1)
+    folders = ["."]
+    os.mkdir("large")
+    for n in range(50_000):
+        folders.append(os.path.normpath(f"{rng.choice(folders)}/{n}"))
+        os.mkdir(f"large/{folders[-1]}")
+    for folder in rng.sample(folders, 30):
+        for day in range(28):
+            add_file(f"large/{folder}/day{day}", time.time() - day * 86400)
+    for folder in folders:
+        os.utime(f"large/{folder}", (LONG_AGO, LONG_AGO))
+
+    for limit, reserve, most in [(0, "0", 0), (101, "10%", 90), (8192, "200", 7992)]:
+        output, plan = survey("large", f"--limit={limit}", f"--reserve={reserve}", "--dates=modified")
+        counts = collections.Counter(part_of(folder, plan) for folder in folders)
+        assert {branch: f"{count:,}" for branch, count in counts.items()} == {
+            branch: row.folders for branch, row in plan.items()
+        }, output
+        watches = sum(count for branch, count in counts.items() if plan[branch].action == "watch")
+        assert most / 2 <= watches <= most and f"Watches: {watches:,} of" in output, output
+        assert len(plan) <= 20, output
+
+
+def import_with_old_dates_is_quiet():
+    os.makedirs("site/imported")
+    for hour in range(672):
+        add_file(f"site/imported/{hour}", time.time() - hour * 3600)
+
+    output, plan = survey("site", "--history=site/history")
+    assert plan["."].pace == "quiet", output
+    output, plan = survey("site", "--history=site/history")
+    assert plan["."].pace == "quiet", output
+    output, plan = survey("site", "--dates=modified")
+    assert plan["."].pace == "busy", output
+
+
+def slow_listing_gets_the_only_watch():
+    for name in "abc":
+        os.makedirs(f"timed/{name}")
+        add_file(f"timed/{name}/recent", time.time())
+    for n in range(20_000):
+        add_file(f"timed/b/{n}", LONG_AGO)
+
+    output, plan = survey("timed", "--limit=1", "--reserve=0", "--scan-load=0.00001", "--dates=modified")
+    assert plan[part_of("b", plan)].action == "watch", output
+
+
+def tree_may_be_deeper_than_a_path_is_long():
+    os.mkdir("deep")
+    at = os.open("deep", os.O_RDONLY)
+    for _ in range(3000):
+        os.mkdir("level", dir_fd=at)
+        below = os.open("level", os.O_RDONLY, dir_fd=at)
+        os.close(at)
+        at = below
+
+    try:
+        output, _ = survey("deep", "--limit=100", "--history=deep.history")
+        assert output.startswith("Surveyed 3,001 folders"), output
+    finally:
+        subprocess.check_call(["rm", "-r", "deep"])
+
+
+large_tree_is_covered_within_the_limit()
+import_with_old_dates_is_quiet()
+slow_listing_gets_the_only_watch()
+tree_may_be_deeper_than_a_path_is_long()
