@@ -21,6 +21,7 @@ data Options {
   scan_load: ScanLoad = ScanLoad { percent: 5.0 },  // the share of the time that rescans may take
   parts: PartCount = 20,  // the most lines that the plan may have
   history: cli.File?,  // where to keep what this survey and earlier ones saw
+  watch_remote: Bool,  // watch network mounts too, since only this machine writes to them
   dates: Dates = :changed,  // which file date to go by: ctime or mtime
 }
 
@@ -52,6 +53,7 @@ fn run(options: Options) -> Bool {
   now = hour_of(Clock.now())
   if options.history is some(file) { history.merge(file.path(), real_root, edit found.tree, now) }
 
+  if options.watch_remote { found.tree.treat_as_local() }
   estimate = Estimate.of(take found.tree, now)
   text = report(options.root.text(), estimate, found.gaps, terms, advise(estimate, terms))
   io.with_stdout(print => print(text))

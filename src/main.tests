@@ -181,11 +181,12 @@ test "daily surveys find the branch that's busy, and an import doesn't displace 
   })
 }
 
-test "a tree on NFS is rescanned, however many watches there are" with scenarios {
+test "a tree on NFS is rescanned, unless the administrator vouches for its watches" with scenarios {
   with_site(() => {
     write_file("/proc/self/mountinfo", "25 1 0:1 / / rw - nfs4 server:/ rw\n")
     output = run_command("site").stdout
     expect output.contains("A watch would miss changes in 6 folders")
     expect output.contains("Watches: 0 of 8,192") and output.contains("would gain nothing")
+    expect run_command("site --watch-remote").stdout.contains("Watches: 6 of 8,192")
   })
 }

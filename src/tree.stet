@@ -37,6 +37,10 @@ pub fn Tree.add_scan_time(edit self, id: Size, micros: Size) { @folders[id].scan
 
 pub fn Tree.set_remote(edit self, id: Size, is_remote: Bool) { @folders[id].is_remote = is_remote }
 
+pub fn Tree.treat_as_local(edit self) {
+  for edit folder in @folders { folder.is_remote = false }
+}
+
 pub fn Tree.note_change(edit self, id: Size, hour: Hour) { @folders[id].changed.push_unique(hour) }
 
 // Returns the folder's path from the top, whose own path is ".".
