@@ -5,7 +5,7 @@ import ./parts { Supply }
 import ./plan { Estimate, Plan }
 import ./search { propose }
 
-pub type PartCount = Size where it > 0, "must be 1 or more"
+pub type PartCount = Int where it >= 1
 
 // What the administrator allows.
 pub data Terms { limit: Watches, reserve: Reserve, scan_load: ScanLoad, max_parts: PartCount }

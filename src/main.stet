@@ -22,7 +22,7 @@ data Options {
   parts: PartCount = 20,  // the most lines that the plan may have
   history: cli.File?,  // where to keep what this survey and earlier ones saw
   watch_remote: Bool,  // watch network mounts too, since only this machine writes to them
-  dates: Dates = :changed,  // which file date to go by: ctime or mtime
+  dates: Dates = :changed,  // which file date to go by
 }
 
 Options is cli.Cli {

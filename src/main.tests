@@ -190,3 +190,11 @@ test "a tree on NFS is rescanned, unless the administrator vouches for its watch
     expect run_command("site --watch-remote").stdout.contains("Watches: 6 of 8,192")
   })
 }
+
+test "the largest values of the options are handled" with scenarios {
+  with_site(() => {
+    reserve = each("0", "99%", "2147483646", "2147483647")
+    options = "--limit 2147483647 --reserve {reserve} --scan-load 100% --parts {Int.max_value()}"
+    expect run_command("site {options}").exit_code == 0
+  })
+}

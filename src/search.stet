@@ -41,7 +41,7 @@ fn Division.of(take parts: List<Part>, supply: Supply) -> Division {
   Division { parts, delay }
 }
 
-pub fn propose(branches: [Branch], supply: Supply, max_parts: Size) -> Proposal {
+pub fn propose(branches: [Branch], supply: Supply, max_parts: Int) -> Proposal {
   var best = Division.of(Draft.new(branches).parts, supply)
   for regime in Regime.all {
     for set in watch_sets(branches, supply.watches, max_parts, totals => regime.burden(totals)) {
@@ -63,7 +63,7 @@ fn refined(
   regime: Regime,
   falling_prices: [F64],
   supply: Supply,
-  max_parts: Size,
+  max_parts: Int,
 ) -> Division {
   var best = Division.of(draft.parts, supply)
   for price in falling_prices {
@@ -114,7 +114,7 @@ data Move { branch: Size, watched: Side }
 type Side = inside | outside | neither
 
 // Each move either adds a part or watches one that wasn't, so they come to an end.
-fn Draft.best_move(self, regime: Regime, price: F64, supply: Supply, max_parts: Size) -> Move? {
+fn Draft.best_move(self, regime: Regime, price: F64, supply: Supply, max_parts: Int) -> Move? {
   free_watches = supply.watches - watches_used(@parts)
   burden =
     @parts.sum(part => if part.treatment == :watched { 0.0 } else { regime.burden(part.totals) })
