@@ -76,6 +76,22 @@ pub proof fn one_import_never_makes_busy(before: Daily, after: Daily, first_day:
 
   claim pace(after) != :busy
   claim steadied(after).sum() <= 13
+
+  import_adds_its_days(before, after, first_day, first_day + 9)
+  active_days_add_up(after, steadied(after))
+}
+
+proof fn import_adds_its_days(before: [u32], after: [u32], from: Int, to: Int) {
+  require after.size == before.size, from <= to
+  require every day, changes in after { from <= day < to or changes == before[day] }
+
+  claim after.count(changes => changes > 0)
+    <= before.count(changes => changes > 0) + max(min(to, after.size) - from, 0)
+
+  last = after.size - 1
+  if last >= 0 {
+    import_adds_its_days(before[..last], after[..last], from, to)
+  }
 }
 
 pub proof fn busy_counts_for_more(daily: Daily) {
@@ -88,9 +104,12 @@ pub proof fn busy_counts_for_more(daily: Daily) {
 
 proof fn active_days_add_up(daily: [u32], counted: [u32]) {
   require counted.size == daily.size
-  require every day, changes in daily { changes == 0 or counted[day] > 0 }
+  require every day, changes in daily { (changes > 0) == (counted[day] > 0) }
 
   claim counted.sum() >= daily.count(changes => changes > 0)
+  claim if counted.all(changes => changes <= 1) {
+    counted.sum() == daily.count(changes => changes > 0)
+  }
 
   if daily.size > 0 {
     active_days_add_up(daily[..daily.size - 1], counted[..daily.size - 1])

@@ -35,6 +35,11 @@ pub fn advise(estimate: Estimate, terms: Terms) -> Advice {
 
   var raises = List<Raise>(), least_delay = delay
   for limit in higher_limits(terms, estimate.tree.folders.count(folder => not folder.is_remote)) {
+    invariant least_delay <= delay
+    invariant every raise in raises {
+      raise.limit > terms.limit and least_delay <= raise.delay <= delay
+    }
+
     // A plan for a lower limit fits this one too, so it stands if the search finds none as good.
     least_delay = min(least_delay, plan_for(estimate, branches, Terms { ..terms, limit }).delay())
     raises.push(Raise { limit, delay: least_delay })
@@ -54,8 +59,10 @@ fn plan_for(estimate: Estimate, branches: [Branch], terms: Terms) -> Plan {
 // Returns twice and four times the limit, as far as that's of any use, and then the lowest limit at
 // which all of these folders can be watched.
 fn higher_limits(terms: Terms, folders: Size) -> List<Watches> {
+  claim every limit in result { limit > terms.limit }
+
   enough = least_limit(folders, terms.reserve)
   var limits = [2 * terms.limit, 4 * terms.limit].filter(limit => limit < enough)
   limits.push(enough)
-  limits.filter(limit => limit > terms.limit).filter_map(limit => Watches.of(limit))
+  limits.filter_map(limit => Watches.of(limit)).filter(limit => limit > terms.limit)
 }
