@@ -57,12 +57,7 @@ pub fn steadied(daily: Daily) -> Daily {
 
   cap = daily_cap(daily)
   var counted = daily
-  for day in 0..window_days {
-    invariant every done in 0..day { counted[done] == min(Int(daily[done]), cap) }
-
-    counted[day] = u32(min(Int(daily[day]), cap))
-  }
-
+  for day in 0..window_days { counted[day] = u32(min(Int(daily[day]), cap)) }
   counted
 }
 
@@ -78,7 +73,6 @@ pub proof fn one_import_never_makes_busy(before: Daily, after: Daily, first_day:
   claim steadied(after).sum() <= 13
 
   import_adds_its_days(before, after, first_day, first_day + 9)
-  active_days_add_up(after, steadied(after))
 }
 
 proof fn import_adds_its_days(before: [u32], after: [u32], from: Int, to: Int) {

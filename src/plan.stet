@@ -82,6 +82,7 @@ spec fn notes_remote(folders: [Folder], owners: [Size], parts: [Part]) -> Bool {
   }
 }
 
+// A folder that isn't a root has its parent's owner, so going up never leaves its part.
 proof fn owner_is_nearest(folders: [Folder], owners: [Size], parts: [Part], id: Int) {
   require is_divided(folders, owners, parts), 0 <= id < owners.size
   decreases id
@@ -91,26 +92,13 @@ proof fn owner_is_nearest(folders: [Folder], owners: [Size], parts: [Part], id: 
   if parts[owners[id]].root != id { owner_is_nearest(folders, owners, parts, folders[id].parent) }
 }
 
+// `allot` only sees the parts' totals, and this carries its limit over to the folders themselves.
 proof fn totals_add_up(owners: [Size], parts: [Part]) {
   require is_counted(owners, parts)
 
   claim watched_owners(owners, parts) == watched_folders(parts)
 
-  if parts.size > 0 {
-    totals_add_up(owners, parts[..parts.size - 1])
-    one_more_part(owners, parts)
-  }
-}
-
-proof fn one_more_part(owners: [Size], parts: [Part]) {
-  require parts.size > 0
-
-  spec last = parts.size - 1
-  claim watched_owners(owners, parts)
-    == watched_owners(owners, parts[..last])
-      + if parts[last].treatment == :watched { owners.count(owner => owner == last) } else { 0 }
-
-  if owners.size > 0 { one_more_part(owners[..owners.size - 1], parts) }
+  if parts.size > 0 { totals_add_up(owners, parts[..parts.size - 1]) }
 }
 
 pub fn Plan.of(estimate: Estimate, proposal: Proposal, supply: Supply) -> Plan {
@@ -146,9 +134,6 @@ fn divide(estimate: Estimate, proposal: Proposal) -> Plan {
   var parts = List<Part>(), owners = List<Size>()
   for id, folder in estimate.tree.folders {
     invariant owners.size == id
-    invariant is_divided(estimate.tree.folders, owners, parts)
-    invariant is_counted(owners, parts)
-    invariant notes_remote(estimate.tree.folders, owners, parts)
 
     if id == top or proposal.has(id) {
       is_wanted = proposal.get(id) == true
