@@ -18,3 +18,25 @@
 4. The rescans fit in the time that I allowed them, or the plan tells me that they don't.
 5. A higher limit is never shown as giving a longer delay.
 6. A survey changes nothing but its history file, and never spoils what earlier surveys saved there.
+
+## Other rules
+- Links below the top aren't followed. Mounts are entered, and a folder that's mounted twice counts twice.
+- A folder is readable if it can be listed. One that can't takes no watch and is in no part's count.
+- A percentage that's set aside is rounded up. A reserve that's more than the limit is refused.
+- If a user namespace has a lower limit than the machine, that one applies.
+- Intervals are 1, 2, 5, 15 or 30 minutes, or 1, 2, 6, 12 or 24 hours. If daily rescans take more
+  than the time allowed, the plan keeps them and says OVER, and the exit code is still 0.
+- A listing's time includes looking at each file in it, and is this survey's alone, with the caches
+  as they were.
+- A date in the future is ignored. A folder's own date counts, so removals and renames do.
+- One unseen change is shared among all folders, so that none counts as never changing.
+- A part is left out if the plan's delay is at most 1% longer without it.
+- Only the 10,000 largest, liveliest or slowest branches can begin a part, remote mounts first.
+- The raised limits are twice and four times the present one, and then the lowest with a watch for
+  every folder that can have one. None is above that, or above what the kernel accepts.
+- A history belongs to one top folder, by its real path. Another folder's, or a file that can't be
+  read as one, is refused before the survey starts, and left as it is. An empty file is a new history.
+- The history knows a folder by its path, so a renamed one starts afresh. It forgets after 28 days.
+  An incomplete survey still adds what it saw.
+- At most five unreadable paths are named, errors first. In a printed path, a backslash, a control
+  character or a byte that isn't UTF-8 is written as `\xNN`.

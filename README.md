@@ -1,3 +1,73 @@
 # watch-budget
 
-Surveys a tree, and plans which branches get change watches and how often to rescan the rest.
+A search indexer needs one inotify watch for each folder that it follows live. When there are more
+folders than watches, this Linux program surveys the tree, and says which branches to watch and how
+often to rescan the rest. It only advises: it sets no watch, and writes nothing but its history file.
+
+    stet release -o out/watch-budget
+    out/watch-budget /usr/share
+    out/watch-budget /usr/share --limit 500 --reserve 20% --history share.history
+
+Run it as the indexer's user. A plan looks like this:
+
+    Surveyed 88,645 folders in intranet. A full scan takes 2.3 s.
+
+    Action               Folders      Scan  Changes/day  Pace   Branch
+    rescan every 5 min     9,183  202.6 ms         35.8  busy   .
+    rescan every 6 h      61,201     1.5 s         <0.1  quiet  archive
+    watch                    919   42.4 ms         92.2  busy   news
+    rescan every 30 min   12,241  378.1 ms          4.4  busy   teams/legal
+    watch                  5,101  152.9 ms         79.5  busy   teams/sales
+    Each folder belongs to the nearest listed branch at or above it.
+
+    Watches: 6,020 of 8,192, with 820 set aside for growth.
+    Rescans: 1.4 min a day, within the 1.4 min allowed.
+    Expected delay: 45.1 s until a change is noticed.
+
+    Raised limit  Expected delay    Gain
+          16,384          45.1 s     0 s
+          32,768        104.8 ms    45 s
+          98,495             0 s  45.1 s
+
+| Option | Default | Meaning |
+|-|-|-|
+| `--limit N` | the kernel's | The limit on watches (`fs.inotify.max_user_watches`). |
+| `--reserve N` or `N%` | 10% | Room for growth, which is set aside from the limit. |
+| `--scan-load N%` | 5% | The share of the time that rescans may take. |
+| `--parts N` | 20 | The most parts in the plan. Thousands take minutes to plan. |
+| `--history FILE` | none | Remembers what each survey saw. A file's date only shows its last change, so survey daily with this to find the files that are rewritten all the time. |
+| `--dates modified` | `changed` | Goes by mtime and not ctime. Use it if a restore or a backup tool has reset the ctimes. An import that brings its old dates along then looks like past work. |
+| `--watch-remote` | off | Allows watches on network and FUSE mounts, where they miss other machines' changes. |
+
+It exits with 0 for a plan, with 1 for a plan from a survey that errors left incomplete, and with 2
+if there's no plan. Folders that the user may not read are reported, and aren't an error. A million
+folders in memory take about 20 seconds and 260 MB.
+
+## How it estimates
+A *change* is an hour of the last 28 days in which a folder or a file in it changed. A branch is
+*quiet* if it changed on at most 4 of those days, *busy* if on at least 14, and otherwise
+*occasional*. One day counts for at most twice a busy branch's median day, and for at most one change
+in any other branch, however many folders an import touched. The expected delay is the average over
+all changes: nothing in a watched part, and half the interval in a rescanned one.
+
+## What's proved
+- Each folder that the survey found belongs to exactly one part: that of the nearest listed branch.
+- The folders in watched parts never number more than the limit less the room for growth.
+- No folder that was marked as remote is watched.
+- The rescans fit in the time allowed, or else all of them are daily.
+- Whatever is added to a quiet branch's counts on nine days in a row, it isn't busy, and it counts
+  for at most 13 changes, where a busy one counts for at least 14. An import of up to eight days
+  touches no more than nine.
+- No raised limit has a longer delay than the plan's, or than the row before it.
+
+## What's only tested
+- Finding every readable folder, timing it, reading its dates, and recognizing remote mounts.
+- Adding up a branch's daily counts from its folders' dates, and sharing them among those folders.
+- The history, also under crashes, power cuts and two surveys at once.
+- The expected delay, the printed text, and that the plan keeps to `--parts`.
+- That the plan is a good one. The search is a heuristic. Of 200 small random trees it comes within
+  1% of the best division on at least 150, and within 50% on at least 180. On the rest its delay can
+  be several times the best.
+
+The limits in package.stet are enforced as it runs: it can read only the tree and three files in
+/proc, and write only the history.
