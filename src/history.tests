@@ -1,3 +1,4 @@
+import file_details
 import system { FakeDisk }
 import ./tree { Folder }
 
@@ -39,6 +40,12 @@ test "folders of the same name are told apart by their parents" {
 test "checking writes nothing" {
   check("history", "/site")
   expect not io.exists("history")
+}
+
+test "checking finds out that the history can't be saved" {
+  io.make_folders("locked")
+  file_details.chmod("locked", 0o500)
+  expect check(each("locked/history", "nowhere/history"), "/site") fails io.Error { .. }
 }
 
 test "a history that's cut short is refused, and left as it is" {

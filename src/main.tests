@@ -1,4 +1,6 @@
 // These tests run the real main on a simulated machine.
+import file_details
+import system { FileTime }
 import tasks
 import server/scenarios {
   CommandResult, check_all_or_nothing, check_concurrent, main_host, read_file, run_command,
@@ -96,7 +98,18 @@ test "a history is only used for its own tree, and no other file is overwritten"
 }
 
 test "two surveys at once leave the history as one after the other would" with scenarios {
-  with_site(() => check_concurrent("site --history seen", "site --history seen --dates modified"))
+  with_site(() => {
+    // The two go by different dates of this file, so each has a change that the other could lose.
+    _ = tasks.sleep(1000h)
+    earlier = FileTime.of(Clock.now() - 100h)
+    main_host().edit_disk(disk => {
+      with Fs, Disk, FileInfo, FileControl = edit disk {
+        file_details.set_times("site/news/a", earlier, earlier) catch e { panic("{e}") }
+      }
+    })
+
+    check_concurrent("site --history seen", "site --history seen --dates modified")
+  })
 }
 
 test "whatever fails, the history is the old one or the new one" with scenarios {
