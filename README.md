@@ -69,5 +69,5 @@ all changes: nothing in a watched part, and half the interval in a rescanned one
   1% of the best division on at least 150, and within 50% on at least 180. On the rest its delay can
   be several times the best.
 
-The limits in package.stet are enforced as it runs: it can read only the tree and three files in
-/proc, and write only the history.
+The limits in package.stet are enforced as it runs: it can write only the history, and read only
+that, the tree and three files in /proc.
