@@ -47,7 +47,8 @@ folders in memory take about 20 seconds and 260 MB.
 A *change* is an hour of the last 28 days in which a folder or a file in it changed. A branch is
 *quiet* if it changed on at most 4 of those days, *busy* if on at least 14, and otherwise
 *occasional*. One day counts for at most twice a busy branch's median day, and for at most one change
-in any other branch, however many folders an import touched. The expected delay is the average over
+in any other branch, however many folders an import touched. A busy branch is left out when the one
+above it is judged, so an import can't hide behind a busy neighbor. The expected delay is the average over
 all changes: nothing in a watched part, and half the interval in a rescanned one.
 
 ## What's proved

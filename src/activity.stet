@@ -2,7 +2,8 @@
 //
 // A *change* is an hour in which a folder changed, however many of its files did. That alone would
 // still let an import into 10,000 folders count 10,000 times. So each branch's count for a day is
-// capped by what that branch does on an ordinary day, and its folders share what's left.
+// capped by what that branch does on an ordinary day, and its folders share what's left. A busy
+// branch is left out of the one above it, or an import beside it could hide under its high cap.
 import ./tree { Tree, top }
 import ./window { Hour, day_of, window_days }
 
@@ -121,11 +122,14 @@ pub fn add_hours(edit daily: Daily, hours: [Hour], now: Hour) {
 pub fn changes_by_folder(tree: Tree, now: Hour) -> List<F64> {
   folders = tree.folders
 
-  // Going up, a branch has its own folder's changes and what its children's branches count for.
+  // Going up, a branch has its own folder's changes and what its children's branches count for,
+  // unless they stand alone.
   var branches = List.filled(folders.size, no_changes)
+  var stands_alone = List.filled(folders.size, false)
   for id in reverse 0..folders.size {
     add_hours(edit branches[id], folders[id].changed, now)
-    if id == top { break }
+    stands_alone[id] = id == top or pace(branches[id]) == :busy
+    if stands_alone[id] { continue }
 
     for day, changes in steadied(branches[id]) { branches[folders[id].parent][day] += changes }
   }
@@ -138,7 +142,7 @@ pub fn changes_by_folder(tree: Tree, now: Hour) -> List<F64> {
       changes = Int(branches[id][day])
       if changes == 0 { continue }
 
-      inherited = if id == top { 1.0 } else { worth[folder.parent] }
+      inherited = if stands_alone[id] { 1.0 } else { worth[folder.parent] }
       worth[id] = inherited * F64(min(changes, caps[id])) / F64(changes)
       totals[id] += worth[id] * F64(folder.changed.count(hour => day_of(hour, now) == day))
     }

@@ -46,6 +46,16 @@ test "an import into a busy branch counts as two of its ordinary days" {
   expect is_about(changes_by_folder(tree, now).sum(), 29.0)
 }
 
+test "an import beside busy branches counts once a day, and takes nothing from them" {
+  var tree = Tree.new()
+  news = tree.grow(top, hours(0, 672))
+  wiki = tree.grow(top, hours(0, 28, 24))
+  for n in 0..200 { _ = tree.grow(top, hours(n * 192 / 200, 1)) }
+  changes = changes_by_folder(tree, now)
+  expect changes[news] == 672.0 and changes[wiki] == 28.0
+  expect is_about(changes[wiki + 1..].sum(), 8.0)
+}
+
 test "the paces meet at 4 and at 14 days" {
   paces = [0, 4, 5, 13, 14, 28].map(days => {
     var daily = no_changes
@@ -83,4 +93,25 @@ test "no import makes a quiet branch count as much as one that changes every oth
   expect pace(daily) != :busy
   expect changes[branch..].sum() < 13.001
   expect changes[busy] == 672.0
+}
+
+test "wherever busy folders lie in an import, the rest of it counts for one change a day" (
+  folders: List<(u8, Bool)>,
+  start: Age,
+  length: Length,
+) {
+  var tree = Tree.new(), parents: List<Size> = [top], imported = List<Size>(), busy = List<Size>()
+  for (choice, is_busy) in folders {
+    parent = parents[Int(choice) % parents.size]
+    if is_busy {
+      busy.push(tree.grow(parent, hours(0, 672)))
+    } else {
+      imported.push(tree.grow(parent, hours(start, length)))
+      parents.push(tree.folders.size - 1)
+    }
+  }
+
+  changes = changes_by_folder(tree, now)
+  expect imported.sum(id => changes[id]) < 9.001
+  expect busy.all(id => changes[id] == 672.0)
 }

@@ -72,6 +72,15 @@ test "a bulk import doesn't take the watches of a branch that's in use" {
   expect described(tree, 100, 2).has("wiki 0s")
 }
 
+test "nor does an import that's spread among the top's own subfolders" {
+  var tree = Tree.new()
+  _ = tree.grow(top, "news", 1, every_nth_hour(1))
+  wiki = tree.grow(top, "wiki", 200)
+  for hour in every_nth_hour(24) { tree.note_change(wiki, hour) }
+  for n in 0..200 { _ = tree.grow(top, "idle{n}", 1, [-n * 192 / 200]) }
+  expect described(tree, 202, 3).filter(line => line.ends_with(" 0s")) == ["news 0s", "wiki 0s"]
+}
+
 test "everything around the remote mounts is watched, and they aren't" {
   var tree = Tree.new()
   _ = tree.grow(top, "local", 11_000, every_nth_hour(300))
