@@ -48,7 +48,8 @@ A *change* is an hour of the last 28 days in which a folder or a file in it chan
 *quiet* if it changed on at most 4 of those days, *busy* if on at least 14, and otherwise
 *occasional*. One day counts for at most twice a busy branch's median day, and for at most one change
 in any other branch, however many folders an import touched. A busy branch is left out when the one
-above it is judged, so an import can't hide behind a busy neighbor. The expected delay is the average over
+above it is judged, so an import can't hide behind a busy neighbor. Each row of the plan is then
+judged by its own folders alone, without the rows below it. The expected delay is the average over
 all changes: nothing in a watched part, and half the interval in a rescanned one.
 
 ## What's proved

@@ -62,6 +62,15 @@ pub fn steadied(daily: Daily) -> Daily {
   counted
 }
 
+// Holds an estimate for any set of folders to what that set's own days bear out. A busy set counts
+// for at least a change on each of those days, and none for more than its capped days and the one
+// change that's unseen.
+pub fn borne_out(changes: F64, daily: Daily) -> F64 {
+  least = if pace(daily) == :busy { daily.count(count => count > 0) } else { 0 }
+  most = steadied(daily).sum(count => Int(count)) + 1
+  changes.max_ignoring_nan(F64(least)).min_ignoring_nan(F64(most))
+}
+
 // An import that touches up to nine days in a row may add any number of changes to them. A branch
 // that was quiet still isn't busy, and counts for fewer changes than any branch that is.
 pub proof fn one_import_never_makes_busy(before: Daily, after: Daily, first_day: Int) {
@@ -118,7 +127,7 @@ pub fn add_hours(edit daily: Daily, hours: [Hour], now: Hour) {
 }
 
 // Returns how many changes each folder counts for, over the whole window. These can be added up for
-// any set of folders.
+// any set of folders, but the caps are on branches, so pass another set's sum through `borne_out`.
 pub fn changes_by_folder(tree: Tree, now: Hour) -> List<F64> {
   folders = tree.folders
 

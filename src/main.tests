@@ -1,5 +1,6 @@
 // These tests run the real main on a simulated machine.
 import file_details
+import sim
 import system { FileTime }
 import tasks
 import server/scenarios {
@@ -191,6 +192,39 @@ test "daily surveys find the branch that's busy, and an import doesn't displace 
                 37             0 s  31.4 min
 
       """
+  })
+}
+
+// Returns the cells of each row of a printed plan.
+fn rows_of(output: Str) -> List<List<Text>> {
+  output.lines()
+    .filter(line => line.starts_with("watch ") or line.starts_with("rescan "))
+    .map(
+      line => line.split_text("  ")
+        .filter(cell => not cell.is_blank())
+        .map(cell => copy cell.trim())
+    )
+}
+
+test "a row that holds only an import counts for less than a busy one" with scenarios {
+  sim.set_max_delay(0ms)  // The import fills the last eight days to the hour.
+  with_site(() => {
+    for n in 0..200 { write_file("site/idle{n}/file", "") }
+    write_file("site/wiki/a", "")
+    _ = tasks.sleep(1000h)
+    for hour in 0..672 {
+      write_file("site/news/{hour}", "")
+      if hour % 24 == 0 { write_file("site/wiki/{hour}", "") }
+      for n in 0..200 {
+        if hour == 480 + n * 192 / 200 { write_file("site/idle{n}/file", "imported") }
+      }
+
+      if hour < 671 { _ = tasks.sleep(1h) }
+    }
+
+    output = run_command("site --limit 2 --reserve 0 --scan-load 0.001").stdout
+    expect rows_of(output).map(row => row[3..].join(" "))
+      == ["0.3 occasional .", "24 busy news", "1 busy wiki"]
   })
 }
 

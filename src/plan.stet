@@ -1,6 +1,6 @@
 // Turns a proposed division of the tree into a plan. Whatever is proposed, the plan covers every
 // folder once and stays within the supply of watches.
-import ./activity { Pace, add_hours, changes_by_folder, no_changes, pace }
+import ./activity { Daily, Pace, add_hours, borne_out, changes_by_folder, no_changes, pace }
 import ./parts { Part, Supply, Totals, allot, expected_delay, is_affordable, watched_folders }
 import ./tree { Folder, Tree, top }
 import ./window { Hour }
@@ -31,8 +31,11 @@ pub fn Estimate.totals_of(self, id: Size) -> Totals {
 // begins one.
 pub type Proposal = Map<Size, Bool>
 
-// `owners` has the position in `parts` of each folder's part.
-pub type Plan { pub readonly parts: List<Part>, pub readonly owners: List<Size> }
+pub type Plan {
+  pub readonly parts: List<Part>,
+  pub readonly owners: List<Size>,  // the position in `parts` of each folder's part
+  pub readonly paces: List<Pace>,   // one for each part
+}
 
 // How an administrator reads a plan: go up from a folder until you meet a listed branch.
 pub spec fn nearest_root(folders: [Folder], parts: [Part], id: Int) -> Int {
@@ -110,26 +113,26 @@ pub fn Plan.of(estimate: Estimate, proposal: Proposal, supply: Supply) -> Plan {
     not (estimate.tree.folders[id].is_remote and result.parts[owner].treatment == :watched)
   }
 
-  var plan = divide(estimate, proposal)
-  allot(edit plan.parts, supply)
+  var (parts, owners) = divide(estimate, proposal)
+  paces = weigh(edit parts, daily_changes(estimate, owners, parts.size))
+  allot(edit parts, supply)
 
   spec folders = estimate.tree.folders
-  prove is_divided(folders, plan.owners, plan.parts)
-  prove every id, owner in plan.owners {
-    nearest_root(folders, plan.parts, id) == plan.parts[owner].root
-  } by {
-    owner_is_nearest(folders, plan.owners, plan.parts, id)
+  prove is_divided(folders, owners, parts)
+  prove every id, owner in owners { nearest_root(folders, parts, id) == parts[owner].root } by {
+    owner_is_nearest(folders, owners, parts, id)
   }
 
-  proof totals_add_up(plan.owners, plan.parts)
-  plan
+  proof totals_add_up(owners, parts)
+  Plan { parts, owners, paces }
 }
 
-fn divide(estimate: Estimate, proposal: Proposal) -> Plan {
-  claim result.owners.size == estimate.tree.folders.size
-  claim is_divided(estimate.tree.folders, result.owners, result.parts)
-  claim is_counted(result.owners, result.parts)
-  claim notes_remote(estimate.tree.folders, result.owners, result.parts)
+// Returns the parts, and the owner of each folder.
+fn divide(estimate: Estimate, proposal: Proposal) -> (List<Part>, List<Size>) {
+  claim result.1.size == estimate.tree.folders.size
+  claim is_divided(estimate.tree.folders, result.1, result.0)
+  claim is_counted(result.1, result.0)
+  claim notes_remote(estimate.tree.folders, result.1, result.0)
 
   var parts = List<Part>(), owners = List<Size>()
   for id, folder in estimate.tree.folders {
@@ -150,20 +153,30 @@ fn divide(estimate: Estimate, proposal: Proposal) -> Plan {
     }
   }
 
-  Plan { parts, owners }
+  (parts, owners)
+}
+
+// Returns each part's changes by day, with no cap.
+fn daily_changes(estimate: Estimate, owners: [Size], part_count: Size) -> List<Daily> {
+  var days = List.filled(part_count, no_changes)
+  for id, folder in estimate.tree.folders {
+    add_hours(edit days[owners[id]], folder.changed, estimate.now)
+  }
+
+  days
+}
+
+// A part is a branch less the parts below it, so it may be quiet where that branch is busy. This
+// judges each by its own folders alone, and returns its pace.
+fn weigh(edit parts: [Part], days: [Daily]) -> List<Pace> {
+  for at, daily in days {
+    parts[at].totals.changes = borne_out(parts[at].totals.changes, daily)
+  }
+
+  days.map(pace)
 }
 
 // How long a change waits to be noticed, on average.
 pub fn Plan.delay(self) -> Duration {
   Duration.from_float_seconds(expected_delay(@parts)) else panic("no part waits over a day")
-}
-
-// Returns the pace of each part.
-pub fn Plan.paces(self, estimate: Estimate) -> List<Pace> {
-  var days = List.filled(@parts.size, no_changes)
-  for id, folder in estimate.tree.folders {
-    add_hours(edit days[@owners[id]], folder.changed, estimate.now)
-  }
-
-  days.map(pace)
 }

@@ -33,6 +33,47 @@ test "a part's pace leaves out the parts below it" {
     tree.add(Folder { name: "news", parent: top, changed: List.filled_by(20, day => -24 * day) })
   estimate = Estimate.of(tree, 0)
   supply = Supply { watches: 0, scan_micros_per_day: 0 }
-  expect Plan.of(estimate, Map(), supply).paces(estimate) == [:busy]
-  expect Plan.of(estimate, Map.of_pairs([(news, false)]), supply).paces(estimate) == [:quiet, :busy]
+  expect Plan.of(estimate, Map(), supply).paces == [:busy]
+  expect Plan.of(estimate, Map.of_pairs([(news, false)]), supply).paces == [:quiet, :busy]
+}
+
+// Returns the pace of each part, and the changes that it counts for.
+fn weighed(take tree: Tree, roots: [Size]) -> List<(Pace, F64)> {
+  proposal = Map.of(roots, root => (root, false))
+  plan = Plan.of(Estimate.of(tree, 0), proposal, Supply { watches: 0, scan_micros_per_day: 0 })
+  List.filled_by(plan.parts.size, at => (plan.paces[at], plan.parts[at].totals.changes))
+}
+
+fn Tree.grow(edit self, take changed: List<Hour>) -> Size {
+  @add(Folder { name: "", parent: top, changed })
+}
+
+test "an import isn't made busy by neighbors that are only busy together" {
+  var tree = Tree.new()
+  weeks = [0, 1, 2, 3].map(week => tree.grow(List.filled_by(168, hour => -168 * week - hour)))
+  for n in 0..200 { _ = tree.grow([-n * 192 / 200]) }
+  expect weighed(tree, weeks)[0] == (:occasional, 9.0)
+}
+
+test "a busy part counts for each of its days, though an import diluted its folders' shares" {
+  var tree = Tree.new()
+  for day in 9..14 { tree.note_change(top, -24 * day) }
+  _ = tree.grow(List.filled_by(9, day => -24 * day))
+  imported = List.filled_by(100, _ => tree.grow(List.filled_by(9, day => -24 * day)))
+  expect weighed(tree, imported)[0] == (:busy, 14.0)
+}
+
+test "an import counts for two ordinary days of its part, not of the branch around it" {
+  var tree = Tree.new()
+  for day in 0..28 { tree.note_change(top, -24 * day) }
+  weeks = [0, 1, 2, 3].map(week => tree.grow(List.filled_by(168, hour => -168 * week - hour)))
+  for _ in 0..200 { _ = tree.grow([0]) }
+  expect weighed(tree, weeks)[0] == (:busy, 30.0)
+}
+
+test "a part that never changed still counts for its share of the unseen change" {
+  var tree = Tree.new()
+  expect weighed(tree, []) == [(:quiet, 1.0)]
+  idle = tree.grow([])
+  expect weighed(tree, [idle]) == [(:quiet, 0.5), (:quiet, 0.5)]
 }

@@ -33,7 +33,6 @@ fn survey_text(root: Str, estimate: Estimate, plan: Plan) -> Text {
 }
 
 fn plan_text(estimate: Estimate, plan: Plan) -> Text {
-  paces = plan.paces(estimate)
   var rows: List<List<Text>> = [["Action", "Folders", "Scan", "Changes/day", "Pace", "Branch"]]
   for at, part in plan.parts {
     rows.push([
@@ -41,7 +40,7 @@ fn plan_text(estimate: Estimate, plan: Plan) -> Text {
       part.totals.folders.with_commas(),
       duration_text(part.totals.scan_micros * 1us),
       rounded(part.totals.changes / F64(window_days)),
-      paces[at].name,
+      plan.paces[at].name,
       path_text(estimate.tree.path(part.root)),
     ])
   }
