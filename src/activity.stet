@@ -5,7 +5,7 @@
 // capped by what that branch does on an ordinary day, and its folders share what's left. A busy
 // branch is left out of the one above it, or an import beside it could hide under its high cap.
 import ./tree { Tree, top }
-import ./window { Hour, day_of, window_days }
+import ./window { Hour, day_of, falls_on, window_days }
 
 const quiet_days = 4  // A quiet branch changes about once a week, or less.
 const busy_days = window_days / 2
@@ -66,6 +66,11 @@ pub fn steadied(daily: Daily) -> Daily {
 // for at least a change on each of those days, and none for more than its capped days and the one
 // change that's unseen.
 pub fn borne_out(changes: F64, daily: Daily) -> F64 {
+  claim if pace(daily) == :busy { result >= 14.0 }
+  claim if pace(daily) != :busy { result <= 14.0 }
+
+  proof active_days_add_up(daily, steadied(daily))
+
   least = if pace(daily) == :busy { daily.count(count => count > 0) } else { 0 }
   most = steadied(daily).sum(count => Int(count)) + 1
   changes.max_ignoring_nan(F64(least)).min_ignoring_nan(F64(most))
@@ -121,6 +126,10 @@ proof fn active_days_add_up(daily: [u32], counted: [u32]) {
 }
 
 pub fn add_hours(edit daily: Daily, hours: [Hour], now: Hour) {
+  claim every day in 0..window_days {
+    (daily[day] > 0) == ((old daily)[day] > 0 or any hour in hours { falls_on(hour, day, now) })
+  }
+
   for hour in hours {
     if day_of(hour, now) is some(day) { daily[day] += 1 }
   }

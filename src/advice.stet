@@ -25,6 +25,7 @@ pub data Advice { plan: Plan, delay: Duration, raises: List<Raise> }
 
 pub fn advise(estimate: Estimate, terms: Terms) -> Advice {
   claim result.plan.covers_once(estimate.tree.folders)
+  claim result.plan.is_paced(estimate)
   claim leaves_room(terms.limit, terms.reserve, result.plan.watches_needed())
   claim every raise in result.raises { raise.limit > terms.limit and raise.delay <= result.delay }
   claim every at in 1..result.raises.size { result.raises[at].delay <= result.raises[at - 1].delay }
@@ -50,6 +51,7 @@ pub fn advise(estimate: Estimate, terms: Terms) -> Advice {
 
 fn plan_for(estimate: Estimate, branches: [Branch], terms: Terms) -> Plan {
   claim result.covers_once(estimate.tree.folders)
+  claim result.is_paced(estimate)
   claim leaves_room(terms.limit, terms.reserve, result.watches_needed())
 
   supply = terms.supply()

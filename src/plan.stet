@@ -3,10 +3,11 @@
 import ./activity { Daily, Pace, add_hours, borne_out, changes_by_folder, no_changes, pace }
 import ./parts { Part, Supply, Totals, allot, expected_delay, is_affordable, watched_folders }
 import ./tree { Folder, Tree, top }
-import ./window { Hour }
+import ./window { Hour, falls_on, hour_of, window_days }
 
 // A surveyed tree, with an estimate of each folder's changes.
-pub type Estimate { pub readonly tree: Tree, now: Hour, changes: List<F64> }
+pub type Estimate { pub readonly tree: Tree, pub readonly now: Hour, changes: List<F64> }
+  claim @changes.size == @tree.folders.size
 
 pub fn Estimate.of(take tree: Tree, now: Hour) -> Estimate {
   // A folder that hasn't changed lately still might, so the folders share one change that's unseen.
@@ -63,6 +64,82 @@ spec fn watched_owners(owners: [Size], parts: [Part]) -> Int {
   owners.count(owner => owner < parts.size and parts[owner].treatment == :watched)
 }
 
+// Whether a folder of the part at this position changed on this day.
+pub spec fn changed_on(estimate: Estimate, owners: [Size], at: Int, day: Int) -> Bool {
+  any id, owner in owners {
+    owner == at
+      and id < estimate.tree.folders.size
+      and any hour in estimate.tree.folders[id].changed { falls_on(hour, day, estimate.now) }
+  }
+}
+
+pub spec fn active_days(estimate: Estimate, owners: [Size], at: Int) -> Int {
+  range_list(0, window_days).count(day => changed_on(estimate, owners, at, day))
+}
+
+// Each part's pace comes from the days on which its own folders changed, and no part that isn't
+// busy counts for more changes than one that is.
+pub spec fn Plan.is_paced(self, estimate: Estimate) -> Bool {
+  @paces.size == @parts.size and every at, part in @parts {
+    (@paces[at] == :quiet) == (active_days(estimate, @owners, at) <= 4)
+      and (@paces[at] == :busy) == (active_days(estimate, @owners, at) >= 14)
+      and if @paces[at] == :busy {
+        part.totals.changes >= 14.0
+      } else {
+        part.totals.changes <= 14.0
+      }
+  }
+}
+
+// A part whose folders changed on at most four days, apart from one import of up to eight days,
+// isn't busy. Nor does it count for more than a part that is.
+pub proof fn one_import_never_makes_a_part_busy(
+  estimate: Estimate,
+  plan: Plan,
+  at: Size,
+  start: Moment,
+  end: Moment,
+  other_days: [Int],
+) {
+  require plan.is_paced(estimate), at < plan.parts.size
+  require start <= end, end - start <= 192h, other_days.size <= 4
+  require every id, folder in estimate.tree.folders {
+    if plan.owners.get(id) == at {
+      every hour in folder.changed {
+        hour_of(start) <= hour <= hour_of(end) or every day in 0..window_days {
+          other_days.has(day) or not falls_on(hour, day, estimate.now)
+        }
+      }
+    }
+  }
+
+  claim plan.paces[at] != :busy
+  claim every other, part in plan.parts {
+    plan.paces[other] != :busy or plan.parts[at].totals.changes <= part.totals.changes
+  }
+
+  first = (estimate.now - hour_of(end)).floor_div(24)
+  prove every day in 0..window_days {
+    if changed_on(estimate, plan.owners, at, day) {
+      first <= day < first + 9 or other_days.has(day)
+    }
+  }
+
+  few_days(window_days, first, other_days, day => changed_on(estimate, plan.owners, at, day))
+}
+
+proof fn few_days(days: Int, first: Int, others: [Int], is_active: fn(Int) -> Bool) {
+  require days >= 0
+  require every day in 0..days {
+    not is_active(day) or first <= day < first + 9 or others.has(day)
+  }
+
+  claim range_list(0, days).count(is_active)
+    <= (days - first).clamp(0, 9) + others.count(day => day < days)
+
+  if days > 0 { few_days(days - 1, first, others, is_active) }
+}
+
 // What `divide` keeps true of the folders that it has been through.
 spec fn is_divided(folders: [Folder], owners: [Size], parts: [Part]) -> Bool {
   owners.size <= folders.size
@@ -104,8 +181,18 @@ proof fn totals_add_up(owners: [Size], parts: [Part]) {
   if parts.size > 0 { totals_add_up(owners, parts[..parts.size - 1]) }
 }
 
+proof fn same_days(daily: [u32], days: Int, is_active: fn(Int) -> Bool) {
+  require daily.size == days
+  require every day, changes in daily { (changes > 0) == is_active(day) }
+
+  claim daily.count(changes => changes > 0) == range_list(0, days).count(is_active)
+
+  if days > 0 { same_days(daily[..days - 1], days - 1, is_active) }
+}
+
 pub fn Plan.of(estimate: Estimate, proposal: Proposal, supply: Supply) -> Plan {
   claim result.covers_once(estimate.tree.folders)
+  claim result.is_paced(estimate)
   claim result.watches_needed() <= supply.watches
   claim result.watches_needed() == watched_folders(result.parts)
   claim is_affordable(result.parts, supply.scan_micros_per_day)
@@ -114,13 +201,20 @@ pub fn Plan.of(estimate: Estimate, proposal: Proposal, supply: Supply) -> Plan {
   }
 
   var (parts, owners) = divide(estimate, proposal)
-  paces = weigh(edit parts, daily_changes(estimate, owners, parts.size))
+  days = daily_changes(estimate, owners, parts.size)
+  paces = weigh(edit parts, days)
   allot(edit parts, supply)
 
   spec folders = estimate.tree.folders
   prove is_divided(folders, owners, parts)
   prove every id, owner in owners { nearest_root(folders, parts, id) == parts[owner].root } by {
     owner_is_nearest(folders, owners, parts, id)
+  }
+
+  prove every at, daily in days {
+    daily.count(changes => changes > 0) == active_days(estimate, owners, at)
+  } by {
+    same_days(daily, window_days, day => changed_on(estimate, owners, at, day))
   }
 
   proof totals_add_up(owners, parts)
@@ -158,8 +252,21 @@ fn divide(estimate: Estimate, proposal: Proposal) -> (List<Part>, List<Size>) {
 
 // Returns each part's changes by day, with no cap.
 fn daily_changes(estimate: Estimate, owners: [Size], part_count: Size) -> List<Daily> {
+  proved require owners.size == estimate.tree.folders.size
+  claim result.size == part_count
+  claim every at, daily in result {
+    every day in 0..window_days { (daily[day] > 0) == changed_on(estimate, owners, at, day) }
+  }
+
   var days = List.filled(part_count, no_changes)
   for id, folder in estimate.tree.folders {
+    invariant days.size == part_count
+    invariant every at, daily in days {
+      every day in 0..window_days {
+        (daily[day] > 0) == changed_on(estimate, owners[..id], at, day)
+      }
+    }
+
     add_hours(edit days[owners[id]], folder.changed, estimate.now)
   }
 
@@ -169,6 +276,18 @@ fn daily_changes(estimate: Estimate, owners: [Size], part_count: Size) -> List<D
 // A part is a branch less the parts below it, so it may be quiet where that branch is busy. This
 // judges each by its own folders alone, and returns its pace.
 fn weigh(edit parts: [Part], days: [Daily]) -> List<Pace> {
+  proved require days.size == parts.size
+  claim parts.size == (old parts).size and result.size == parts.size
+  claim every at, part in parts {
+    identical(part, Part {
+      ..(old parts)[at],
+      totals: Totals {
+        ..(old parts)[at].totals,
+        changes: borne_out((old parts)[at].totals.changes, days[at]),
+      },
+    }) and result[at] == pace(days[at])
+  }
+
   for at, daily in days {
     parts[at].totals.changes = borne_out(parts[at].totals.changes, daily)
   }

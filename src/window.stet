@@ -10,10 +10,14 @@ pub type Day = Int where 0 <= it < window_days
 
 pub fn hour_of(time: Moment) -> Hour { time.seconds().floor_div(3600) }
 
+pub spec fn falls_on(hour: Int, day: Int, now: Int) -> Bool {
+  24 * day <= now - hour < 24 * (day + 1)
+}
+
 // Returns none for an hour that's too old to count, or in the future.
 pub fn day_of(hour: Hour, now: Hour) -> Day? {
   claim (result is not none) == (now - 24 * window_days < hour <= now)
-  claim if result is some(day) { 24 * day <= now - hour < 24 * (day + 1) }
+  claim if result is some(day) { falls_on(hour, day, now) }
 
   Day.of((now - hour).floor_div(24))
 }
