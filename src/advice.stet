@@ -1,7 +1,7 @@
 // The plan for the present limit, and what higher limits would gain.
 import ./budget { Reserve, ScanLoad, Watches, least_limit, leaves_room, spendable }
 import ./outline { Branch, outline }
-import ./parts { Supply }
+import ./parts { Supply, is_affordable, watched_folders }
 import ./plan { Estimate, Plan }
 import ./search { propose }
 
@@ -23,10 +23,20 @@ pub data Raise { limit: Watches, delay: Duration }
 
 pub data Advice { plan: Plan, delay: Duration, raises: List<Raise> }
 
+// All that the administrator may rely on in a plan.
+pub spec fn keeps_the_rules(plan: Plan, estimate: Estimate, terms: Terms) -> Bool {
+  plan.covers_once(estimate.tree.folders)
+    and plan.adds_up(estimate.tree.folders)
+    and plan.is_paced(estimate)
+    and leaves_room(terms.limit, terms.reserve, plan.watches_needed())
+    and plan.watches_needed() == watched_folders(plan.parts)
+    and plan.watches_nothing_remote(estimate.tree.folders)
+    and is_affordable(plan.parts, terms.scan_load.micros_per_day())
+}
+
 pub fn advise(estimate: Estimate, terms: Terms) -> Advice {
-  claim result.plan.covers_once(estimate.tree.folders)
-  claim result.plan.is_paced(estimate)
-  claim leaves_room(terms.limit, terms.reserve, result.plan.watches_needed())
+  claim keeps_the_rules(result.plan, estimate, terms)
+  claim result.delay == result.plan.delay()
   claim every raise in result.raises { raise.limit > terms.limit and raise.delay <= result.delay }
   claim every at in 1..result.raises.size { result.raises[at].delay <= result.raises[at - 1].delay }
 
@@ -50,9 +60,7 @@ pub fn advise(estimate: Estimate, terms: Terms) -> Advice {
 }
 
 fn plan_for(estimate: Estimate, branches: [Branch], terms: Terms) -> Plan {
-  claim result.covers_once(estimate.tree.folders)
-  claim result.is_paced(estimate)
-  claim leaves_room(terms.limit, terms.reserve, result.watches_needed())
+  claim keeps_the_rules(result, estimate, terms)
 
   supply = terms.supply()
   Plan.of(estimate, propose(branches, supply, terms.max_parts), supply)

@@ -64,6 +64,17 @@ spec fn watched_owners(owners: [Size], parts: [Part]) -> Int {
   owners.count(owner => owner < parts.size and parts[owner].treatment == :watched)
 }
 
+pub spec fn Plan.watches_nothing_remote(self, folders: [Folder]) -> Bool {
+  @owners.size == folders.size and every id, owner in @owners {
+    owner < @parts.size and not (folders[id].is_remote and @parts[owner].treatment == :watched)
+  }
+}
+
+// Each part's counts and scan time are those of its own folders.
+pub spec fn Plan.adds_up(self, folders: [Folder]) -> Bool {
+  is_counted(@owners, @parts) and is_measured(folders, @owners, @parts)
+}
+
 // Whether a folder of the part at this position changed on this day.
 pub spec fn changed_on(estimate: Estimate, owners: [Size], at: Int, day: Int) -> Bool {
   any id, owner in owners {
@@ -162,6 +173,25 @@ spec fn notes_remote(folders: [Folder], owners: [Size], parts: [Part]) -> Bool {
   }
 }
 
+spec fn is_measured(folders: [Folder], owners: [Size], parts: [Part]) -> Bool {
+  every at, part in parts {
+    part.totals.scan_micros
+        == sum_over_part(folders, owners, at, folder => max(folder.scan_micros, 1))
+      and part.totals.remote_folders
+        == sum_over_part(folders, owners, at, folder => Int(folder.is_remote))
+  }
+}
+
+spec fn sum_over_part(
+  folders: [Folder],
+  owners: [Size],
+  at: Int,
+  amount: fn(Folder) -> Int,
+) -> Int {
+  range_list(0, min(owners.size, folders.size))
+    .sum(id => if owners[id] == at { amount(folders[id]) } else { 0 })
+}
+
 // A folder that isn't a root has its parent's owner, so going up never leaves its part.
 proof fn owner_is_nearest(folders: [Folder], owners: [Size], parts: [Part], id: Int) {
   require is_divided(folders, owners, parts), 0 <= id < owners.size
@@ -196,9 +226,8 @@ pub fn Plan.of(estimate: Estimate, proposal: Proposal, supply: Supply) -> Plan {
   claim result.watches_needed() <= supply.watches
   claim result.watches_needed() == watched_folders(result.parts)
   claim is_affordable(result.parts, supply.scan_micros_per_day)
-  claim every id, owner in result.owners {
-    not (estimate.tree.folders[id].is_remote and result.parts[owner].treatment == :watched)
-  }
+  claim result.watches_nothing_remote(estimate.tree.folders)
+  claim result.adds_up(estimate.tree.folders)
 
   var (parts, owners) = divide(estimate, proposal)
   days = daily_changes(estimate, owners, parts.size)
@@ -226,11 +255,14 @@ fn divide(estimate: Estimate, proposal: Proposal) -> (List<Part>, List<Size>) {
   claim result.1.size == estimate.tree.folders.size
   claim is_divided(estimate.tree.folders, result.1, result.0)
   claim is_counted(result.1, result.0)
+  claim is_measured(estimate.tree.folders, result.1, result.0)
   claim notes_remote(estimate.tree.folders, result.1, result.0)
 
   var parts = List<Part>(), owners = List<Size>()
   for id, folder in estimate.tree.folders {
     invariant owners.size == id
+    invariant every owner in owners { owner < parts.size }
+    invariant is_measured(estimate.tree.folders, owners, parts)
 
     if id == top or proposal.has(id) {
       is_wanted = proposal.get(id) == true
