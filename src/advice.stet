@@ -2,10 +2,8 @@
 import ./budget { Reserve, ScanLoad, Watches, least_limit, leaves_room, spendable }
 import ./outline { Branch, outline }
 import ./parts { Supply, is_affordable, watched_folders }
-import ./plan { Estimate, Plan }
+import ./plan { Estimate, PartCount, Plan }
 import ./search { propose }
-
-pub type PartCount = Int where it >= 1
 
 // What the administrator allows.
 pub data Terms { limit: Watches, reserve: Reserve, scan_load: ScanLoad, max_parts: PartCount }
@@ -26,6 +24,7 @@ pub data Advice { plan: Plan, delay: Duration, raises: List<Raise> }
 // All that the administrator may rely on in a plan.
 pub spec fn keeps_the_rules(plan: Plan, estimate: Estimate, terms: Terms) -> Bool {
   plan.covers_once(estimate.tree.folders)
+    and plan.parts.size <= terms.max_parts
     and plan.adds_up(estimate.tree.folders)
     and plan.is_paced(estimate)
     and leaves_room(terms.limit, terms.reserve, plan.watches_needed())
@@ -63,7 +62,7 @@ fn plan_for(estimate: Estimate, branches: [Branch], terms: Terms) -> Plan {
   claim keeps_the_rules(result, estimate, terms)
 
   supply = terms.supply()
-  Plan.of(estimate, propose(branches, supply, terms.max_parts), supply)
+  Plan.of(estimate, propose(branches, supply, terms.max_parts), supply, terms.max_parts)
 }
 
 // Returns twice and four times the limit, as far as that's of any use, and then the lowest limit at

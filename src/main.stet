@@ -4,11 +4,11 @@
 import cli
 import io
 import system
-import ./advice { PartCount, Terms, advise }
+import ./advice { Terms, advise }
 import ./budget { Reserve, ScanLoad, Watches }
 import ./history
 import ./kernel
-import ./plan { Estimate }
+import ./plan { Estimate, PartCount }
 import ./report { report }
 import ./survey { Dates, survey }
 import ./window { hour_of }

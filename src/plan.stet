@@ -1,5 +1,5 @@
 // Turns a proposed division of the tree into a plan. Whatever is proposed, the plan covers every
-// folder once and stays within the supply of watches.
+// folder once and stays within the supply of watches and the limit on parts.
 import ./activity { Daily, Pace, add_hours, borne_out, changes_by_folder, no_changes, pace }
 import ./parts { Part, Supply, Totals, allot, expected_delay, is_affordable, watched_folders }
 import ./tree { Folder, Tree, top }
@@ -28,8 +28,10 @@ pub fn Estimate.totals_of(self, id: Size) -> Totals {
   }
 }
 
+pub type PartCount = Int where it >= 1
+
 // The folders at which a part should begin, and whether it should be watched. The top always
-// begins one.
+// begins one, and the others do while the plan has room.
 pub type Proposal = Map<Size, Bool>
 
 pub type Plan {
@@ -220,7 +222,13 @@ proof fn same_days(daily: [u32], days: Int, is_active: fn(Int) -> Bool) {
   if days > 0 { same_days(daily[..days - 1], days - 1, is_active) }
 }
 
-pub fn Plan.of(estimate: Estimate, proposal: Proposal, supply: Supply) -> Plan {
+pub fn Plan.of(
+  estimate: Estimate,
+  proposal: Proposal,
+  supply: Supply,
+  max_parts: PartCount,
+) -> Plan {
+  claim result.parts.size <= max_parts
   claim result.covers_once(estimate.tree.folders)
   claim result.is_paced(estimate)
   claim result.watches_needed() <= supply.watches
@@ -229,7 +237,7 @@ pub fn Plan.of(estimate: Estimate, proposal: Proposal, supply: Supply) -> Plan {
   claim result.watches_nothing_remote(estimate.tree.folders)
   claim result.adds_up(estimate.tree.folders)
 
-  var (parts, owners) = divide(estimate, proposal)
+  var (parts, owners) = divide(estimate, proposal, max_parts)
   days = daily_changes(estimate, owners, parts.size)
   paces = weigh(edit parts, days)
   allot(edit parts, supply)
@@ -251,7 +259,12 @@ pub fn Plan.of(estimate: Estimate, proposal: Proposal, supply: Supply) -> Plan {
 }
 
 // Returns the parts, and the owner of each folder.
-fn divide(estimate: Estimate, proposal: Proposal) -> (List<Part>, List<Size>) {
+fn divide(
+  estimate: Estimate,
+  proposal: Proposal,
+  max_parts: PartCount,
+) -> (List<Part>, List<Size>) {
+  claim result.0.size <= max_parts
   claim result.1.size == estimate.tree.folders.size
   claim is_divided(estimate.tree.folders, result.1, result.0)
   claim is_counted(result.1, result.0)
@@ -264,7 +277,7 @@ fn divide(estimate: Estimate, proposal: Proposal) -> (List<Part>, List<Size>) {
     invariant every owner in owners { owner < parts.size }
     invariant is_measured(estimate.tree.folders, owners, parts)
 
-    if id == top or proposal.has(id) {
+    if id == top or (proposal.has(id) and parts.size < max_parts) {
       is_wanted = proposal.get(id) == true
       owners.push(parts.size)
       parts.push(Part {

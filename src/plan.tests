@@ -12,7 +12,7 @@ test "any proposal gives each folder to the nearest part above it, within the su
 
   size = tree.folders.size
   proposal = Map.of(cuts, ((id, is_watched)) => (Size(Int(id) % size), is_watched))
-  plan = Plan.of(Estimate.of(tree, 0), proposal, Supply { watches, scan_micros_per_day: 500 })
+  plan = Plan.of(Estimate.of(tree, 0), proposal, Supply { watches, scan_micros_per_day: 500 }, size)
 
   var counts = Map<Int, Int>()
   for id in 0..size {
@@ -33,14 +33,16 @@ test "a part's pace leaves out the parts below it" {
     tree.add(Folder { name: "news", parent: top, changed: List.filled_by(20, day => -24 * day) })
   estimate = Estimate.of(tree, 0)
   supply = Supply { watches: 0, scan_micros_per_day: 0 }
-  expect Plan.of(estimate, Map(), supply).paces == [:busy]
-  expect Plan.of(estimate, Map.of_pairs([(news, false)]), supply).paces == [:quiet, :busy]
+  expect Plan.of(estimate, Map(), supply, 2).paces == [:busy]
+  expect Plan.of(estimate, Map.of_pairs([(news, false)]), supply, 2).paces == [:quiet, :busy]
 }
+
+const no_supply = Supply { watches: 0, scan_micros_per_day: 0 }
 
 // Returns the pace of each part, and the changes that it counts for.
 fn weighed(take tree: Tree, roots: [Size]) -> List<(Pace, F64)> {
   proposal = Map.of(roots, root => (root, false))
-  plan = Plan.of(Estimate.of(tree, 0), proposal, Supply { watches: 0, scan_micros_per_day: 0 })
+  plan = Plan.of(Estimate.of(tree, 0), proposal, no_supply, 1 + roots.size)
   List.filled_by(plan.parts.size, at => (plan.paces[at], plan.parts[at].totals.changes))
 }
 
@@ -76,4 +78,10 @@ test "a part that never changed still counts for its share of the unseen change"
   expect weighed(tree, []) == [(:quiet, 1.0)]
   idle = tree.grow([])
   expect weighed(tree, [idle]) == [(:quiet, 0.5), (:quiet, 0.5)]
+}
+
+test "a proposal that's too long is cut short, and still covers every folder" {
+  var tree = Tree.new()
+  proposal = Map.of(List.filled_by(4, _ => tree.grow([])), root => (root, false))
+  expect Plan.of(Estimate.of(tree, 0), proposal, no_supply, 3).owners == [0, 1, 2, 0, 0]
 }

@@ -18,7 +18,8 @@ fn Tree.grow(edit self, parent: Size, name: Str, size: Size, changed: [Hour] = [
 }
 
 fn planned(estimate: Estimate, supply: Supply, max_parts: Size) -> Plan {
-  Plan.of(estimate, propose(outline(estimate), supply, max_parts), supply)
+  // The plan is given room for any proposal, so that it can't hide one that's too long.
+  Plan.of(estimate, propose(outline(estimate), supply, max_parts), supply, Int.max_value())
 }
 
 fn described(take tree: Tree, watches: u16, max_parts: Size = 20) -> List<Text> {
@@ -115,7 +116,7 @@ fn least_delay(estimate: Estimate, supply: Supply, max_parts: Size) -> F64 {
     }
 
     if proposal.has(top) and proposal.size <= max_parts {
-      least = min(least, expected_delay(Plan.of(estimate, proposal, supply).parts))
+      least = min(least, expected_delay(Plan.of(estimate, proposal, supply, size).parts))
     }
   }
 
