@@ -39,4 +39,4 @@
 - The history knows a folder by its path, so a renamed one starts afresh. It forgets after 28 days.
   An incomplete survey still adds what it saw.
 - At most five unreadable paths are named, errors first. In a printed path, a backslash, a control
-  character or a byte that isn't UTF-8 is written as `\xNN`.
+  character, a byte that isn't UTF-8 or a space at either end is written as `\xNN`.

@@ -115,7 +115,8 @@ fn counted(count: Int, noun: Str) -> Text {
 }
 
 // Other people chose these names, so whatever could garble a terminal or forge a line is written as
-// \xNN. Two paths never get the same text.
+// \xNN. So is a space at either end, which would look like a column's padding. Two paths never get
+// the same text.
 fn path_text(path: Str) -> Text {
   var text = ""
   for char in path.chars {
@@ -127,9 +128,12 @@ fn path_text(path: Str) -> Text {
     }
   }
 
+  if text.strip_prefix(" ") is some(rest) { text = `\x20` + rest }
+  if text.strip_suffix(" ") is some(rest) { text = rest + `\x20` }
   text
 }
 
+expect [" ", "  ", " a ", "a / b"].map(path_text) == [`\x20`, `\x20\x20`, `\x20a\x20`, "a / b"]
 expect path_text("café/a b") == "café/a b"
 expect path_text("a\nb\\") == `a\x0ab\x5c`
 expect path_text(system.decode_file_name(['a', 0xff])) == `a\xff`
