@@ -1,8 +1,8 @@
 // Words the results for the administrator.
 import system
 import unicode
-import ./advice { Advice, Terms }
-import ./parts { Part, scan_micros_per_day, watches_used }
+import ./advice { Advice, Terms, keeps_the_rules }
+import ./parts { Part, is_affordable, scan_micros_per_day, watches_used }
 import ./plan { Estimate, Plan }
 import ./survey { Gap }
 import ./window { window_days }
@@ -11,6 +11,9 @@ import ./window { window_days }
 const gaps_shown = 5
 
 pub fn report(root: Str, estimate: Estimate, gaps: [Gap], terms: Terms, advice: Advice) -> Text {
+  proved require keeps_the_rules(advice.plan, estimate, terms)
+  proved require advice.delay == advice.plan.delay()
+
   var sections: List<Text> = [
     survey_text(root, estimate, advice.plan),
     plan_text(estimate, advice.plan),
@@ -33,22 +36,35 @@ fn survey_text(root: Str, estimate: Estimate, plan: Plan) -> Text {
 }
 
 fn plan_text(estimate: Estimate, plan: Plan) -> Text {
+  proved require plan.adds_up(estimate.tree.folders)
+
   var rows: List<List<Text>> = [["Action", "Folders", "Scan", "Changes/day", "Pace", "Branch"]]
-  for at, part in plan.parts {
-    rows.push([
-      action_text(part),
-      part.totals.folders.with_commas(),
-      duration_text(part.totals.scan_micros * 1us),
-      rounded(part.totals.changes / F64(window_days)),
-      plan.paces[at].name,
-      path_text(estimate.tree.path(part.root)),
-    ])
-  }
+  for at in 0..plan.parts.size { rows.push(row(estimate, plan, at)) }
 
   text = unicode.format_table(rows, [:left, :right, :right, :right])
   if plan.parts.size == 1 { return text }
 
   text + "Each folder belongs to the nearest listed branch at or above it.\n"
+}
+
+fn row(estimate: Estimate, plan: Plan, at: Size) -> List<Text> {
+  proved require plan.adds_up(estimate.tree.folders)
+  claim result.size == 6
+  claim (result[0] == "watch") == (plan.parts[at].treatment == :watched)
+  claim result[1].bytes == decimal_with_commas(plan.owners.count(owner => owner == at))
+  claim result[3] == rounded(plan.parts[at].totals.changes / 28.0)
+  claim result[4] == plan.paces[at].name
+  claim result[5] == path_text(estimate.tree.path(plan.parts[at].root))
+
+  part = plan.parts[at]
+  [
+    action_text(part),
+    part.totals.folders.with_commas(),
+    duration_text(part.totals.scan_micros * 1us),
+    rounded(part.totals.changes / F64(window_days)),
+    plan.paces[at].name,
+    path_text(estimate.tree.path(part.root)),
+  ]
 }
 
 fn action_text(part: Part) -> Text {
@@ -58,17 +74,31 @@ fn action_text(part: Part) -> Text {
   }
 }
 
-fn outcome_text(advice: Advice, terms: Terms) -> Text {
-  supply = terms.supply()
-  used = watches_used(advice.plan.parts).with_commas()
-  set_aside = (terms.limit - supply.watches).with_commas()
-  scanning = scan_micros_per_day(advice.plan.parts)
-  allowed = "the {duration_text(supply.scan_micros_per_day * 1us)} allowed"
-  verdict = if scanning <= supply.scan_micros_per_day {
+fn verdict_text(parts: [Part], allowance: Size) -> Text {
+  proved require is_affordable(parts, allowance)
+  claim if scan_micros_per_day(parts) <= allowance {
+    result.starts_with("within ")
+  } else {
+    result.starts_with("OVER ")
+      and every part in parts { part.treatment is :watched | :rescanned(:daily) }
+  }
+
+  allowed = "the {duration_text(allowance * 1us)} allowed"
+  if scan_micros_per_day(parts) <= allowance {
     "within {allowed}"
   } else {
     "OVER {allowed}, though none is more than daily"
   }
+}
+
+fn outcome_text(advice: Advice, terms: Terms) -> Text {
+  proved require is_affordable(advice.plan.parts, terms.scan_load.micros_per_day())
+
+  supply = terms.supply()
+  used = watches_used(advice.plan.parts).with_commas()
+  set_aside = (terms.limit - supply.watches).with_commas()
+  scanning = scan_micros_per_day(advice.plan.parts)
+  verdict = verdict_text(advice.plan.parts, supply.scan_micros_per_day)
 
   """
     Watches: {used} of {terms.limit.with_commas()}, with {set_aside} set aside for growth.

@@ -43,10 +43,24 @@ pub fn Tree.treat_as_local(edit self) {
 
 pub fn Tree.note_change(edit self, id: Size, hour: Hour) { @folders[id].changed.push_unique(hour) }
 
+// The names that lead from the top to a folder: those that lead to its parent, and then its own.
+pub spec fn names_to(folders: [Folder], id: Int) -> [[u8]] {
+  decreases id
+
+  if id <= 0 or id >= folders.size or folders[id].parent >= id { return [] }
+
+  names_to(folders, folders[id].parent) + [folders[id].name.bytes]
+}
+
 // Returns the folder's path from the top, whose own path is ".".
 pub fn Tree.path(self, id: Size) -> Text {
+  claim result.bytes == if id == top { ".".bytes } else { names_to(@folders, id).join("/") }
+
   var names = List<Str>(), at = id
   while at != top {
+    invariant names_to(@folders, id) == names_to(@folders, at) + names.reversed()
+    invariant names.is_empty() == (at == id) and at <= id
+
     names.push(@folders[at].name)
     at = @folders[at].parent
   }
