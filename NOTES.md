@@ -5,6 +5,12 @@
   work. Here a branch is *busy* once it has changed on 14 of the last 28 days, and *quiet* if on 4
   or fewer, so an import may last 8 days. The price is that a new, lively branch counts for one
   change a day during its first two weeks.
+- **May `--dates modified` be offered at all?** By mtimes, an import that brings weeks of old dates
+  looks just like weeks of work, so a survey that's asked to believe them can break rule 3. It's
+  kept for trees whose ctimes have been reset. What it sees never reaches a survey by ctime.
+- **Which kind of date is in an older history?** Until January 2027 the file didn't say, so its
+  entries count as ctimes, the default. If `--dates modified` wrote to such a file, delete it, or its
+  mtimes can make an import look busy for up to 28 days.
 - **Whose watches count against the limit?** The kernel's limit is shared by all of a user's
   programs. The survey can't tell the indexer's present watches from the others, so it subtracts
   none. The administrator allows for them with `--limit` or `--reserve`.
@@ -37,6 +43,6 @@
 - A history belongs to one top folder, by its real path. Another folder's, or a file that can't be
   read as one, is refused before the survey starts, and left as it is. An empty file is a new history.
 - The history knows a folder by its path, so a renamed one starts afresh. It forgets after 28 days.
-  An incomplete survey still adds what it saw.
+  An incomplete survey still adds what it saw. Each kind of date has its own record in the file.
 - At most five unreadable paths are named, errors first. In a printed path, a backslash, a control
   character, a byte that isn't UTF-8 or a space at either end is written as `\xNN`.

@@ -3,6 +3,7 @@
 import bytes { Bytes }
 import io
 import siphash { siphash13 }
+import ./survey { Dates, Survey }
 import ./tree { Tree, top }
 import ./window { Hour, window_days }
 
@@ -10,9 +11,14 @@ import ./window { Hour, window_days }
 // folder takes no more room than any other.
 type FolderKey = u64
 
+type Seen = Map<FolderKey, List<Hour>>
+
+// The two kinds of date are kept apart. An import can bring weeks of old `modified` dates with it,
+// which mustn't reach a survey that goes by `changed`.
 data History {
   root: Text,  // the real path of the tree's top
-  changed: Map<FolderKey, List<Hour>> = Map(),
+  changed: Seen = Map(),
+  modified: Seen = Map(),
 }
 
 History is Bytes { is_saved = true }
@@ -32,12 +38,11 @@ pub fn check(file: Path, root: Str) {
   }) catch Checked(_) {}
 }
 
-// Adds the history's changes to the tree, and the tree's to the history.
-pub fn merge(file: Path, root: Str, edit tree: Tree, now: Hour) {
+// Adds the history's changes to the survey, and the survey's to the history.
+pub fn merge(file: Path, root: Str, edit found: Survey, now: Hour) {
   io.update(file, saved => {
     var history = decode(saved, root)
-    history.forget_old(now)
-    history.exchange(edit tree)
+    history.merge(edit found.tree, found.dates, now)
     bytes.encode(history)
   })
 }
@@ -51,20 +56,29 @@ fn decode(saved: [u8]?, root: Str) -> History {
   history
 }
 
+fn History.merge(edit self, edit tree: Tree, dates: Dates, now: Hour) {
+  forget_old(edit @changed, now)
+  forget_old(edit @modified, now)
+  match dates {
+    :changed => exchange(edit @changed, edit tree)
+    :modified => exchange(edit @modified, edit tree)
+  }
+}
+
 // Age is the only reason to forget. A folder that's missing may just be unmounted today.
-fn History.forget_old(edit self, now: Hour) {
-  for _, edit hours in @changed { hours.retain(hour => now - hour < 24 * window_days) }
-  @changed.retain((_, hours) => not hours.is_empty())
+fn forget_old(edit seen: Seen, now: Hour) {
+  for _, edit hours in seen { hours.retain(hour => now - hour < 24 * window_days) }
+  seen.retain((_, hours) => not hours.is_empty())
 }
 
 // This is a union, so a change that several surveys saw still counts once.
-fn History.exchange(edit self, edit tree: Tree) {
+fn exchange(edit seen: Seen, edit tree: Tree) {
   for id, key in folder_keys(tree) {
-    if @changed.get(key) is some(hours) {
+    if seen.get(key) is some(hours) {
       for hour in hours { tree.note_change(id, hour) }
     }
 
-    if not tree.folders[id].changed.is_empty() { @changed[key] = tree.folders[id].changed.sorted() }
+    if not tree.folders[id].changed.is_empty() { seen[key] = tree.folders[id].changed.sorted() }
   }
 }
 

@@ -1,3 +1,4 @@
+import codec
 import file_details
 import system { FakeDisk }
 import ./tree { Folder }
@@ -5,11 +6,12 @@ import ./tree { Folder }
 with Fs, Disk, FileInfo, FileControl = FakeDisk.new()
 
 // Merges a survey of these top-level folders, and returns what's then known of each.
-fn merged(folders: [(Str, List<Hour>)], now: Hour) -> List<List<Hour>> {
+fn merged(folders: [(Str, List<Hour>)], now: Hour, dates: Dates = :changed) -> List<List<Hour>> {
   var tree = Tree.new()
   for (name, changed) in folders { _ = tree.add(Folder { name, parent: top, changed }) }
-  merge("history", "/site", edit tree, now)
-  tree.folders[1..].map(folder => folder.changed.sorted())
+  var found = Survey { dates, tree, gaps: [] }
+  merge("history", "/site", edit found, now)
+  found.tree.folders[1..].map(folder => folder.changed.sorted())
 }
 
 test "each folder gets its own earlier changes, once each" {
@@ -23,6 +25,24 @@ test "a folder keeps its history while it's missing, but nothing outlasts the wi
   expect merged([("a", [])], 673) == [[2]]
   _ = merged([], 674)
   expect io.read("history") == bytes.encode(History { root: "/site" })
+}
+
+test "each kind of date has its own history, and both are forgotten in time" {
+  _ = merged([("a", [1])], 10, :changed)
+  expect merged([("a", [2])], 10, :modified) == [[2]]
+  expect merged([("a", [3])], 10, :changed) == [[1, 3]]
+  expect merged([("a", [])], 10, :modified) == [[2]]
+  _ = merged([], 675, each(Dates.all))
+  expect io.read("history") == bytes.encode(History { root: "/site" })
+}
+
+test "a history from before the kinds were kept apart counts as of the default kind" {
+  io.save(
+    "history",
+    codec.from_hex("82b82eb2ae452f73697465621f11d7547e2772990c420102") else panic("it's hex"),
+  )
+  expect merged([("a", [])], 10, :modified) == [[]]
+  expect merged([("a", [])], 10, :changed) == [[1, 2]]
 }
 
 test "a clock that's set back erases nothing" {

@@ -51,7 +51,7 @@ fn run(options: Options) -> Bool {
   var found = survey(options.root.path(), options.dates)
   is_complete = found.is_complete()
   now = hour_of(Clock.now())
-  if options.history is some(file) { history.merge(file.path(), real_root, edit found.tree, now) }
+  if options.history is some(file) { history.merge(file.path(), real_root, edit found, now) }
 
   if options.watch_remote { found.tree.treat_as_local() }
   estimate = Estimate.of(take found.tree, now)

@@ -98,17 +98,37 @@ test "a history is only used for its own tree, and no other file is overwritten"
   })
 }
 
+// Gives a file or a folder the modified date of this long ago.
+fn backdate(path: Path, age: Duration) {
+  date = FileTime.of(Clock.now() - age)
+  main_host().edit_disk(disk => {
+    with Fs, Disk, FileInfo, FileControl = edit disk {
+      file_details.set_times(path, date, date) catch e { panic("{e}") }
+    }
+  })
+}
+
+test "a history doesn't carry an import's old dates into a survey by ctime" with scenarios {
+  with_site(() => {
+    _ = tasks.sleep(1000h)
+    for day in 0..28 {
+      write_file("site/archive/{day}.txt", "")
+      backdate("site/archive/{day}.txt", day * 24h)
+    }
+
+    paces = ["changed", "modified", "changed"].map(dates => {
+      rows_of(run_command("site --history seen --dates {dates}").stdout)[0][4]
+    })
+
+    expect paces == ["quiet", "busy", "quiet"]
+  })
+}
+
 test "two surveys at once leave the history as one after the other would" with scenarios {
   with_site(() => {
     // The two go by different dates of this file, so each has a change that the other could lose.
     _ = tasks.sleep(1000h)
-    earlier = FileTime.of(Clock.now() - 100h)
-    main_host().edit_disk(disk => {
-      with Fs, Disk, FileInfo, FileControl = edit disk {
-        file_details.set_times("site/news/a", earlier, earlier) catch e { panic("{e}") }
-      }
-    })
-
+    backdate("site/news/a", 100h)
     check_concurrent("site --history seen", "site --history seen --dates modified")
   })
 }

@@ -16,7 +16,7 @@ pub type Dates = changed | modified
 // Something that the survey couldn't read.
 pub data Gap { path: Text, reason: FsError }
 
-pub data Survey { tree: Tree, gaps: List<Gap> }
+pub data Survey { dates: Dates, tree: Tree, gaps: List<Gap> }
 
 // Whether the survey saw all that this user may see.
 pub fn Survey.is_complete(self) -> Bool { @gaps.all(gap => gap.reason == :denied) }
@@ -41,7 +41,7 @@ pub fn survey(root: Path, dates: Dates = :changed) -> Survey {
   })
 
   walk.charge_time()
-  Survey { tree: take walk.tree, gaps: take walk.gaps }
+  Survey { dates, tree: take walk.tree, gaps: take walk.gaps }
 }
 
 fn Walk.visit(edit self, entry: WalkEntry) {

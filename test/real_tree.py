@@ -67,6 +67,10 @@ def import_with_old_dates_is_quiet():
     assert plan["."].pace == "quiet", output
     output, plan = survey("site", "--dates=modified")
     assert plan["."].pace == "busy", output
+    output, plan = survey("site", "--history=site/history", "--dates=modified")
+    assert plan["."].pace == "busy", output
+    output, plan = survey("site", "--history=site/history")
+    assert plan["."].pace == "quiet", output
 
 
 def slow_listing_gets_the_only_watch():
