@@ -56,7 +56,26 @@ fn decode(saved: [u8]?, root: Str) -> History {
   history
 }
 
+spec fn holds(seen: Seen, key: FolderKey, hour: Hour) -> Bool {
+  seen.get(key) is some(hours) and hours.has(hour)
+}
+
+// Whether `after` has all that `before` had from this hour on.
+spec fn keeps(before: Seen, after: Seen, since: Int) -> Bool {
+  every key: FolderKey {
+    every hour: Hour {
+      hour < since or not holds(before, key, hour) or holds(after, key, hour)
+    }
+  }
+}
+
 fn History.merge(edit self, edit tree: Tree, dates: Dates, now: Hour) {
+  // Nothing that's less than 28 days old is lost.
+  claim keeps(old @changed, @changed, now - 671) and keeps(old @modified, @modified, now - 671)
+
+  // No mtime is saved as a ctime.
+  claim if dates == :modified { keeps(@changed, old @changed, Int.min_value()) }
+
   forget_old(edit @changed, now)
   forget_old(edit @modified, now)
   match dates {
@@ -65,17 +84,46 @@ fn History.merge(edit self, edit tree: Tree, dates: Dates, now: Hour) {
   }
 }
 
+// Only for the proof: a survey by ctime comes out the same whatever mtimes the history holds.
+pub fn ctimes_ignore_mtimes(
+  changed: Seen,
+  some_mtimes: Seen,
+  other_mtimes: Seen,
+  tree: Tree,
+  now: Hour,
+) -> ProofOnly<Bool> {
+  claim result
+
+  var one = History { root: "", changed, modified: some_mtimes }, one_tree = copy tree
+  var other = History { root: "", changed, modified: other_mtimes }, other_tree = copy tree
+  one.merge(edit one_tree, :changed, now)
+  other.merge(edit other_tree, :changed, now)
+  proof_only(identical(one_tree, other_tree) and identical(one.changed, other.changed))
+}
+
 // Age is the only reason to forget. A folder that's missing may just be unmounted today.
 fn forget_old(edit seen: Seen, now: Hour) {
+  claim keeps(old seen, seen, now - 671) and keeps(seen, old seen, Int.min_value())
+
   for _, edit hours in seen { hours.retain(hour => now - hour < 24 * window_days) }
   seen.retain((_, hours) => not hours.is_empty())
 }
 
 // This is a union, so a change that several surveys saw still counts once.
 fn exchange(edit seen: Seen, edit tree: Tree) {
+  claim keeps(old seen, seen, Int.min_value())
+
   for id, key in folder_keys(tree) {
+    invariant keeps(old seen, seen, Int.min_value())
+
     if seen.get(key) is some(hours) {
-      for hour in hours { tree.note_change(id, hour) }
+      for at, hour in hours {
+        invariant every noted in hours[..at] {
+          id < tree.folders.size and tree.folders[id].changed.has(noted)
+        }
+
+        tree.note_change(id, hour)
+      }
     }
 
     if not tree.folders[id].changed.is_empty() { seen[key] = tree.folders[id].changed.sorted() }
