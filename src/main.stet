@@ -35,7 +35,21 @@ Options is cli.Cli {
 
 data ReserveOverLimit { limit: Watches }
 
+// Only the history is ever written.
+claim never uses files except [files.read, history.check, history.merge]
+
 fn terms_of(options: Options) -> Terms {
+  claim if succeeds {
+    result.reserve == options.reserve
+      and identical(result.scan_load, options.scan_load)
+      and result.max_parts == options.parts
+      and if options.limit is some(limit) {
+        result.limit == limit
+      } else {
+        any kernel.watch_limit() returned limit { result.limit == limit }
+      }
+  }
+
   limit = options.limit else kernel.watch_limit()
   if budget.spendable(limit, options.reserve) is none { fail ReserveOverLimit { limit } }
 
@@ -44,6 +58,14 @@ fn terms_of(options: Options) -> Terms {
 
 // Returns whether the survey was complete.
 fn run(options: Options) -> Bool {
+  claim before report(_, _, _, terms, _) {
+    last terms_of(_) returned asked and identical(terms, asked)
+  }
+
+  claim if succeeds {
+    any report(_, _, _, _, _) returned text { io.printed() == text.bytes }
+  }
+
   terms = terms_of(options)
   real_root = io.real_path(options.root.path())
   if options.history is some(file) { history.check(file.path(), real_root) }
