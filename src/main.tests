@@ -265,3 +265,88 @@ test "the largest values of the options are handled" with scenarios {
     expect run_command("site {options}").exit_code == 0
   })
 }
+
+// A folder of a generated tree. It changes once every `period` days, or never if that's 0.
+data Drawn { parent: u8, period: Period, phase: u8, is_imported: Bool, is_denied: Bool }
+
+type Period = Int where 0 <= it <= 12
+type DrawnTree = List<Drawn> where it.size <= 12
+type Few = Int where 0 <= it <= 12
+
+fn Drawn.changes_on(self, day: Int, import_start: Int) -> Bool {
+  (@period > 0 and (day + Int(@phase)) % @period == 0)
+    or (@is_imported and import_start <= day < import_start + 9)
+}
+
+// Returns the row of the longest listed path that leads to this one.
+fn row_of(path: Str, rows: [List<Text>]) -> Size {
+  var above = path
+  loop {
+    if rows.find_where(row => row[5] == above) is some(at) { return at }
+    above = match above.cut_last('/') {
+      (parent, some(_)) => parent
+      else => if above == "." { panic("the top isn't listed") } else { "." }
+    }
+  }
+}
+
+test "a printed plan agrees with a plain reading of the tree" (
+  drawn: DrawnTree,
+  import_start: Few,
+  limit: Few,
+  reserve: Few,
+  extra_parts: Few,
+) with scenarios {
+  // The top comes first, and never changes.
+  var paths: List<Text> = ["."], readable = [true] + drawn.map(_ => true)
+  for n, folder in drawn {
+    parent = Int(folder.parent) % (n + 1)
+    paths.push(if parent == 0 { "d{n}" } else { "{paths[parent]}/d{n}" })
+    readable[n + 1] = readable[parent] and not folder.is_denied
+  }
+
+  scenarios.run(main, autostart: false, files: [("site/file", "")], () => {
+    for path in paths[1..] { write_file("site/{path}/file", "") }
+    _ = tasks.sleep(1000h + 30m)
+    for day in 0..28 {
+      _ = tasks.sleep(24h)
+      for n, folder in drawn {
+        if folder.changes_on(day, import_start) { write_file("site/{paths[n + 1]}/{day}", "") }
+      }
+    }
+
+    main_host().edit_disk(disk => {
+      for n, folder in drawn {
+        if folder.is_denied { disk.denied.push("site/{paths[n + 1]}") }
+      }
+    })
+
+    budget = "--limit {limit + reserve} --reserve {reserve} --parts {1 + extra_parts}"
+    result = run_command("site {budget} --scan-load 0.0000001")
+    rows = rows_of(result.stdout)
+    expect result.exit_code == 0 and rows.size <= 1 + extra_parts
+
+    var watches = 0
+    for at, row in rows {
+      members = List
+        .filled_by(paths.size, id => id)
+        .filter(id => readable[id] and row_of(paths[id], rows) == at)
+      days = List
+        .filled_by(28, day => day)
+        .count(day => members.any(id => id > 0 and drawn[id - 1].changes_on(day, import_start)))
+      per_day = row[3].trim_prefix("<").to_float() else panic("it's a number")
+      expect members.size > 0 and row[1] == "{members.size}"
+      expect row[4] == if days <= 4 { "quiet" } else if days < 14 { "occasional" } else { "busy" }
+      expect if days < 14 { per_day <= 0.5 } else { per_day >= 0.5 }
+      if row[0] == "watch" { watches += members.size }
+    }
+
+    expect watches <= limit
+    expect result.stdout.contains("Watches: {watches} of {limit + reserve}, with {reserve} set")
+
+    // A plan that watched nothing would keep every rule above.
+    if limit >= readable.count(is_readable => is_readable) {
+      expect rows.all(row => row[0] == "watch")
+    }
+  })
+}

@@ -51,6 +51,26 @@ test "whichever call fails, no folder is lost in silence" {
   expect found.paths() == [".", "a", "a/b", "a/c", "d"] or not found.is_complete()
 }
 
+// The disk's calls don't let another task run, so this removes things from inside the walk.
+test "what's removed during the survey is no error, and all that stays is found" {
+  var walk = Walk { dates: :changed, tree: Tree.new(), timed_until: Clock.monotonic() }
+  var events_left = each(0..12)
+  file_trees.walk_in(io.Folder.open_to_read("site"), entry => {
+    if events_left == 0 {
+      io.remove("site/file")
+      io.remove_tree("site/a/b")
+    }
+
+    events_left -= 1
+    walk.visit(entry)
+    :enter
+  })
+
+  found = Survey { dates: :changed, tree: walk.tree, gaps: walk.gaps }
+  expect found.paths().filter(path => path != "a/b") == [".", "a", "a/c", "d"]
+  expect found.gaps.is_empty()
+}
+
 fn backdate(path: Path, age: Duration) {
   date = FileTime.of(Clock.now() - age)
   file_details.set_times(path, date, date)
