@@ -14,7 +14,7 @@ pub data Folder {
 }
 
 pub type Tree { pub readonly folders: List<Folder> }
-  claim @folders.size > 0
+  claim @folders.size > 0 and @folders[top].parent == top
   claim every id in 1..@folders.size { @folders[id].parent < id }
 
 pub fn Tree.new() -> Tree { Tree { folders: [Folder { name: "", parent: top }] } }
