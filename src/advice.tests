@@ -24,8 +24,14 @@ test "the delay falls with each raise, until there's none" (parents: List<u8>, l
     _ = tree.add(Folder { name: "", parent: Int(parent) % (n + 1), scan_micros: 900, changed })
   }
 
-  advice = advise(Estimate.of(tree, 0), terms(limit))
+  estimate = Estimate.of(tree, 0)
+  advice = advise(estimate, terms(limit))
   delays = [advice.delay] + advice.raises.map(raise => raise.delay)
   expect delays.reversed().is_sorted()
   expect delays.last() == 0s
+
+  // The administrator who does raise the limit gets what was promised, or can keep an earlier plan.
+  for at, raise in advice.raises {
+    expect raise.delay == min(delays[at], advise(estimate, terms(raise.limit)).delay)
+  }
 }

@@ -58,6 +58,7 @@ fn terms_of(options: Options) -> Terms {
 
 // Returns whether the survey was complete.
 fn run(options: Options) -> Bool {
+  claim before survey(_, _) { options.history is none or history.check returned _ }
   claim before report(_, _, _, terms, _) {
     last terms_of(_) returned asked and identical(terms, asked)
   }

@@ -57,6 +57,16 @@ test "an import isn't made busy by neighbors that are only busy together" {
   expect weighed(tree, weeks)[0] == (:occasional, 9.0)
 }
 
+test "watches go by what the rows count for, and not by their folders' shares" {
+  var tree = Tree.new()
+  for hour in 0..192 { tree.note_change(top, -hour) }
+  neighbors = List.filled_by(100, n => tree.grow([-192 - 24 * (n % 20)]))
+  wiki = tree.grow(List.filled_by(28, day => -24 * day))
+  proposal = Map.of(neighbors + [wiki], root => (root, false))
+  plan = Plan.of(Estimate.of(tree, 0), proposal, Supply { ..no_supply, watches: 1 }, 102)
+  expect plan.parts.filter(part => part.treatment == :watched).map(part => part.root) == [wiki]
+}
+
 test "a busy part counts for each of its days, though an import diluted its folders' shares" {
   var tree = Tree.new()
   for day in 9..14 { tree.note_change(top, -24 * day) }

@@ -1,4 +1,8 @@
 import codec
+import ./advice { advise }
+import ./budget { ScanLoad }
+import ./tree { Folder, Tree, top }
+import ./window { Hour }
 
 // Reads a path back from a table's last column, as someone who can't see its padding would.
 fn read_back(path: Str) -> List<u8> {
@@ -25,4 +29,39 @@ test "no character is lost or replaced in print" {
     char = Char.of(u32(code)) else continue
     expect read_back(system.decode_file_name("{char}")) == "{char}".bytes
   }
+}
+
+// The simulated disk lists every folder at once, so main's tests can't tell these times apart.
+test "the times are those of each row's folders, and of the whole tree" {
+  var tree = Tree.new()
+  tree.add_scan_time(top, 1_000_000)
+  _ = tree.add(Folder { name: "archive", parent: top, scan_micros: 20_000_000 })
+  hourly: List<Hour> = List.filled_by(672, hour => -hour)
+  _ = tree.add(Folder { name: "news", parent: top, scan_micros: 4_000_000, changed: hourly })
+
+  estimate = Estimate.of(tree, 0)
+  terms = Terms {
+    limit: 1,
+    reserve: :watches(0),
+    scan_load: ScanLoad { percent: 0.01 },
+    max_parts: 2,
+  }
+
+  expect report("site", estimate, [], terms, advise(estimate, terms)) == """
+    Surveyed 3 folders in site. A full scan takes 25 s.
+
+    Action             Folders  Scan  Changes/day  Pace   Branch
+    rescan every 24 h        2  21 s         <0.1  quiet  .
+    watch                    1   4 s           24  busy   news
+    Each folder belongs to the nearest listed branch at or above it.
+
+    Watches: 1 of 1, with 0 set aside for growth.
+    Rescans: 21 s a day, OVER the 8.6 s allowed, though none is more than daily.
+    Expected delay: 42.8 s until a change is noticed.
+
+    Raised limit  Expected delay    Gain
+               2          21.4 s  21.4 s
+               3             0 s  42.8 s
+
+    """
 }

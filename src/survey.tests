@@ -92,6 +92,16 @@ test "a change counts for the folder that it's in, once an hour" {
   expect survey("site").ages() == [[], [], [0, 5], [], [0]]
 }
 
+test "whichever call fails, no date is lost in silence" {
+  _ = tasks.sleep(1000h)
+  io.save("site/a/b/one", "")
+  _ = tasks.sleep(5h)
+  io.remove("site/a/b/file")
+  Fs.failing_calls = [each(0..60)]
+  found = survey("site") catch _ { return }
+  expect found.ages() == [[], [], [0, 5], [], []] or not found.is_complete()
+}
+
 test "a file's own date is only believed on request" {
   _ = tasks.sleep(1000h)
   backdate("site/d/file", 72h)
@@ -113,4 +123,12 @@ test "the walk enters other file systems, and knows the remote ones" {
   Fs.write_file("/proc/self/mountinfo", "36 25 0:{device} / /here/site/a rw - cifs //server/a rw\n")
   expect survey("site").tree.folders.map(folder => folder.is_remote)
     == [false, true, true, false, false]
+}
+
+test "whichever call fails, no remote folder passes for a local one" {
+  device = file_details.metadata("site", false)?.device else panic("it exists")
+  Fs.write_file("/proc/self/mountinfo", "36 25 0:{device} / /here rw - nfs4 server:/ rw\n")
+  Fs.failing_calls = [each(0..60)]
+  found = survey("site") catch _ { return }
+  expect found.tree.folders.all(folder => folder.is_remote)
 }
