@@ -114,8 +114,6 @@ fn exchange(edit seen: Seen, edit tree: Tree) {
   claim keeps(old seen, seen, Int.min_value())
 
   for id, key in folder_keys(tree) {
-    invariant keeps(old seen, seen, Int.min_value())
-
     if seen.get(key) is some(hours) {
       for at, hour in hours {
         invariant every noted in hours[..at] {

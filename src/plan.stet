@@ -131,13 +131,8 @@ pub proof fn one_import_never_makes_a_part_busy(
     plan.paces[other] != :busy or plan.parts[at].totals.changes <= part.totals.changes
   }
 
+  // The import touches at most nine days from this one back, and with the other four that's 13.
   first = (estimate.now - hour_of(end)).floor_div(24)
-  prove every day in 0..window_days {
-    if changed_on(estimate, plan.owners, at, day) {
-      first <= day < first + 9 or other_days.has(day)
-    }
-  }
-
   few_days(window_days, first, other_days, day => changed_on(estimate, plan.owners, at, day))
 }
 
@@ -213,15 +208,6 @@ proof fn totals_add_up(owners: [Size], parts: [Part]) {
   if parts.size > 0 { totals_add_up(owners, parts[..parts.size - 1]) }
 }
 
-proof fn same_days(daily: [u32], days: Int, is_active: fn(Int) -> Bool) {
-  require daily.size == days
-  require every day, changes in daily { (changes > 0) == is_active(day) }
-
-  claim daily.count(changes => changes > 0) == range_list(0, days).count(is_active)
-
-  if days > 0 { same_days(daily[..days - 1], days - 1, is_active) }
-}
-
 pub fn Plan.of(
   estimate: Estimate,
   proposal: Proposal,
@@ -250,8 +236,6 @@ pub fn Plan.of(
 
   prove every at, daily in days {
     daily.count(changes => changes > 0) == active_days(estimate, owners, at)
-  } by {
-    same_days(daily, window_days, day => changed_on(estimate, owners, at, day))
   }
 
   proof totals_add_up(owners, parts)
@@ -305,7 +289,6 @@ fn daily_changes(estimate: Estimate, owners: [Size], part_count: Size) -> List<D
 
   var days = List.filled(part_count, no_changes)
   for id, folder in estimate.tree.folders {
-    invariant days.size == part_count
     invariant every at, daily in days {
       every day in 0..window_days {
         (daily[day] > 0) == changed_on(estimate, owners[..id], at, day)

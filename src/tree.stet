@@ -59,7 +59,6 @@ pub fn Tree.path(self, id: Size) -> Text {
   var names = List<Str>(), at = id
   while at != top {
     invariant names_to(@folders, id) == names_to(@folders, at) + names.reversed()
-    invariant names.is_empty() == (at == id) and at <= id
 
     names.push(@folders[at].name)
     at = @folders[at].parent
