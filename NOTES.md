@@ -36,7 +36,10 @@
   as they were.
 - A date in the future is ignored. A folder's own date counts, so removals and renames do.
 - One unseen change is shared among all folders, so that none counts as never changing.
-- A part is left out if the plan's delay is at most 1% longer without it.
+- A busy row counts for at least one change on each day that it changed. No row counts for more than
+  its own capped days and that unseen change, so the rows needn't add up to the whole tree's changes.
+- A part is left out if the plan's delay is at most 1% longer without it. The search judges that by
+  the folders' shares, before each row is held to its own days.
 - Only the 10,000 largest, liveliest or slowest branches can begin a part, remote mounts first.
 - The raised limits are twice and four times the present one, and then the lowest with a watch for
   every folder that can have one. None is above that, or above what the kernel accepts.

@@ -35,7 +35,7 @@ Run it as the indexer's user. A plan looks like this:
 | `--reserve N` or `N%` | 10% | Room for growth, which is set aside from the limit. |
 | `--scan-load N%` | 5% | The share of the time that rescans may take. |
 | `--parts N` | 20 | The most parts in the plan. Thousands take minutes to plan. |
-| `--history FILE` | none | Remembers what each survey saw. A file's date only shows its last change, so survey daily with this to find the files that are rewritten all the time. |
+| `--history FILE` | none | Remembers what each survey saw. A file's date only shows its last change, so survey daily with this to find the files that are rewritten all the time. Each kind of `--dates` has its own record there. |
 | `--dates modified` | `changed` | Goes by mtime and not ctime. Use it if a restore or a backup tool has reset the ctimes. An import that brings its old dates along then looks like past work. |
 | `--watch-remote` | off | Allows watches on network and FUSE mounts, where they miss other machines' changes. |
 
@@ -53,20 +53,41 @@ judged by its own folders alone, without the rows below it. The expected delay i
 all changes: nothing in a watched part, and half the interval in a rescanned one.
 
 ## What's proved
-- Each folder that the survey found belongs to exactly one part: that of the nearest listed branch.
+The proofs start from the folders, dates and times that the survey and the history gave, and hold of
+the plan that's handed to the report, for the options that were read.
+- Each folder belongs to exactly one part: that of the nearest listed branch.
+- A part's count of folders and its scan time are those of its own folders.
+- The plan has no more parts than `--parts`.
 - The folders in watched parts never number more than the limit less the room for growth.
-- No folder that was marked as remote is watched.
-- The rescans fit in the time allowed, or else all of them are daily.
-- Whatever is added to a quiet branch's counts on nine days in a row, it isn't busy, and it counts
-  for at most 13 changes, where a busy one counts for at least 14. An import of up to eight days
-  touches no more than nine.
-- No raised limit has a longer delay than the plan's, or than the row before it.
+- No folder that's marked as remote is watched. `--watch-remote` removes the marks.
+- The rescans fit in the time allowed, or else all of them are daily and the verdict is OVER.
+- A part's pace comes from the days on which its own folders changed. If those are at most four,
+  apart from one import of up to eight days, it isn't busy. A part that isn't busy counts for at most
+  14 changes in the 28 days, and a busy one for at least 14. This is about the dates as they were
+  read, so old mtimes that `--dates modified` believes aren't part of the import.
+- The expected delay is worked out from that very plan. No raised limit has a longer delay than the
+  plan's, or than the row before it.
+- A row's cells say `watch` just if its part is watched, and give that part's count of folders, its
+  changes a day, its pace and the path of its branch.
+
+Of the history, and of files:
+- Merging a survey into the history, in memory, drops nothing that's less than 28 days old. A survey
+  by mtime adds nothing to the record of ctimes, and the record of mtimes has no effect on a survey by
+  ctime. NOTES.md has a caution about files from before the two were kept apart.
+- Only the history's code writes to the disk, and the history is checked before the survey starts.
 
 ## What's only tested
-- Finding every readable folder, timing it, reading its dates, and recognizing remote mounts.
-- Adding up a branch's daily counts from its folders' dates, and sharing them among those folders.
-- The history, also under crashes, power cuts and two surveys at once.
-- The expected delay, the printed text, and that the plan keeps to `--parts`.
+- Finding every readable folder, timing it, reading its dates, recognizing remote mounts, and reading
+  the kernel's limit.
+- Sharing a branch's capped changes among its folders. Those shares guide the search, and set a row's
+  changes within the bounds above. So that an import doesn't take a busy branch's watches is only
+  tested, and so is how little an import adds to a row that was already busy.
+- That a survey gets its folders' earlier changes from the history, and adds its own. Reading and
+  saving the file, also under crashes, power cuts and two surveys at once.
+- The formula for the expected delay, turning `--scan-load` into a time, which raised limits are
+  shown, and that each has the delay of a real plan.
+- Rounding numbers, escaping paths, and putting the cells and the other lines together. Whole printed
+  plans are checked against a plain model on generated trees, and against large real ones.
 - That the plan is a good one. The search is a heuristic. Of 200 small random trees it comes within
   1% of the best division on at least 150, and within 50% on at least 180. On the rest its delay can
   be several times the best.
