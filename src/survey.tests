@@ -71,6 +71,30 @@ test "what's removed during the survey is no error, and all that stays is found"
   expect found.gaps.is_empty()
 }
 
+// Other people, who add a file to each of these folders now and then while a survey runs. They act
+// when it reads the clock, which it does for each date.
+type Colleagues { folders: List<Text>, readings: Int = 0 }
+
+Colleagues is Clock {
+  fn now(edit self) -> Moment {
+    @readings += 1
+    if @readings % 25 == 0 {
+      for folder in @folders { Fs.write_file("site/{folder}/new{@readings}", "") }
+    }
+
+    Clock.now()
+  }
+
+  forward monotonic, monotonic_micros
+}
+
+test "a new file above a deep branch doesn't hide that branch's neighbors" {
+  Fs.write_file("site/a/b{"/deep".repeat(100)}/file", "")
+  found = with Clock = Colleagues { folders: ["a"] } { survey("site") }
+  expect found.paths().has("a/c") and found.tree.folders.size == 105
+  expect found.gaps.is_empty()
+}
+
 fn backdate(path: Path, age: Duration) {
   date = FileTime.of(Clock.now() - age)
   file_details.set_times(path, date, date)
