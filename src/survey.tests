@@ -95,6 +95,38 @@ test "a new file above a deep branch doesn't hide that branch's neighbors" {
   expect found.gaps.is_empty()
 }
 
+// A chain of folders, which starts from one that was drawn before it.
+data Chain { start: u16, length: ChainLength, ends_denied: Bool }
+
+type ChainLength = Int where 1 <= it <= 110
+type Chains = List<Chain> where it.size <= 4
+
+test "each readable folder is found once, at any depth and whatever is added meanwhile" (
+  chains: Chains,
+) {
+  var readable: List<Text> = [".", "a", "a/b", "a/c", "d"]
+  var denied = List<Text>(), forks = List<Text>()
+  for n, chain in chains {
+    var path = copy readable[1 + Int(chain.start) % (readable.size - 1)]
+    forks.push(path)
+    for _ in 0..chain.length {
+      path.add("/{n}")
+      readable.push(path)
+    }
+
+    Fs.write_file("site/{path}/file", "")
+    if chain.ends_denied {
+      Fs.denied.push("site/{path}")
+      denied.push(readable.pop() else panic("it was just added"))
+    }
+  }
+
+  found = with Clock = Colleagues { folders: forks } { survey("site") }
+  expect found.paths().sorted() == readable.sorted()
+  expect found.gaps.sorted_by(gap => gap.path[..])
+    == denied.sorted().map(path => Gap { path, reason: :denied })
+}
+
 fn backdate(path: Path, age: Duration) {
   date = FileTime.of(Clock.now() - age)
   file_details.set_times(path, date, date)
