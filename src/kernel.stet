@@ -3,6 +3,7 @@ import io
 import ./budget { Watches }
 
 pub data UnknownLimit { why: Text }
+pub data UnknownMounts { why: Text }
 
 // Returns how many inotify watches one user may have. In a container, the user namespace can have a
 // lower limit than the machine.
@@ -37,7 +38,11 @@ const remote_kinds = [
 
 // Whether the file system with this device number, as `stat` gives it, is of a remote kind.
 pub fn is_remote(device: Int) -> Bool {
-  mounts = io.read("/proc/self/mountinfo") catch io.Error { reason: :missing, .. } { return false }
+  mounts = io.read("/proc/self/mountinfo") catch e {
+    if e.reason == :missing { return false }
+    fail UnknownMounts { why: e.unquoted() }
+  }
+
   kind = kind_of(device, mounts.utf8_lossy()) else return false  // Btrfs subvolumes aren't listed.
   remote_kinds.has(kind.cut('.').0)  // A kind may have a subtype, as fuse.sshfs does.
 }

@@ -93,6 +93,7 @@ fn main() -> u8 {
     return complain(2, match e {
       io.Error(failure) => "{failure}"
       kernel.UnknownLimit(unknown) => "give --limit, as the kernel's is unknown: {unknown.why}"
+      kernel.UnknownMounts(unknown) => "can't tell which mounts are remote: {unknown.why}"
       history.Refusal(refusal) => "the --history file {refusal.message}"
       ReserveOverLimit(over) => "--reserve is more than the limit of {over.limit}"
     })

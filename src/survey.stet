@@ -1,7 +1,7 @@
 // Walks the real tree: counts its folders, times their listings and reads their files' dates. It
 // follows no link below the top, and opens no file.
 import file_details
-import file_trees { WalkEntry }
+import file_trees { WalkAction, WalkEntry }
 import io
 import system { FsError }
 import unix { Metadata }
@@ -21,32 +21,67 @@ pub data Survey { dates: Dates, tree: Tree, gaps: List<Gap> }
 // Whether the survey saw all that this user may see.
 pub fn Survey.is_complete(self) -> Bool { @gaps.all(gap => gap.reason == :denied) }
 
+// std's walk keeps about 64 levels open. It has to reopen those above, and drops the rest of any
+// that has changed meanwhile. So the tree is walked in stages that are shallower than that.
+const stage_depth = 48
+
+// A folder that begins a later stage. `path` leads to it from the top of the stage that found it.
+data Postponed { folder: Folder, path: Text }
+
+// The top of a stage that has been walked, and the folders below it that haven't.
+data Stage { id: Size, handle: io.Folder, postponed: List<Postponed> }
+
 type Walk {
   dates: Dates,
   tree: Tree,
   gaps: List<Gap> = [],
-  open: List<Size> = [top],  // the folders from the top down to the one that's being listed
-  is_opening: Bool = false,  // whether the last event was the finding of a folder
+  open: List<Size> = [top],  // the folders from the stage's top to the one that's being listed
+  is_opening: Bool = false,  // whether the last event was the entering of a folder
+  postponed: List<Postponed> = [],
   remote_devices: Map<Int, Bool> = Map(),
   timed_until: MonotonicTime,
 }
 
 pub fn survey(root: Path, dates: Dates = :changed) -> Survey {
   var walk = Walk { dates, tree: Tree.new(), timed_until: Clock.monotonic() }
-  folder = io.Folder.open_to_read(root)
-  walk.note_folder(file_details.metadata_of(folder))
-  file_trees.walk_in(folder, entry => {
-    walk.visit(entry)
-    :enter
-  })
+  var stages: List<Stage> = [walk.stage(top, io.Folder.open_to_read(root))]
+  while not stages.is_empty() {
+    var above = stages.remove(stages.size - 1)
+    next = above.postponed.pop() else continue
+    below = walk.resume(above, next)
 
-  walk.charge_time()
+    // A finished stage is closed at once, so a chain of any length needs few open folders.
+    if not above.postponed.is_empty() { stages.push(above) }
+    if take below is some(stage) { stages.push(stage) }
+  }
+
   Survey { dates, tree: take walk.tree, gaps: take walk.gaps }
 }
 
-fn Walk.visit(edit self, entry: WalkEntry) {
+fn Walk.stage(edit self, id: Size, take handle: io.Folder) -> Stage {
+  @open = [id]
+  @timed_until = Clock.monotonic()
+  @note_folder(file_details.metadata_of(handle))
+  file_trees.walk_in(handle, entry => @visit(entry))
+  @charge_time()
+  Stage { id, handle, postponed: replace(edit @postponed, []) }
+}
+
+// A folder that opens has been found readable, and stays in the tree even if it can't be entered.
+fn Walk.resume(edit self, above: Stage, next: Postponed) -> Stage? {
+  {
+    handle = above.handle.subfolder(next.path)
+    @stage(@tree.add(next.folder), handle)
+  } catch io.Error(failure) {
+    @note_gap(above.id, next.path, failure.reason)
+    none
+  }
+}
+
+fn Walk.visit(edit self, entry: WalkEntry) -> WalkAction {
+  is_too_deep = entry.depth == stage_depth and entry.event is :found(:folder)
   match entry.event {
-    :found(:folder) => @enter(entry)
+    :found(:folder) => if is_too_deep { @postpone(entry) } else { @enter(entry) }
     :found(_) => @examine(entry)
     :leaving(_) => @return_to_parent(entry)
     :failed(reason) => {
@@ -56,25 +91,37 @@ fn Walk.visit(edit self, entry: WalkEntry) {
         and system.decode_file_name(entry.name) == @tree.folders[@current()].name
       @return_to_parent(entry)
       if is_unlisted { @tree.remove_last() }
-      @note_gap(entry, reason)
+      @note_gap(@open[0], path_of(entry), reason)
     }
   }
 
-  @is_opening = entry.event is :found(:folder)
+  @is_opening = entry.event is :found(:folder) and not is_too_deep
+  if is_too_deep { :skip } else { :enter }
 }
 
 fn Walk.current(self) -> Size { @open[@open.size - 1] }
 
 fn Walk.enter(edit self, entry: WalkEntry) {
   @return_to_parent(entry)
-  @open.push(@tree.add(Folder {
+  @open.push(@tree.add(@subfolder(entry)))
+  if @read_metadata(entry) is some(metadata) { @note_folder(metadata) }
+}
+
+fn Walk.postpone(edit self, entry: WalkEntry) {
+  @return_to_parent(entry)
+  @postponed.push(Postponed { folder: @subfolder(entry), path: path_of(entry) })
+}
+
+fn Walk.subfolder(self, entry: WalkEntry) -> Folder {
+  Folder {
     name: system.decode_file_name(entry.name),
     parent: @current(),
     is_remote: @tree.folders[@current()].is_remote,
-  }))
-
-  if @read_metadata(entry) is some(metadata) { @note_folder(metadata) }
+  }
 }
+
+// The path from the top of the stage.
+fn path_of(entry: WalkEntry) -> Text { system.decode_file_name(entry.relative_path) }
 
 // A rescan has to look at each file as this does, so the time counts as part of the listing.
 fn Walk.examine(edit self, entry: WalkEntry) {
@@ -84,7 +131,7 @@ fn Walk.examine(edit self, entry: WalkEntry) {
 
 fn Walk.read_metadata(edit self, entry: WalkEntry) -> Metadata? {
   file_trees.metadata_of(entry) catch e {
-    @note_gap(entry, e.reason)
+    @note_gap(@open[0], path_of(entry), e.reason)
     none
   }
 }
@@ -127,8 +174,9 @@ fn Walk.charge_time(edit self) {
   @timed_until = now
 }
 
-fn Walk.note_gap(edit self, entry: WalkEntry, reason: FsError) {
+fn Walk.note_gap(edit self, stage_top: Size, below: Str, reason: FsError) {
   if reason == :missing { return }  // It was removed during the survey, so it needs no cover.
 
-  @gaps.push(Gap { path: system.decode_file_name(entry.relative_path), reason })
+  path = if stage_top == top { copy below } else { "{@tree.path(stage_top)}/{below}" }
+  @gaps.push(Gap { path, reason })
 }

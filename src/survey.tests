@@ -63,7 +63,6 @@ test "what's removed during the survey is no error, and all that stays is found"
 
     events_left -= 1
     walk.visit(entry)
-    :enter
   })
 
   found = Survey { dates: :changed, tree: walk.tree, gaps: walk.gaps }
@@ -125,6 +124,40 @@ test "each readable folder is found once, at any depth and whatever is added mea
   expect found.paths().sorted() == readable.sorted()
   expect found.gaps.sorted_by(gap => gap.path[..])
     == denied.sorted().map(path => Gap { path, reason: :denied })
+}
+
+// The folder that holds the tops of a second stage.
+const seam = "d" + "/d".repeat(stage_depth - 2)
+
+test "the top of a stage has its dates, and is left out only if it can't be listed" {
+  _ = tasks.sleep(1000h)
+  for name in ["dated", "denied", "sealed"] { Fs.write_file("site/{seam}/{name}/below/file", "") }
+  _ = tasks.sleep(5h)
+  Fs.write_file("site/{seam}/dated/file", "")
+  deep = io.Folder.open_to_edit("site").subfolder(seam)
+  file_details.set_metadata(deep, "denied", mode: each(0, 0o300))
+  file_details.set_metadata(deep, "sealed", mode: 0o400)
+
+  found = survey("site")
+  var ages = List<(Text, List<Int>)>()
+  for id, path in found.paths() {
+    if path.strip_prefix("{seam}/") is some(below) { ages.push((copy below, found.ages()[id])) }
+  }
+
+  expect ages.sorted() == [("dated", [0]), ("dated/below", [5]), ("sealed", [0])]
+  expect found.gaps.map(gap => gap.path).sorted() == ["{seam}/denied", "{seam}/sealed"]
+}
+
+test "whichever call fails, a later stage loses no folder in silence, and makes none up" {
+  for name in ["one", "two"] { Fs.write_file("site/{seam}/{name}/below/file", "") }
+  Fs.mount("site/{seam}/two/below")
+  all = survey("site").paths()
+  Fs.failing_calls = [each(0..400)]
+  found = survey("site") catch _ { return }
+  expect found.paths().all(path => all.has(path))
+  expect all.all(path => {
+    found.paths().has(path) or found.gaps.any(gap => path.starts_with(gap.path))
+  })
 }
 
 fn backdate(path: Path, age: Duration) {
