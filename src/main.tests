@@ -124,6 +124,29 @@ test "a history doesn't carry an import's old dates into a survey by ctime" with
   })
 }
 
+test "a folder that's moved in with weeks of ctimes doesn't make its new branch busy"
+    with scenarios {
+  with_site(() => {
+    _ = tasks.sleep(1000h)
+    for day in 0..28 {
+      write_file("staging/batch/{day}.txt", "")
+      _ = tasks.sleep(24h)
+    }
+
+    expect rows_of(run_command("site --history seen").stdout)[0][4] == "quiet"
+    main_host().edit_disk(disk => {
+      with Fs, Disk, FileInfo, FileControl = edit disk {
+        expect Fs.rename(:path("staging/batch"), :path("site/archive/batch")) is :done
+      }
+    })
+
+    for _ in 0..3 {
+      _ = tasks.sleep(24h)
+      expect rows_of(run_command("site --history seen").stdout)[0][3..] == ["0.1", "quiet", "."]
+    }
+  })
+}
+
 test "two surveys at once leave the history as one after the other would" with scenarios {
   with_site(() => {
     // The two go by different dates of this file, so each has a change that the other could lose.
