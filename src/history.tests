@@ -1,6 +1,7 @@
 import codec
 import file_details
 import system { FakeDisk }
+import ./activity { add_hours, no_changes, pace }
 import ./tree { Folder }
 
 with Fs, Disk, FileInfo, FileControl = FakeDisk.new()
@@ -25,6 +26,33 @@ test "a folder keeps its history while it's missing, but nothing outlasts the wi
   expect merged([("a", [])], 673) == [[2]]
   _ = merged([], 674)
   expect io.read("history") == bytes.encode(History { root: "/site" })
+}
+
+// The hours until the next survey, and how long before it someone worked.
+data Wait { hours: UpToAWeek, worked: List<u8> }
+
+type UpToAWeek = Int where 1 <= it <= 168
+type Waits = List<Wait> where 1 <= it.size <= 12
+
+test "surveyed at least weekly, all work counts, and no import is busy whatever its ctimes" (
+  waits: Waits,
+  arrival: u8,
+) {
+  var now: Hour = 0, worked: List<Hour> = [-600, -30], imported = List<Hour>()
+  _ = merged([("work", worked), ("archive", [])], now)
+  for at, wait in waits {
+    now += wait.hours
+    for before in wait.worked { worked.push_unique(now - Int(before) % (wait.hours + 1)) }
+    if at == Int(arrival) % waits.size { imported = List.filled_by(672, age => now - age) }
+
+    // A survey only reads the dates that are in its window.
+    recent = worked.filter(hour => now - hour < 672)
+    known = merged([("work", recent), ("archive", imported.filter(hour => now - hour < 672))], now)
+    var daily = no_changes
+    add_hours(edit daily, known[1], now)
+    expect known[0] == recent.sorted()
+    expect daily.count(changes => changes > 0) <= 9 and pace(daily) != :busy
+  }
 }
 
 test "each kind of date has its own history, and both are forgotten in time" {
