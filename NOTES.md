@@ -47,5 +47,8 @@
   read as one, is refused before the survey starts, and left as it is. An empty file is a new history.
 - The history knows a folder by its path, so a renamed one starts afresh. It forgets after 28 days.
   An incomplete survey still adds what it saw. Each kind of date has its own record in the file.
+- With a history, a survey ignores the ctimes that the last complete survey should have seen and
+  didn't: those from more than a day before it started. So a branch that's newly moved in, mounted or
+  made readable starts afresh too.
 - At most five unreadable paths are named, errors first. In a printed path, a backslash, a control
   character, a byte that isn't UTF-8 or a space at either end is written as `\xNN`.

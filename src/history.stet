@@ -3,7 +3,7 @@
 import bytes { Bytes }
 import io
 import siphash { siphash13 }
-import ./survey { Dates, Survey }
+import ./survey { Survey }
 import ./tree { Tree, top }
 import ./window { Hour, window_days }
 
@@ -19,9 +19,13 @@ data History {
   root: Text,  // the real path of the tree's top
   changed: Seen = Map(),
   modified: Seen = Map(),
+  surveyed: Hour? = none,  // when the last complete survey by `changed` started
 }
 
 History is Bytes { is_saved = true }
+
+// How far a file server's clock may be behind this machine's.
+const slack_hours = 24
 
 pub table Refusal | message: Str {
   damaged         | "isn't a history file, or is damaged"
@@ -42,7 +46,7 @@ pub fn check(file: Path, root: Str) {
 pub fn merge(file: Path, root: Str, edit found: Survey, now: Hour) {
   io.update(file, saved => {
     var history = decode(saved, root)
-    history.merge(edit found.tree, found.dates, now)
+    history.merge(edit found, now)
     bytes.encode(history)
   })
 }
@@ -69,36 +73,50 @@ spec fn keeps(before: Seen, after: Seen, since: Int) -> Bool {
   }
 }
 
-fn History.merge(edit self, edit tree: Tree, dates: Dates, now: Hour) {
+fn History.merge(edit self, edit found: Survey, now: Hour) {
   // Nothing that's less than 28 days old is lost.
   claim keeps(old @changed, @changed, now - 671) and keeps(old @modified, @modified, now - 671)
 
   // No mtime is saved as a ctime.
-  claim if dates == :modified { keeps(@changed, old @changed, Int.min_value()) }
+  claim if old found.dates == :modified { keeps(@changed, old @changed, Int.min_value()) }
 
   forget_old(edit @changed, now)
   forget_old(edit @modified, now)
-  match dates {
-    :changed => exchange(edit @changed, edit tree)
-    :modified => exchange(edit @modified, edit tree)
+  match found.dates {
+    :changed => {
+      @drop_imported(edit found, now)
+      exchange(edit @changed, edit found.tree)
+    }
+    :modified => exchange(edit @modified, edit found.tree)
   }
 }
 
 // Only for the proof: a survey by ctime comes out the same whatever mtimes the history holds.
 pub fn ctimes_ignore_mtimes(
-  changed: Seen,
-  some_mtimes: Seen,
+  history: History,
   other_mtimes: Seen,
-  tree: Tree,
+  found: Survey,
   now: Hour,
 ) -> ProofOnly<Bool> {
+  require found.dates == :changed
   claim result
 
-  var one = History { root: "", changed, modified: some_mtimes }, one_tree = copy tree
-  var other = History { root: "", changed, modified: other_mtimes }, other_tree = copy tree
-  one.merge(edit one_tree, :changed, now)
-  other.merge(edit other_tree, :changed, now)
-  proof_only(identical(one_tree, other_tree) and identical(one.changed, other.changed))
+  var one = copy history, one_found = copy found
+  var other = History { ..history, modified: other_mtimes }, other_found = copy found
+  one.merge(edit one_found, now)
+  other.merge(edit other_found, now)
+  proof_only(identical(one_found, other_found) and identical(one.changed, other.changed))
+}
+
+// A folder that's moved in keeps its files' ctimes, which can look like weeks of work. But the last
+// survey saw all that had happened here before it started, so earlier dates come from the history
+// alone. That won't do for mtimes, which a nightly mirror always delivers late.
+fn History.drop_imported(edit self, edit found: Survey, now: Hour) {
+  if @surveyed is some(hour) and hour <= now {  // It's only later if the clock was set back.
+    found.tree.drop_changes_before(hour - slack_hours)
+  }
+
+  if found.is_complete() { @surveyed = found.started }
 }
 
 // Age is the only reason to forget. A folder that's missing may just be unmounted today.

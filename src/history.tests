@@ -2,15 +2,21 @@ import codec
 import file_details
 import system { FakeDisk }
 import ./activity { add_hours, no_changes, pace }
+import ./survey { Dates, Gap }
 import ./tree { Folder }
 
 with Fs, Disk, FileInfo, FileControl = FakeDisk.new()
 
 // Merges a survey of these top-level folders, and returns what's then known of each.
-fn merged(folders: [(Str, List<Hour>)], now: Hour, dates: Dates = :changed) -> List<List<Hour>> {
+fn merged(
+  folders: [(Str, List<Hour>)],
+  now: Hour,
+  dates: Dates = :changed,
+  take gaps: List<Gap> = [],
+) -> List<List<Hour>> {
   var tree = Tree.new()
   for (name, changed) in folders { _ = tree.add(Folder { name, parent: top, changed }) }
-  var found = Survey { dates, tree, gaps: [] }
+  var found = Survey { dates, started: now, tree, gaps }
   merge("history", "/site", edit found, now)
   found.tree.folders[1..].map(folder => folder.changed.sorted())
 }
@@ -25,7 +31,7 @@ test "a folder keeps its history while it's missing, but nothing outlasts the wi
   _ = merged([], 20)
   expect merged([("a", [])], 673) == [[2]]
   _ = merged([], 674)
-  expect io.read("history") == bytes.encode(History { root: "/site" })
+  expect io.read("history") == bytes.encode(History { root: "/site", surveyed: 674 })
 }
 
 // The hours until the next survey, and how long before it someone worked.
@@ -55,13 +61,41 @@ test "surveyed at least weekly, all work counts, and no import is busy whatever 
   }
 }
 
+test "a ctime that the last survey missed is believed if it's at most a day older" {
+  _ = merged([], 500)
+  expect merged([("a", [475, 476, 501])], 510) == [[476, 501]]
+}
+
+test "a late mtime is believed, and a survey by mtime vouches for no ctime" {
+  _ = merged([], 500, :modified)
+  expect merged([("a", [100])], 510, each(Dates.all)) == [[100]]
+}
+
+test "what an error hid from one survey counts in the next" {
+  _ = merged([], 100)
+  _ = merged([], 500, gaps: [Gap { path: "a", reason: :other }])
+  expect merged([("a", [200])], 510) == [[200]]
+}
+
+test "what changes behind a long survey counts in the next" {
+  var found = Survey { dates: :changed, started: 400, tree: Tree.new(), gaps: [] }
+  merge("history", "/site", edit found, 500)
+  expect merged([("a", [401])], 510) == [[401]]
+}
+
+test "a survey from the future hides no change" {
+  _ = merged([], 5000)
+  expect merged([("a", [100])], 500) == [[100]]
+}
+
 test "each kind of date has its own history, and both are forgotten in time" {
   _ = merged([("a", [1])], 10, :changed)
   expect merged([("a", [2])], 10, :modified) == [[2]]
   expect merged([("a", [3])], 10, :changed) == [[1, 3]]
   expect merged([("a", [])], 10, :modified) == [[2]]
-  _ = merged([], 675, each(Dates.all))
-  expect io.read("history") == bytes.encode(History { root: "/site" })
+  (dates, surveyed) = each((Dates.changed, 675), (Dates.modified, 10))
+  _ = merged([], 675, dates)
+  expect io.read("history") == bytes.encode(History { root: "/site", surveyed })
 }
 
 test "a history from before the kinds were kept apart counts as of the default kind" {

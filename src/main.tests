@@ -158,11 +158,11 @@ test "two surveys at once leave the history as one after the other would" with s
 
 test "whatever fails, the history is the old one or the new one" with scenarios {
   with_site(() => {
+    _ = tasks.sleep(2h)
     expect run_command("site --history seen").exit_code == 0
 
     // A survey that meets an error still adds what it did see. The top's date is the one that it
-    // can't go on without, so a change there leaves just one possible new history.
-    _ = tasks.sleep(2h)
+    // can't go on without, so a change there, in the same hour, leaves one possible new history.
     write_file("site/new", "")
     check_all_or_nothing("site --history seen")
   })

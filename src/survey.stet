@@ -7,16 +7,17 @@ import system { FsError }
 import unix { Metadata }
 import ./kernel
 import ./tree { Folder, Tree, top }
-import ./window { day_of, hour_of }
+import ./window { Hour, day_of, hour_of }
 
 // Which of a file's dates says when it changed. An import can bring old `modified` dates with it,
-// which look like weeks of work, but only the kernel sets `changed` (ctime).
+// which look like weeks of work, but only the kernel sets `changed` (ctime). Only a folder that's
+// moved in brings those along, and the history sees to that.
 pub type Dates = changed | modified
 
 // Something that the survey couldn't read.
 pub data Gap { path: Text, reason: FsError }
 
-pub data Survey { dates: Dates, tree: Tree, gaps: List<Gap> }
+pub data Survey { dates: Dates, started: Hour, tree: Tree, gaps: List<Gap> }
 
 // Whether the survey saw all that this user may see.
 pub fn Survey.is_complete(self) -> Bool { @gaps.all(gap => gap.reason == :denied) }
@@ -43,6 +44,7 @@ type Walk {
 }
 
 pub fn survey(root: Path, dates: Dates = :changed) -> Survey {
+  started = hour_of(Clock.now())
   var walk = Walk { dates, tree: Tree.new(), timed_until: Clock.monotonic() }
   var stages: List<Stage> = [walk.stage(top, io.Folder.open_to_read(root))]
   while not stages.is_empty() {
@@ -55,7 +57,7 @@ pub fn survey(root: Path, dates: Dates = :changed) -> Survey {
     if take below is some(stage) { stages.push(stage) }
   }
 
-  Survey { dates, tree: take walk.tree, gaps: take walk.gaps }
+  Survey { dates, started, tree: take walk.tree, gaps: take walk.gaps }
 }
 
 fn Walk.stage(edit self, id: Size, take handle: io.Folder) -> Stage {

@@ -65,7 +65,7 @@ test "what's removed during the survey is no error, and all that stays is found"
     walk.visit(entry)
   })
 
-  found = Survey { dates: :changed, tree: walk.tree, gaps: walk.gaps }
+  found = Survey { dates: :changed, started: 0, tree: walk.tree, gaps: walk.gaps }
   expect found.paths().filter(path => path != "a/b") == [".", "a", "a/c", "d"]
   expect found.gaps.is_empty()
 }

@@ -43,6 +43,10 @@ pub fn Tree.treat_as_local(edit self) {
 
 pub fn Tree.note_change(edit self, id: Size, hour: Hour) { @folders[id].changed.push_unique(hour) }
 
+pub fn Tree.drop_changes_before(edit self, first: Int) {
+  for edit folder in @folders { folder.changed.retain(hour => hour >= first) }
+}
+
 // The names that lead from the top to a folder: those that lead to its parent, and then its own.
 pub spec fn names_to(folders: [Folder], id: Int) -> [[u8]] {
   decreases id
