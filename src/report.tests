@@ -1,6 +1,6 @@
 import codec
 import ./advice { advise }
-import ./budget { ScanLoad }
+import ./budget { ScanLoad, Watches }
 import ./tree { Folder, Tree, top }
 import ./window { Hour }
 
@@ -64,4 +64,31 @@ test "the times are those of each row's folders, and of the whole tree" {
                3             0 s  42.8 s
 
     """
+}
+
+// Returns the lines of a report's table of raised limits.
+fn raised_rows(estimate: Estimate, terms: Terms) -> List<Text> {
+  text = report("site", estimate, [], terms, advise(estimate, terms))
+  table_text = text.cut_text("Raised limit").1 else return []
+  table_text.lines()[1..].map(line => copy line.trim())
+}
+
+// The rescans may take 8.64 s a day.
+fn tight_terms(limit: Watches) -> Terms {
+  Terms { limit, reserve: :watches(0), scan_load: ScanLoad { percent: 0.01 }, max_parts: 20 }
+}
+
+test "a gain that takes more rescanning than is allowed says so" {
+  var tree = Tree.new()
+  _ = tree.add(Folder { name: "archive", parent: top, scan_micros: 20_000_000 })
+  hourly: List<Hour> = List.filled_by(672, hour => -hour)
+  for name in ["a", "b", "c", "d"] {
+    _ = tree.add(Folder { name, parent: top, scan_micros: 500_000, changed: hourly })
+  }
+
+  // With one watch or two the archive has one. With four they all go to the others.
+  estimate = Estimate.of(tree, 0)
+  terms = tight_terms(1)
+  expect report("site", estimate, [], terms, advise(estimate, terms)).contains(" a day, within ")
+  expect raised_rows(estimate, terms).map(line => line.contains("OVER")) == [false, true, false]
 }
