@@ -92,3 +92,31 @@ test "a gain that takes more rescanning than is allowed says so" {
   expect report("site", estimate, [], terms, advise(estimate, terms)).contains(" a day, within ")
   expect raised_rows(estimate, terms).map(line => line.contains("OVER")) == [false, true, false]
 }
+
+type Drawn = List<(u8, u8, u8)> where it.size <= 12
+
+test "each raised limit has the delay and the verdict of a plan that fits it" (
+  drawn: Drawn,
+  limit: u8,
+) {
+  var tree = Tree.new()
+  for n, (parent, slowness, changes) in drawn {
+    _ = tree.add(Folder {
+      name: "{n}",
+      parent: Int(parent) % (n + 1),
+      scan_micros: 100_000 << (slowness % 9),
+      changed: List.filled_by(Int(changes), at => -2 * at),
+    })
+  }
+
+  (estimate, terms) = (Estimate.of(tree, 0), tight_terms(Int(limit) % 5))
+  raises = advise(estimate, terms).raises
+  limits = [terms.limit] + raises.map(raise => raise.limit)
+  for at, line in raised_rows(estimate, terms) {
+    expect limits[..at + 2].any(lower => {
+      advice = advise(estimate, tight_terms(lower))
+      is_over = scan_micros_per_day(advice.plan.parts) > 8_640_000
+      advice.delay == raises[at].delay and is_over == line.contains("OVER")
+    })
+  }
+}
