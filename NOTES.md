@@ -42,7 +42,8 @@
   the folders' shares, before each row is held to its own days.
 - Only the 10,000 largest, liveliest or slowest branches can begin a part, remote mounts first.
 - The raised limits are twice and four times the present one, and then the lowest with a watch for
-  every folder that can have one. None is above that, or above what the kernel accepts.
+  every folder that can have one. None is above that, or above what the kernel accepts. A row says
+  OVER if its delay comes from a plan whose rescans take more than the time allowed.
 - A history belongs to one top folder, by its real path. Another folder's, or a file that can't be
   read as one, is refused before the survey starts, and left as it is. An empty file is a new history.
 - The history knows a folder by its path, so a renamed one starts afresh. It forgets after 28 days.

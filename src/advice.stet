@@ -1,7 +1,7 @@
 // The plan for the present limit, and what higher limits would gain.
 import ./budget { Reserve, ScanLoad, Watches, least_limit, leaves_room, spendable }
 import ./outline { Branch, outline }
-import ./parts { Supply, is_affordable, watched_folders }
+import ./parts { Supply, is_affordable, scan_micros_per_day, watched_folders }
 import ./plan { Estimate, PartCount, Plan }
 import ./search { propose }
 
@@ -16,8 +16,15 @@ pub fn Terms.supply(self) -> Supply {
   }
 }
 
-// The expected delay at a higher limit.
-pub data Raise { limit: Watches, delay: Duration }
+// What a limit would give. `is_over` says that its rescans take longer than is allowed.
+pub data Raise { limit: Watches, delay: Duration, is_over: Bool }
+
+fn Raise.of(plan: Plan, terms: Terms) -> Raise {
+  claim result.limit == terms.limit and result.delay == plan.delay()
+
+  is_over = scan_micros_per_day(plan.parts) > terms.scan_load.micros_per_day()
+  Raise { limit: terms.limit, delay: plan.delay(), is_over }
+}
 
 pub data Advice { plan: Plan, delay: Duration, raises: List<Raise> }
 
@@ -43,16 +50,19 @@ pub fn advise(estimate: Estimate, terms: Terms) -> Advice {
   plan = plan_for(estimate, branches, terms)
   delay = plan.delay()
 
-  var raises = List<Raise>(), least_delay = delay
+  var raises = List<Raise>(), best = Raise.of(plan, terms)
   for limit in higher_limits(terms, estimate.tree.folders.count(folder => not folder.is_remote)) {
-    invariant least_delay <= delay
+    invariant best.delay <= delay
     invariant every raise in raises {
-      raise.limit > terms.limit and least_delay <= raise.delay <= delay
+      raise.limit > terms.limit and best.delay <= raise.delay <= delay
     }
 
+    raised = Terms { ..terms, limit }
+    found = Raise.of(plan_for(estimate, branches, raised), raised)
+
     // A plan for a lower limit fits this one too, so it stands if the search finds none as good.
-    least_delay = min(least_delay, plan_for(estimate, branches, Terms { ..terms, limit }).delay())
-    raises.push(Raise { limit, delay: least_delay })
+    best = if found.delay <= best.delay { found } else { Raise { ..best, limit } }
+    raises.push(best)
   }
 
   Advice { plan, delay, raises }

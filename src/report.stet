@@ -114,7 +114,13 @@ fn raises_text(advice: Advice) -> Text {
   var rows: List<List<Text>> = [["Raised limit", "Expected delay", "Gain"]]
   for raise in advice.raises {
     gain = advice.delay - raise.delay
-    rows.push([raise.limit.with_commas(), duration_text(raise.delay), duration_text(gain)])
+    var cells: List<Text> = [
+      raise.limit.with_commas(),
+      duration_text(raise.delay),
+      duration_text(gain),
+    ]
+    if raise.is_over { cells.push("with rescans OVER the time allowed") }
+    rows.push(cells)
   }
 
   unicode.format_table(rows, [:right, :right, :right])

@@ -60,7 +60,7 @@ test "the times are those of each row's folders, and of the whole tree" {
     Expected delay: 42.8 s until a change is noticed.
 
     Raised limit  Expected delay    Gain
-               2          21.4 s  21.4 s
+               2          21.4 s  21.4 s  with rescans OVER the time allowed
                3             0 s  42.8 s
 
     """
