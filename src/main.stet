@@ -11,6 +11,7 @@ import ./kernel
 import ./plan { Estimate, PartCount }
 import ./report { report }
 import ./survey { Dates, survey }
+import ./tree { Tree }
 import ./window { hour_of }
 
 // Plans which branches of a tree to watch, and how often to rescan the rest.
@@ -59,6 +60,7 @@ fn terms_of(options: Options) -> Terms {
 // Returns whether the survey was complete.
 fn run(options: Options) -> Bool {
   claim before survey(_, _) { options.history is none or history.check returned _ }
+  claim if not options.watch_remote { Tree.treat_as_local never called }
   claim before report(_, _, _, terms, _) {
     last terms_of(_) returned asked and identical(terms, asked)
   }

@@ -10,6 +10,8 @@ pub type Estimate { pub readonly tree: Tree, pub readonly now: Hour, changes: Li
   claim @changes.size == @tree.folders.size
 
 pub fn Estimate.of(take tree: Tree, now: Hour) -> Estimate {
+  claim identical(result.tree, tree) and result.now == now
+
   // A folder that hasn't changed lately still might, so the folders share one change that's unseen.
   unseen = 1.0 / F64(tree.folders.size)
   changes = changes_by_folder(tree, now).map(seen => seen + unseen)
