@@ -5,6 +5,15 @@
   work. Here a branch is *busy* once it has changed on 14 of the last 28 days, and *quiet* if on 4
   or fewer, so an import may last 8 days. The price is that a new, lively branch counts for one
   change a day during its first two weeks.
+- **Is a folder that's moved an import, or the same work under a new name?** It keeps its files'
+  ctimes either way. With a history it counts as an import, so a busy branch that's renamed takes two
+  weeks to be busy again. With no history, or none from the last week, a survey can't see the move,
+  and an archive that's given a lately busy folder can count as busy. That breaks rule 3. The only
+  cure is to call nothing busy until a history shows it.
+- **May an import take a busy branch's watches?** It can, if it lasts days and reaches several quiet
+  branches in a lively tree. None counts as busy, but each gets a change a day, so five that an import
+  touched for eight days outweigh one that changes daily. Counting less for a branch that isn't busy
+  would stop that, and would slow the notice of real occasional work.
 - **May `--dates modified` be offered at all?** By mtimes, an import that brings weeks of old dates
   looks just like weeks of work, so a survey that's asked to believe them can break rule 3. It's
   kept for trees whose ctimes have been reset. What it sees never reaches a survey by ctime.
@@ -16,6 +25,11 @@
   none. The administrator allows for them with `--limit` or `--reserve`.
 - **How much rescanning is acceptable?** The spec gives no cost for it, and with none every interval
   would be the shortest. Rescans get 5% of the time, unless `--scan-load` says otherwise.
+- **Should the allowance come before the delay?** The search wants the shortest delay, and may print
+  a plan that's OVER where a much slower one fits, by watching a busy folder and not a slow archive.
+  The alternative is to choose a plan that fits whenever one is found.
+- **Should a history inside the tree be refused, or its changes ignored?** Saving it is a change like
+  any other, so two weeks of daily surveys make its folder busy. It's allowed, and README.md warns.
 
 ## Rules that must always hold
 1. Every readable folder is covered by exactly one part of the plan.
@@ -28,6 +42,8 @@
 ## Other rules
 - Links below the top aren't followed. Mounts are entered, and a folder that's mounted twice counts twice.
 - A folder is readable if it can be listed. One that can't takes no watch and is in no part's count.
+- A survey isn't a snapshot. A folder that's removed or renamed before it's reached is left out in
+  silence, and one that's replaced just as it's opened is named as an error.
 - A percentage that's set aside is rounded up. A reserve that's more than the limit is refused.
 - If a user namespace has a lower limit than the machine, that one applies.
 - Intervals are 1, 2, 5, 15 or 30 minutes, or 1, 2, 6, 12 or 24 hours. If daily rescans take more

@@ -35,7 +35,7 @@ Run it as the indexer's user. A plan looks like this:
 | `--reserve N` or `N%` | 10% | Room for growth, which is set aside from the limit. |
 | `--scan-load N%` | 5% | The share of the time that rescans may take. |
 | `--parts N` | 20 | The most parts in the plan. Thousands take minutes to plan. |
-| `--history FILE` | none | Remembers what each survey saw. A file's date only shows its last change, so survey daily with this to find the files that are rewritten all the time. Each kind of `--dates` has its own record there. |
+| `--history FILE` | none | Remembers what each survey saw. A file's date only shows its last change, so survey daily with this to find the files that are rewritten all the time. Each kind of `--dates` has its own record there. Keep it outside the tree, or saving it counts as a change. |
 | `--dates modified` | `changed` | Goes by mtime and not ctime. Use it if a restore or a backup tool has reset the ctimes. An import that brings its old dates along then looks like past work. |
 | `--watch-remote` | off | Allows watches on network and FUSE mounts, where they miss other machines' changes. |
 
@@ -52,6 +52,9 @@ above it is judged, so an import can't hide behind a busy neighbor. Each row of 
 judged by its own folders alone, without the rows below it. The expected delay is the average over
 all changes: nothing in a watched part, and half the interval in a rescanned one.
 
+A folder that's moved into the tree keeps its files' dates, which can look like weeks of work. To
+have it count as an import, survey at least weekly with `--history`.
+
 ## What's proved
 The proofs start from the folders, dates and times that the survey and the history gave, and hold of
 the plan that's handed to the report, for the options that were read.
@@ -59,38 +62,41 @@ the plan that's handed to the report, for the options that were read.
 - A part's count of folders and its scan time are those of its own folders.
 - The plan has no more parts than `--parts`.
 - The folders in watched parts never number more than the limit less the room for growth.
-- No folder that's marked as remote is watched. `--watch-remote` removes the marks.
+- No folder that's marked as remote is watched. Only `--watch-remote` removes the marks.
 - The rescans fit in the time allowed, or else all of them are daily and the verdict is OVER.
 - A part's pace comes from the days on which its own folders changed. If those are at most four,
   apart from one import of up to eight days, it isn't busy. A part that isn't busy counts for at most
   14 changes in the 28 days, and a busy one for at least 14. This is about the dates as they were
-  read, so old mtimes that `--dates modified` believes aren't part of the import.
+  read, so old dates that came with an import, and were believed, aren't part of it.
 - The expected delay is worked out from that very plan. No raised limit has a longer delay than the
   plan's, or than the row before it.
 - A row's cells say `watch` just if its part is watched, and give that part's count of folders, its
   changes a day, its pace and the path of its branch.
 
 Of the history, and of files:
-- Merging a survey into the history, in memory, drops nothing that's less than 28 days old. A survey
-  by mtime adds nothing to the record of ctimes, and the record of mtimes has no effect on a survey by
-  ctime. NOTES.md has a caution about files from before the two were kept apart.
+- Merging a survey into the history, in memory, drops no saved change that's less than 28 days old. A
+  survey by mtime adds nothing to the record of ctimes, and the record of mtimes has no effect on a
+  survey by ctime. NOTES.md has a caution about files from before the two were kept apart.
 - Only the history's code writes to the disk, and the history is checked before the survey starts.
 
 ## What's only tested
 - Finding every readable folder, timing it, reading its dates, recognizing remote mounts, and reading
   the kernel's limit.
 - Sharing a branch's capped changes among its folders. Those shares guide the search, and set a row's
-  changes within the bounds above. So that an import doesn't take a busy branch's watches is only
-  tested, and so is how little an import adds to a row that was already busy.
-- That a survey gets its folders' earlier changes from the history, and adds its own. Reading and
-  saving the file, also under crashes, power cuts and two surveys at once.
+  changes within the bounds above. It's tested that an import into one quiet branch doesn't take a
+  busy one's watches, and adds little to a row that was already busy. A long import into several quiet
+  branches can take them.
+- That a survey gets its folders' earlier changes from the history, adds its own, and ignores the old
+  ctimes of a folder that was moved in. Reading and saving the file, also under crashes, power cuts
+  and two surveys at once.
 - The formula for the expected delay, turning `--scan-load` into a time, which raised limits are
-  shown, and that each has the delay of a real plan.
-- Rounding numbers, escaping paths, and putting the cells and the other lines together. Whole printed
-  plans are checked against a plain model on generated trees, and against large real ones.
+  shown, and that each has the delay of a real plan, with OVER if that plan's rescans don't fit.
+- Rounding numbers, wording intervals and times, escaping paths, and putting the cells and the other
+  lines together. Whole printed plans are checked against a plain model on generated trees, and
+  against large real ones.
 - That the plan is a good one. The search is a heuristic. Of 200 small random trees it comes within
   1% of the best division on at least 150, and within 50% on at least 180. On the rest its delay can
-  be several times the best.
+  be many times the best: 81 times, in the worst of 1,500 others.
 
 The limits in package.stet are enforced as it runs: it can write only the history, and read only
 that, the tree and three files in /proc.
