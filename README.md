@@ -62,7 +62,8 @@ the plan that's handed to the report, for the options that were read.
 - A part's count of folders and its scan time are those of its own folders.
 - The plan has no more parts than `--parts`.
 - The folders in watched parts never number more than the limit less the room for growth.
-- No folder that's marked as remote is watched. Only `--watch-remote` removes the marks.
+- No folder that's marked as remote is watched. The step that clears the marks runs only with
+  `--watch-remote`.
 - The rescans fit in the time allowed, or else all of them are daily and the verdict is OVER.
 - A part's pace comes from the days on which its own folders changed. If those are at most four,
   apart from one import of up to eight days, it isn't busy. A part that isn't busy counts for at most
@@ -81,7 +82,7 @@ Of the history, and of files:
 
 ## What's only tested
 - Finding every readable folder, timing it, reading its dates, recognizing remote mounts, and reading
-  the kernel's limit.
+  the kernel's limit. Handing all that to the planner unchanged.
 - Sharing a branch's capped changes among its folders. Those shares guide the search, and set a row's
   changes within the bounds above. It's tested that an import into one quiet branch doesn't take a
   busy one's watches, and adds little to a row that was already busy. A long import into several quiet
