@@ -1,6 +1,7 @@
 import codec
 import ./advice { advise }
 import ./budget { ScanLoad, Watches }
+import ./rulebook { Rulebook }
 import ./tree { Folder, Tree, top }
 import ./window { Hour }
 
@@ -22,6 +23,19 @@ fn read_back(path: Str) -> List<u8> {
 
 test "a printed path gives back the path's bytes" (bytes: List<u8>) {
   expect read_back(system.decode_file_name(bytes)) == bytes
+}
+
+test "a printed path names its folder in a rule" (drawn: List<u8>, end: Char) {
+  bytes = concat([drawn.filter(byte => byte != '/'), each("", " ", "\u{a0}", `\x20`, "{end}")])
+  name = system.decode_file_name(bytes)
+  if name is "" | "." | ".." or name.has('/') { return }  // No folder has such a name.
+
+  var tree = Tree.new()
+  outer = tree.add(Folder { name, parent: top })
+  inner = tree.add(Folder { name, parent: outer })
+  rules = "watch {path_text(tree.path(outer))}\nauto {path_text(tree.path(inner))}\n"
+  expect Rulebook.parse(rules).mark(edit tree).is_empty()
+  expect tree.folders.map(folder => folder.rule) == [none, :watch, :auto]
 }
 
 test "no character is lost or replaced in print" {

@@ -1,5 +1,6 @@
 // What a survey learns about a tree, as a flat list in which a parent comes before its children.
 // A folder's position in that list is its id. Nothing here recurses, so any depth will do.
+import ./rule { Rule }
 import ./window { Hour }
 
 // The id of the folder that the survey starts from.
@@ -11,6 +12,7 @@ pub data Folder {
   is_remote: Bool = false,   // whether a watch on it would miss changes
   scan_micros: Size = 0,     // how long it took to list, without its subfolders
   changed: List<Hour> = [],  // the hours in which it or a file directly in it changed, once each
+  rule: Rule? = none,        // the administrator's rule for this very path
 }
 
 pub type Tree { pub readonly folders: List<Folder> }
@@ -36,6 +38,8 @@ pub fn Tree.remove_last(edit self) {
 pub fn Tree.add_scan_time(edit self, id: Size, micros: Size) { @folders[id].scan_micros += micros }
 
 pub fn Tree.set_remote(edit self, id: Size, is_remote: Bool) { @folders[id].is_remote = is_remote }
+
+pub fn Tree.set_rule(edit self, id: Size, rule: Rule) { @folders[id].rule = rule }
 
 pub fn Tree.treat_as_local(edit self) {
   for edit folder in @folders { folder.is_remote = false }

@@ -1,0 +1,16 @@
+// What the administrator may ask for a branch.
+
+pub type Minutes = Int where 1 <= it <= 24 * 60
+
+pub type Rule =
+  | watch
+  | within(Minutes)  // watched, or rescanned at least this often
+  | background       // rescanned daily, and left out of the expected delay
+  | auto             // whatever the survey decides
+
+pub table word_for(rule: Rule) -> Str {
+  :watch      => "watch"
+  :within(_)  => "within"
+  :background => "background"
+  :auto       => "auto"
+}
