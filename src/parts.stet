@@ -1,5 +1,6 @@
 // Given the parts of a plan, decides which are watched and how often the others are rescanned.
 import ./budget { Watches }
+import ./rule { Rule }
 
 // Each interval divides a day, so that the time spent on rescans in a day is exact.
 pub table Interval | scans_per_day: Int {
@@ -18,6 +19,31 @@ pub table Interval | scans_per_day: Int {
 pub fn Interval.period(self) -> Duration { 24h / @scans_per_day }
 
 pub type Treatment = watched | rescanned(Interval)
+
+// Whether a folder that's treated this way gets what the rule asks.
+pub spec fn obeys(treatment: Treatment, rule: Rule) -> Bool {
+  match rule {
+    :watch => treatment == :watched
+    :within(minutes) => match treatment {
+      :watched => true
+      :rescanned(interval) => interval.period() <= minutes * 1m
+    }
+    :background => treatment == :rescanned(:daily)
+    :auto => true
+  }
+}
+
+// The rarest rescans that a rule permits, unless it asks for a watch.
+pub fn longest_interval(rule: Rule) -> Interval {
+  claim rule == :watch or obeys(:rescanned(result), rule)
+  claim every other: Interval {
+    other.scans_per_day >= result.scans_per_day or not obeys(:rescanned(other), rule)
+  }
+
+  :within(minutes) = rule else return :daily
+  Interval.all.first_where(interval => minutes * interval.scans_per_day >= 24 * 60)
+    else panic("no rule asks for less than a minute")
+}
 
 // What a set of folders adds up to.
 pub data Totals {
@@ -51,7 +77,7 @@ pub fn Totals.minus(self, other: Totals) -> Totals {
 }
 
 // The folder `root` and all that's below it, apart from the other parts that begin there.
-pub data Part { root: Size, totals: Totals, treatment: Treatment }
+pub data Part { root: Size, totals: Totals, treatment: Treatment, rule: Rule = :auto }
 
 pub data Supply { watches: Watches, scan_micros_per_day: Size }
 
@@ -86,10 +112,14 @@ pub fn scan_micros_per_day(parts: [Part]) -> Int {
   parts.sum(part => part.scan_micros_per_day())
 }
 
-// How long a change waits to be noticed, in seconds, on average over all of the tree's changes.
+// How long a change waits to be noticed, in seconds, on average over the changes that count.
 pub fn expected_delay(parts: [Part]) -> F64 {
-  waited = parts.sum(part => part.totals.changes * part.delay().float_seconds())
-  if waited == 0.0 { 0.0 } else { waited / parts.sum(part => part.totals.changes) }
+  waited = parts.sum(part => part.counted_changes() * part.delay().float_seconds())
+  if waited == 0.0 { 0.0 } else { waited / parts.sum(part => part.counted_changes()) }
+}
+
+fn Part.counted_changes(self) -> F64 {
+  if @rule == :background { 0.0 } else { @totals.changes }
 }
 
 pub spec fn watched_folders(parts: [Part]) -> Int {
@@ -106,8 +136,23 @@ spec fn daily_work(part: Part) -> Int {
 
 // The rescans fit in the allowance, or else none could be any rarer.
 pub spec fn is_affordable(parts: [Part], allowance: Int) -> Bool {
-  parts.sum(part => daily_work(part)) <= allowance
-    or every part in parts { part.treatment is :watched | :rescanned(:daily) }
+  parts.sum(part => daily_work(part)) <= allowance or are_rescanned_least(parts)
+}
+
+pub spec fn are_rescanned_least(parts: [Part]) -> Bool {
+  every part in parts {
+    part.treatment == :watched or part.treatment == :rescanned(longest_interval(part.rule))
+  }
+}
+
+pub spec fn obey_their_rules(parts: [Part]) -> Bool {
+  every part in parts { obeys(part.treatment, part.rule) }
+}
+
+// Whether the parts with these rules can all be watched at once.
+pub fn can_all_be_watched(parts: [Part], watches: Int, is_chosen: fn(Rule) -> Bool) -> Bool {
+  parts.sum(part => if is_chosen(part.rule) { Int(part.totals.folders) } else { 0 }) <= watches
+    and parts.all(part => not is_chosen(part.rule) or part.totals.remote_folders == 0)
 }
 
 pub spec fn watches_nothing_remote(parts: [Part]) -> Bool {
@@ -118,13 +163,19 @@ pub spec fn watches_nothing_remote(parts: [Part]) -> Bool {
 
 pub spec fn have_same_folders(parts: [Part], others: [Part]) -> Bool {
   parts.size == others.size and every at, part in parts {
-    part.root == others[at].root and identical(part.totals, others[at].totals)
+    part.root == others[at].root
+      and part.rule == others[at].rule
+      and identical(part.totals, others[at].totals)
   }
 }
 
-// Gives each part its treatment. Those that come in as watched are first in line for watches.
+// Gives each part its treatment. After the `watch` rules, those that come in as watched are first
+// in line for watches.
 pub fn allot(edit parts: [Part], supply: Supply) {
+  require can_all_be_watched(parts, supply.watches, rule => rule == :watch)
+
   claim have_same_folders(parts, old parts)
+  claim obey_their_rules(parts)
   claim watched_folders(parts) <= supply.watches
   claim watches_nothing_remote(parts)
   claim is_affordable(parts, supply.scan_micros_per_day)
@@ -133,25 +184,35 @@ pub fn allot(edit parts: [Part], supply: Supply) {
   shorten_intervals(edit parts, supply.scan_micros_per_day)
 }
 
-// Watches each part that still fits when its turn comes, and has the others rescanned daily.
+// Watches what has to be, and then each part that still fits when its turn comes. The others are
+// rescanned as rarely as their rules permit.
 fn grant_watches(edit parts: [Part], watches: Watches) {
+  proved require can_all_be_watched(parts, watches, rule => rule == :watch)
   claim have_same_folders(parts, old parts)
+  claim obey_their_rules(parts)
   claim watched_folders(parts) <= watches
   claim watches_nothing_remote(parts)
-  claim every part in parts { part.treatment is :watched | :rescanned(:daily) }
+  claim are_rescanned_least(parts)
 
   queue = List.filled_by(parts.size, at => at).sorted_by(at => {
     part = parts[at]
     (part.treatment != :watched, -part.totals.changes / F64(part.totals.folders))
   })
 
-  for edit part in parts { part.treatment = :rescanned(:daily) }
+  for edit part in parts {
+    part.treatment = if part.rule == :watch {
+      :watched
+    } else {
+      :rescanned(longest_interval(part.rule))
+    }
+  }
 
-  var left: Int = watches
+  var left = watches - watches_used(parts)
   for at in queue {
     invariant left >= 0 and watched_folders(parts) + left == watches
 
-    if parts[at].treatment == :watched or not parts[at].totals.can_be_watched(left) { continue }
+    if parts[at].treatment == :watched or parts[at].rule == :background { continue }
+    if not parts[at].totals.can_be_watched(left) { continue }
 
     parts[at].treatment = :watched
     left -= parts[at].totals.folders
@@ -169,6 +230,7 @@ fn shorten_intervals(edit parts: [Part], allowance: Size) {
     (part.treatment == :watched) == ((old parts)[at].treatment == :watched)
   }
 
+  claim if obey_their_rules(old parts) { obey_their_rules(parts) }
   claim watched_folders(parts) == watched_folders(old parts)
   claim parts.sum(part => daily_work(part)) <= allowance or identical(parts, old parts)
 
@@ -193,7 +255,7 @@ fn shorten_intervals(edit parts: [Part], allowance: Size) {
 fn speedups(parts: [Part]) -> List<Speedup> {
   var all = List<Speedup>()
   for at, part in parts {
-    if part.treatment == :watched { continue }
+    if part.treatment == :watched or part.rule == :background { continue }
 
     for step in 1..Interval.all.size {
       (from, to) = (Interval.all[step - 1], Interval.all[step])

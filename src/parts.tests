@@ -45,3 +45,34 @@ test "the expected delay is weighted by changes, and not by folders" {
   expect expected_delay([part(1, 3.0, 1, :watched), part(500, 1.0, 1, :rescanned(:hourly))])
     == 450.0
 }
+
+fn Part.under(self, rule: Rule) -> Part { Part { ..self, rule } }
+
+test "a time permits the longest usual interval that's no longer" {
+  rules: List<Rule> = [1, 4, 5, 20, 59, 60, 90, 1439, 1440].map(minutes => :within(minutes))
+  expect rules.map(rule => longest_interval(rule).period())
+    == [1m, 2m, 5m, 15m, 30m, 1h, 1h, 12h, 24h]
+}
+
+test "a watch rule comes before a livelier part that asked" {
+  expect allotted([part(2, 900.0, 9, :watched), part(2, 1.0, 9).under(:watch)], 3, 0)
+    == [daily, :watched]
+}
+
+test "a background part gets no watch and no more time, however much is left" {
+  expect allotted([part(1, 900.0, 1, :watched).under(:background)], 9, 1_000_000) == [daily]
+}
+
+test "a within rule outranks the allowance, and what's left shortens its interval too" {
+  parts = [part(1, 1.0, 10).under(:within(20)), part(1, 1.0, 10)]
+  expect allotted(parts, 0, 0) == [:rescanned(:every_15m), daily]
+  expect allotted(parts, 0, 980) == [:rescanned(:every_15m), :rescanned(:every_12h)]
+  expect allotted(parts, 0, 5760) == [:rescanned(:every_5m), :rescanned(:every_5m)]
+}
+
+test "a background part's changes are left out of the expected delay" {
+  cache = part(1, 900.0, 1).under(:background)
+  expect expected_delay([cache, part(1, 3.0, 1, :watched), part(1, 1.0, 1, :rescanned(:hourly))])
+    == 450.0
+  expect expected_delay([cache]) == 0.0
+}

@@ -2,7 +2,7 @@
 import system
 import unicode
 import ./advice { Advice, Terms, keeps_the_rules }
-import ./parts { Part, is_affordable, scan_micros_per_day, watches_used }
+import ./parts { Part, are_rescanned_least, is_affordable, scan_micros_per_day, watches_used }
 import ./plan { Estimate, Plan }
 import ./survey { Gap }
 import ./window { window_days }
@@ -79,8 +79,7 @@ fn verdict_text(parts: [Part], allowance: Size) -> Text {
   claim if scan_micros_per_day(parts) <= allowance {
     result.starts_with("within ")
   } else {
-    result.starts_with("OVER ")
-      and every part in parts { part.treatment is :watched | :rescanned(:daily) }
+    result.starts_with("OVER ") and are_rescanned_least(parts)
   }
 
   allowed = "the {duration_text(allowance * 1us)} allowed"
