@@ -2,7 +2,7 @@
 import ./budget { Reserve, ScanLoad, Watches, least_limit, leaves_room, spendable }
 import ./outline { Branch, outline }
 import ./parts { Supply, is_affordable, scan_micros_per_day, watched_folders }
-import ./plan { Estimate, PartCount, Plan }
+import ./plan { Estimate, PartCount, Plan, extra_parts }
 import ./search { propose }
 
 // What the administrator allows.
@@ -31,7 +31,8 @@ pub data Advice { plan: Plan, delay: Duration, raises: List<Raise> }
 // All that the administrator may rely on in a plan.
 pub spec fn keeps_the_rules(plan: Plan, estimate: Estimate, terms: Terms) -> Bool {
   plan.covers_once(estimate.tree.folders)
-    and plan.parts.size <= terms.max_parts
+    and plan.follows_rules(estimate.tree.folders)
+    and plan.parts.size <= terms.max_parts + extra_parts(estimate.tree.folders)
     and plan.adds_up(estimate.tree.folders)
     and plan.is_paced(estimate)
     and leaves_room(terms.limit, terms.reserve, plan.watches_needed())

@@ -1,13 +1,22 @@
 // Turns a proposed division of the tree into a plan. Whatever is proposed, the plan covers every
-// folder once and stays within the supply of watches and the limit on parts.
+// folder once, keeps the rules, and stays within the supply of watches and the limit on parts.
 import ./activity { Daily, Pace, add_hours, borne_out, changes_by_folder, no_changes, pace }
-import ./parts { Part, Supply, Totals, allot, expected_delay, is_affordable, watched_folders }
-import ./tree { Folder, Tree, top }
+import ./parts {
+  Part, Supply, Totals, allot, expected_delay, is_affordable, obeys, watched_folders,
+}
+import ./rule { Rule }
+import ./tree { Folder, Tree, nearest_rule, top }
 import ./window { Hour, falls_on, hour_of, window_days }
 
 // A surveyed tree, with an estimate of each folder's changes.
-pub type Estimate { pub readonly tree: Tree, pub readonly now: Hour, changes: List<F64> }
-  claim @changes.size == @tree.folders.size
+pub type Estimate {
+  pub readonly tree: Tree,
+  pub readonly now: Hour,
+  pub readonly rules: List<Rule>,  // the one that each folder follows
+  changes: List<F64>,
+}
+  claim @changes.size == @tree.folders.size and @rules.size == @tree.folders.size
+  claim every id, rule in @rules { rule == nearest_rule(@tree.folders, id) }
 
 pub fn Estimate.of(take tree: Tree, now: Hour) -> Estimate {
   claim identical(result.tree, tree) and result.now == now
@@ -15,7 +24,8 @@ pub fn Estimate.of(take tree: Tree, now: Hour) -> Estimate {
   // A folder that hasn't changed lately still might, so the folders share one change that's unseen.
   unseen = 1.0 / F64(tree.folders.size)
   changes = changes_by_folder(tree, now).map(seen => seen + unseen)
-  Estimate { tree, now, changes }
+  rules = tree.nearest_rules()
+  Estimate { tree, now, rules, changes }
 }
 
 // What one folder adds to its part. No listing is free, even if the clock was too coarse to time
@@ -30,10 +40,17 @@ pub fn Estimate.totals_of(self, id: Size) -> Totals {
   }
 }
 
+// Whether the folders that follow these rules can all be watched at once.
+pub spec fn Estimate.can_watch(self, watches: Int, is_chosen: fn(Rule) -> Bool) -> Bool {
+  @rules.count(is_chosen) <= watches
+    and every id, rule in @rules { not (is_chosen(rule) and @tree.folders[id].is_remote) }
+}
+
 pub type PartCount = Int where it >= 1
 
-// The folders at which a part should begin, and whether it should be watched. The top always
-// begins one, and the others do while the plan has room.
+// The folders at which a part should begin, and whether it should be watched. The top and each
+// rule's folder always begin one. The others do while the plan has room, if their rule leaves a
+// choice.
 pub type Proposal = Map<Size, Bool>
 
 pub type Plan {
@@ -72,6 +89,26 @@ pub spec fn Plan.watches_nothing_remote(self, folders: [Folder]) -> Bool {
   @owners.size == folders.size and every id, owner in @owners {
     owner < @parts.size and not (folders[id].is_remote and @parts[owner].treatment == :watched)
   }
+}
+
+// Every folder gets what its nearest rule asks, in a part that shows that rule. Each rule begins a
+// part, and no other begins in a `watch` or `background` branch.
+pub spec fn Plan.follows_rules(self, folders: [Folder]) -> Bool {
+  @owners.size == folders.size and every id, owner in @owners {
+    owner < @parts.size
+      and obeys(@parts[owner].treatment, nearest_rule(folders, id))
+      and @parts[owner].rule == nearest_rule(folders, id)
+      and if @parts[owner].root == id {
+        folders[id].rule is not none or @parts[owner].rule is :within(_) | :auto
+      } else {
+        folders[id].rule is none
+      }
+  }
+}
+
+// The parts that rules begin below the top. They're extra to the limit on parts.
+pub spec fn extra_parts(folders: [Folder]) -> Int {
+  range_list(1, folders.size).count(id => folders[id].rule is not none)
 }
 
 // Each part's counts and scan time are those of its own folders.
@@ -160,6 +197,19 @@ spec fn is_divided(folders: [Folder], owners: [Size], parts: [Part]) -> Bool {
     })
 }
 
+spec fn is_divided_by_rule(estimate: Estimate, owners: [Size], parts: [Part]) -> Bool {
+  every id, owner in owners {
+    id < estimate.rules.size
+      and owner < parts.size
+      and parts[owner].rule == estimate.rules[id]
+      and if parts[owner].root == id {
+        estimate.tree.folders[id].rule is not none or parts[owner].rule.leaves_choice()
+      } else {
+        estimate.tree.folders[id].rule is none
+      }
+  }
+}
+
 spec fn is_counted(owners: [Size], parts: [Part]) -> Bool {
   every at, part in parts { part.totals.folders == owners.count(owner => owner == at) }
 }
@@ -216,7 +266,9 @@ pub fn Plan.of(
   supply: Supply,
   max_parts: PartCount,
 ) -> Plan {
-  claim result.parts.size <= max_parts
+  proved require estimate.can_watch(supply.watches, rule => rule == :watch)
+  claim result.parts.size <= max_parts + extra_parts(estimate.tree.folders)
+  claim result.follows_rules(estimate.tree.folders)
   claim result.covers_once(estimate.tree.folders)
   claim result.is_paced(estimate)
   claim result.watches_needed() <= supply.watches
@@ -250,26 +302,31 @@ fn divide(
   proposal: Proposal,
   max_parts: PartCount,
 ) -> (List<Part>, List<Size>) {
-  claim result.0.size <= max_parts
+  claim result.0.size <= max_parts + extra_parts(estimate.tree.folders)
   claim result.1.size == estimate.tree.folders.size
   claim is_divided(estimate.tree.folders, result.1, result.0)
+  claim is_divided_by_rule(estimate, result.1, result.0)
   claim is_counted(result.1, result.0)
   claim is_measured(estimate.tree.folders, result.1, result.0)
   claim notes_remote(estimate.tree.folders, result.1, result.0)
 
-  var parts = List<Part>(), owners = List<Size>()
+  var parts = List<Part>(), owners = List<Size>(), splits_left = max_parts - 1
   for id, folder in estimate.tree.folders {
     invariant owners.size == id
     invariant every owner in owners { owner < parts.size }
     invariant is_measured(estimate.tree.folders, owners, parts)
 
-    if id == top or (proposal.has(id) and parts.size < max_parts) {
+    rule = estimate.rules[id]
+    is_required = id == top or folder.rule is not none
+    if is_required or (proposal.has(id) and rule.leaves_choice() and splits_left > 0) {
+      if not is_required { splits_left -= 1 }
       is_wanted = proposal.get(id) == true
       owners.push(parts.size)
       parts.push(Part {
         root: id,
         totals: estimate.totals_of(id),
         treatment: if is_wanted { :watched } else { :rescanned(:daily) },
+        rule,
       })
     } else {
       owner = owners[folder.parent]

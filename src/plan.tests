@@ -95,3 +95,33 @@ test "a proposal that's too long is cut short, and still covers every folder" {
   proposal = Map.of(List.filled_by(4, _ => tree.grow([])), root => (root, false))
   expect Plan.of(Estimate.of(tree, 0), proposal, no_supply, 3).owners == [0, 1, 2, 0, 0]
 }
+
+test "each rule begins a part that's extra to the limit, and only some rules' branches are divided" {
+  var tree = Tree.new()
+  rules: List<Rule> = [:watch, :background, :within(20), :auto]
+  for rule in rules {
+    root = tree.add(Folder { name: "", parent: top, rule })
+    _ = tree.add(Folder { name: "", parent: root })
+  }
+
+  estimate = Estimate.of(tree, 0)
+  everywhere = Map.of(List.filled_by(9, id => Size(id)), root => (root, false))
+  supply = Supply { ..no_supply, watches: 2 }
+  expect Plan.of(estimate, everywhere, supply, 1).owners == [0, 1, 1, 2, 2, 3, 3, 4, 4]
+  expect Plan.of(estimate, everywhere, supply, 2).owners == [0, 1, 1, 2, 2, 3, 4, 5, 5]
+  expect Plan.of(estimate, everywhere, supply, 9).parts.map(part => part.delay() * 2)
+    == [24h, 0s, 24h, 15m, 15m, 24h, 24h]
+}
+
+test "the nearest rule applies, and the top's takes no extra part" {
+  var tree = Tree.new()
+  tree.set_rule(top, :background)
+  outer = tree.add(Folder { name: "", parent: top, rule: :auto })
+  middle = tree.add(Folder { name: "", parent: outer })
+  _ = tree.add(Folder { name: "", parent: middle, rule: :within(60) })
+  _ = tree.grow([])
+  plan = Plan.of(Estimate.of(tree, 0), Map.of_pairs([(middle, false)]), no_supply, 1)
+  expect plan.owners.map(owner => plan.parts[owner].rule)
+    == [:background, :auto, :auto, :within(60), :background]
+  expect plan.parts.size == 3
+}

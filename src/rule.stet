@@ -14,3 +14,6 @@ pub table word_for(rule: Rule) -> Str {
   :background => "background"
   :auto       => "auto"
 }
+
+// Whether a branch's treatment is still the survey's to choose, so that it may be divided.
+pub fn Rule.leaves_choice(self) -> Bool { self is :within(_) | :auto }

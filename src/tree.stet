@@ -51,6 +51,28 @@ pub fn Tree.drop_changes_before(edit self, first: Int) {
   for edit folder in @folders { folder.changed.retain(hour => hour >= first) }
 }
 
+// The rule that a folder follows: go up from it until you meet one.
+pub spec fn nearest_rule(folders: [Folder], id: Int) -> Rule {
+  decreases id
+
+  if id < 0 or id >= folders.size { return :auto }
+  if folders[id].rule is some(rule) { return rule }
+
+  if folders[id].parent < id { nearest_rule(folders, folders[id].parent) } else { :auto }
+}
+
+pub fn Tree.nearest_rules(self) -> List<Rule> {
+  claim result.size == @folders.size
+  claim every id, rule in result { rule == nearest_rule(@folders, id) }
+
+  var rules = List<Rule>()
+  for id, folder in @folders {
+    rules.push(folder.rule else if id == top { :auto } else { rules[folder.parent] })
+  }
+
+  rules
+}
+
 // The names that lead from the top to a folder: those that lead to its parent, and then its own.
 pub spec fn names_to(folders: [Folder], id: Int) -> [[u8]] {
   decreases id
