@@ -1,6 +1,6 @@
 // The plan for the present limit, and what higher limits would gain.
 import ./budget { Reserve, ScanLoad, Watches, least_limit, leaves_room, spendable }
-import ./outline { Branch, outline }
+import ./outline { Branch, outline, spare_supply }
 import ./parts { Supply, is_affordable, scan_micros_per_day, watched_folders }
 import ./plan { Estimate, PartCount, Plan, extra_parts }
 import ./search { propose }
@@ -73,7 +73,8 @@ fn plan_for(estimate: Estimate, branches: [Branch], terms: Terms) -> Plan {
   claim keeps_the_rules(result, estimate, terms)
 
   supply = terms.supply()
-  Plan.of(estimate, propose(branches, supply, terms.max_parts), supply, terms.max_parts)
+  proposal = propose(branches, spare_supply(estimate, supply), terms.max_parts)
+  Plan.of(estimate, proposal, supply, terms.max_parts)
 }
 
 // Returns twice and four times the limit, as far as that's of any use, and then the lowest limit at

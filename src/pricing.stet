@@ -26,7 +26,9 @@ pub fn watch_sets(
   burden: fn(Totals) -> F64,
 ) -> List<WatchSet> {
   var own = branches.map(branch => branch.totals)
-  for branch in branches[1..] { own[branch.parent] = own[branch.parent].minus(branch.totals) }
+  for at, branch in branches {
+    if branch.parent != at { own[branch.parent] = own[branch.parent].minus(branch.totals) }
+  }
 
   whole = own.sum(burden)
   stakes = List.filled_by(own.size, at => Stake {
@@ -48,6 +50,7 @@ pub fn watch_sets(
 // A branch's own folders, and their share of the whole burden.
 data Stake { parent: Size, folders: Size, burden: F64, is_remote: Bool = false }
 
+// A root is its own parent, so the parts that rules begin aren't counted.
 fn part_count(stakes: [Stake], set: [Bool]) -> Int {
   var count = 1
   for at, stake in stakes { count += Int(set[at] != set[stake.parent]) }
@@ -79,12 +82,15 @@ fn cheapest(stakes: [Stake], watch_price: F64, part_price: F64) -> WatchSet {
   })
 
   for at in reverse 1..stakes.size {
-    savings[stakes[at].parent] += savings[at].clamp(-part_price, part_price)
+    parent = stakes[at].parent
+    if parent != at {
+      savings[parent] += savings[at].clamp(-part_price, part_price)
+    }
   }
 
   var set: WatchSet = []
   for at, saving in savings {
-    is_own_choice = at == 0 or saving.abs() > part_price
+    is_own_choice = stakes[at].parent == at or saving.abs() > part_price
     set.push(if is_own_choice { saving > 0.0 } else { set[stakes[at].parent] })
   }
 

@@ -41,6 +41,7 @@ fn Division.of(take parts: List<Part>, supply: Supply) -> Division {
   Division { parts, delay }
 }
 
+// `supply` is for the outline's folders alone. Its roots count as one part between them.
 pub fn propose(branches: [Branch], supply: Supply, max_parts: Int) -> Proposal {
   var best = Division.of(Draft.new(branches).parts, supply)
   for regime in Regime.all {
@@ -83,15 +84,26 @@ type Draft {
   parts: List<Part>,
   owners: List<Size>,       // the position in `parts` of each branch's part
   remaining: List<Totals>,  // each branch's totals, less the parts that begin below it
+  splits: Size = 0,         // how many parts don't begin at a root
 }
 
 fn Draft.new(branches: [Branch]) -> Draft {
-  Draft {
-    branches,
-    parts: [Part { root: 0, totals: branches[0].totals, treatment: treatment(false) }],
-    owners: List.filled(branches.size, 0),
-    remaining: branches.map(branch => branch.totals),
+  var parts = List<Part>(), owners = List<Size>()
+  for root, branch in branches {
+    if branch.parent == root {
+      owners.push(parts.size)
+      parts.push(Part {
+        root,
+        totals: branch.totals,
+        treatment: treatment(false),
+        rule: branch.rule,
+      })
+    } else {
+      owners.push(owners[branch.parent])
+    }
   }
+
+  Draft { branches, parts, owners, remaining: branches.map(branch => branch.totals) }
 }
 
 fn Draft.watching(branches: [Branch], set: [Bool]) -> Draft {
@@ -125,7 +137,7 @@ fn Draft.best_move(self, regime: Regime, price: F64, supply: Supply, max_parts: 
     part = @parts[@owners[branch]]
     was_watched = part.treatment == :watched
     is_split = branch != part.root
-    if is_split and @parts.size >= max_parts { continue }
+    if is_split and 1 + @splits >= max_parts { continue }
     if not is_split and was_watched { continue }
 
     outside = part.totals.minus(inside)
@@ -174,7 +186,14 @@ fn Draft.split(edit self, root: Size) {
   }
 
   @parts[old_owner].totals = @remaining[above]
-  @parts.push(Part { root, totals: inside, treatment: treatment(false) })
+  @parts.push(Part {
+    root,
+    totals: inside,
+    treatment: treatment(false),
+    rule: @branches[root].rule,
+  })
+
+  @splits += 1
   @owners[root] = new_owner
   for branch in root + 1..@branches.size {
     if @owners[branch] == old_owner { @owners[branch] = @owners[@branches[branch].parent] }
@@ -186,9 +205,9 @@ fn shortened(take division: Division, branches: [Branch], supply: Supply) -> Div
   acceptable = division.delay * brevity_margin
   loop {
     size_before = division.parts.size
-    losses = division.parts[1..].map(
-      part => (merged(division.parts, part.root, branches, supply).delay, part.root)
-    )
+    losses = division.parts
+      .filter(part => branches[part.root].parent != part.root)
+      .map(part => (merged(division.parts, part.root, branches, supply).delay, part.root))
     for (_, root) in losses.sorted_by(loss => loss.0) {
       shorter = merged(division.parts, root, branches, supply)
       if shorter.delay <= acceptable { division = shorter }
@@ -198,7 +217,7 @@ fn shortened(take division: Division, branches: [Branch], supply: Supply) -> Div
   }
 }
 
-// Joins the part that begins at `root`, which isn't the top, to the one above it.
+// Joins the part that begins at `root`, which has a parent, to the one above it.
 fn merged(parts: [Part], root: Size, branches: [Branch], supply: Supply) -> Division {
   var joined = copy parts
   gone = joined.remove(joined.find_where(part => part.root == root) else panic("it's a part"))

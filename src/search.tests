@@ -1,5 +1,5 @@
 import random
-import ./outline { outline }
+import ./outline { outline, spare_supply }
 import ./parts { scan_micros_per_day }
 import ./plan { Estimate, Plan }
 import ./tree { Folder, Tree, top }
@@ -19,7 +19,8 @@ fn Tree.grow(edit self, parent: Size, name: Str, size: Size, changed: [Hour] = [
 
 fn planned(estimate: Estimate, supply: Supply, max_parts: Size) -> Plan {
   // The plan is given room for any proposal, so that it can't hide one that's too long.
-  Plan.of(estimate, propose(outline(estimate), supply, max_parts), supply, Int.max_value())
+  proposal = propose(outline(estimate), spare_supply(estimate, supply), max_parts)
+  Plan.of(estimate, proposal, supply, Int.max_value())
 }
 
 fn described(take tree: Tree, watches: u16, max_parts: Size = 20) -> List<Text> {
@@ -87,6 +88,39 @@ test "everything around the remote mounts is watched, and they aren't" {
   _ = tree.grow(top, "local", 11_000, every_nth_hour(300))
   for name in ["a", "b", "c"] { _ = tree.add(Folder { name, parent: top, is_remote: true }) }
   expect described(tree, 20_000) == [". 0s", "a 60s", "b 60s", "c 60s"]
+}
+
+test "a background cache leaves the watches to the branches that count" {
+  var tree = Tree.new()
+  tree.set_rule(tree.grow(top, "cache", 10, every_nth_hour(1)), :background)
+  _ = tree.grow(top, "archive", 500)
+  _ = tree.grow(top, "wiki", 10, every_nth_hour(24))
+  expect described(tree, 10, 2) == [". 7200s", "cache 86400s", "wiki 0s"]
+}
+
+test "the search only spends the watches that the watch rules leave" {
+  var tree = Tree.new()
+  tree.set_rule(tree.grow(top, "vital", 10), :watch)
+  _ = tree.grow(top, "large", 15, every_nth_hour(1))
+  _ = tree.grow(top, "small", 5, every_nth_hour(2))
+  _ = tree.grow(top, "archive", 500)
+  expect described(tree, 15, 3).filter(line => line.ends_with(" 0s")) == ["vital 0s", "small 0s"]
+}
+
+test "a within branch is divided, to watch what's busy in it" {
+  var tree = Tree.new()
+  tree.set_rule(top, :background)
+  legal = tree.grow(top, "legal", 500)
+  tree.set_rule(legal, :within(20))
+  _ = tree.grow(legal, "open", 5, every_nth_hour(1))
+  expect described(tree, 5, 2) == [". 86400s", "legal 900s", "legal/open 0s"]
+}
+
+test "there's nothing to search for if the rules decide everything" {
+  var tree = Tree.new()
+  tree.set_rule(top, :watch)
+  tree.set_rule(tree.grow(top, "cache", 10), :background)
+  expect described(tree, 1) == [". 0s", "cache 86400s"]
 }
 
 fn random_estimate(edit rng: random.Rng, size: Size) -> Estimate {
