@@ -6,8 +6,13 @@ import ./plan { Estimate, PartCount, Plan, extra_parts }
 import ./search { propose }
 
 // What the administrator allows.
-pub data Terms { limit: Watches, reserve: Reserve, scan_load: ScanLoad, max_parts: PartCount }
-  where spendable(limit, reserve) is not none
+pub data Terms {
+  limit: Watches,
+  reserve: Reserve,
+  scan_load: ScanLoad,
+  max_parts: PartCount,
+  has_rules: Bool = false,  // whether there's a file of them, even an empty one
+} where spendable(limit, reserve) is not none
 
 pub fn Terms.supply(self) -> Supply {
   Supply {
@@ -41,7 +46,36 @@ pub spec fn keeps_the_rules(plan: Plan, estimate: Estimate, terms: Terms) -> Boo
     and is_affordable(plan.parts, terms.scan_load.micros_per_day())
 }
 
+// Why no plan can keep the `watch` rules.
+pub type Conflict = remote_folder(path: Text) | too_few_watches(needed: Size, least_limit: Int)
+
+pub spec fn can_keep_rules(estimate: Estimate, terms: Terms) -> Bool {
+  estimate.can_watch(terms.supply().watches, rule => rule == :watch)
+}
+
+pub fn conflict(estimate: Estimate, terms: Terms) -> Conflict? {
+  claim (result is none) == can_keep_rules(estimate, terms)
+  claim if result is some(:too_few_watches(needed, limit)) {
+    needed == estimate.rules.count(rule => rule == :watch)
+      and leaves_room(limit, terms.reserve, needed)
+      and not leaves_room(limit - 1, terms.reserve, needed)
+      and estimate.can_watch(needed, rule => rule == :watch)
+  }
+
+  for id, rule in estimate.rules {
+    if rule == :watch and estimate.tree.folders[id].is_remote {
+      return :remote_folder(estimate.tree.path(id))
+    }
+  }
+
+  needed = estimate.rules.count(rule => rule == :watch)
+  if needed <= terms.supply().watches { return none }
+
+  :too_few_watches(needed, least_limit(needed, terms.reserve))
+}
+
 pub fn advise(estimate: Estimate, terms: Terms) -> Advice {
+  proved require can_keep_rules(estimate, terms)
   claim keeps_the_rules(result.plan, estimate, terms)
   claim result.delay == result.plan.delay()
   claim every raise in result.raises { raise.limit > terms.limit and raise.delay <= result.delay }
@@ -52,7 +86,7 @@ pub fn advise(estimate: Estimate, terms: Terms) -> Advice {
   delay = plan.delay()
 
   var raises = List<Raise>(), best = Raise.of(plan, terms)
-  for limit in higher_limits(terms, estimate.tree.folders.count(folder => not folder.is_remote)) {
+  for limit in higher_limits(terms, watchable_folders(estimate)) {
     invariant best.delay <= delay
     invariant every raise in raises {
       raise.limit > terms.limit and best.delay <= raise.delay <= delay
@@ -70,11 +104,21 @@ pub fn advise(estimate: Estimate, terms: Terms) -> Advice {
 }
 
 fn plan_for(estimate: Estimate, branches: [Branch], terms: Terms) -> Plan {
+  proved require can_keep_rules(estimate, terms)
   claim keeps_the_rules(result, estimate, terms)
 
   supply = terms.supply()
   proposal = propose(branches, spare_supply(estimate, supply), terms.max_parts)
   Plan.of(estimate, proposal, supply, terms.max_parts)
+}
+
+fn watchable_folders(estimate: Estimate) -> Size {
+  var count = 0
+  for id, folder in estimate.tree.folders {
+    if not folder.is_remote and estimate.rules[id] != :background { count += 1 }
+  }
+
+  count
 }
 
 // Returns twice and four times the limit, as far as that's of any use, and then the lowest limit at

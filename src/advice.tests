@@ -17,6 +17,18 @@ test "no limit is suggested that the kernel would refuse" {
   expect higher_limits(terms(1_000_000_000, :percent(99)), 90_000_000) == [2_000_000_000]
 }
 
+test "a watch rule conflicts with a remote folder below it, unless a nearer rule has that" {
+  var tree = Tree.new()
+  tree.set_rule(0, :watch)
+  teams = tree.add(Folder { name: "teams", parent: 0 })
+  mount = tree.add(Folder { name: "nfs", parent: teams, is_remote: true })
+  expect conflict(Estimate.of(tree, 0), terms(100)) == :remote_folder("teams/nfs")
+
+  tree.set_rule(mount, :within(5))
+  expect conflict(Estimate.of(tree, 0), terms(3)) is none
+  expect conflict(Estimate.of(tree, 0), terms(2)) == :too_few_watches(2, 3)
+}
+
 test "the delay falls with each raise, until there's none" (parents: List<u8>, limit: u8) {
   var tree = Tree.new()
   for n, parent in parents.first_items(30) {

@@ -4,12 +4,13 @@
 import cli
 import io
 import system
-import ./advice { Terms, advise }
+import ./advice { Conflict, Terms, advise, conflict }
 import ./budget { Reserve, ScanLoad, Watches }
 import ./history
 import ./kernel
 import ./plan { Estimate, PartCount }
-import ./report { report }
+import ./report { counted, path_text, report }
+import ./rulebook { BadLine, Rulebook }
 import ./survey { Dates, survey }
 import ./tree { Tree }
 import ./window { hour_of }
@@ -20,7 +21,8 @@ data Options {
   limit: Watches?,  // the limit on watches, if not the kernel's
   reserve: Reserve = :percent(10),  // room for growth, as a count or a percentage of the limit
   scan_load: ScanLoad = ScanLoad { percent: 5.0 },  // the share of the time that rescans may take
-  parts: PartCount = 20,  // the most lines that the plan may have
+  parts: PartCount = 20,  // the most lines that the plan may have, besides those that rules begin
+  rules: cli.File?,  // lines of "watch PATH", "within 20m PATH", "background PATH" or "auto PATH"
   history: cli.File?,  // where to keep what this survey and earlier ones saw
   watch_remote: Bool,  // watch network mounts too, since only this machine writes to them
   dates: Dates = :changed,  // which file date to go by
@@ -44,6 +46,7 @@ fn terms_of(options: Options) -> Terms {
     result.reserve == options.reserve
       and identical(result.scan_load, options.scan_load)
       and result.max_parts == options.parts
+      and result.has_rules == (options.rules is not none)
       and if options.limit is some(limit) {
         result.limit == limit
       } else {
@@ -54,11 +57,22 @@ fn terms_of(options: Options) -> Terms {
   limit = options.limit else kernel.watch_limit()
   if budget.spendable(limit, options.reserve) is none { fail ReserveOverLimit { limit } }
 
-  Terms { limit, reserve: options.reserve, scan_load: options.scan_load, max_parts: options.parts }
+  Terms {
+    limit,
+    reserve: options.reserve,
+    scan_load: options.scan_load,
+    max_parts: options.parts,
+    has_rules: options.rules is not none,
+  }
 }
 
-// Returns whether the survey was complete.
-fn run(options: Options) -> Bool {
+// What a plan may be printed in spite of.
+data Outcome { is_complete: Bool, has_idle_rules: Bool }
+
+fn run(options: Options) -> Outcome {
+  claim before history.check(_, _) { options.rules is none or Rulebook.parse returned _ }
+  claim before survey(_, _) { options.rules is none or Rulebook.parse returned _ }
+  claim before conflict(_, _) { options.history is none or history.merge returned _ }
   claim before survey(_, _) { options.history is none or history.check returned _ }
   claim if not options.watch_remote { Tree.treat_as_local never called }
   claim before report(_, _, _, terms, _) {
@@ -70,6 +84,12 @@ fn run(options: Options) -> Bool {
   }
 
   terms = terms_of(options)
+  rulebook = if options.rules is some(file) {
+    Rulebook.parse(io.read(file.path()))
+  } else {
+    Rulebook.new()
+  }
+
   real_root = io.real_path(options.root.path())
   if options.history is some(file) { history.check(file.path(), real_root) }
 
@@ -79,10 +99,28 @@ fn run(options: Options) -> Bool {
   if options.history is some(file) { history.merge(file.path(), real_root, edit found, now) }
 
   if options.watch_remote { found.tree.treat_as_local() }
+  idle_rules = rulebook.mark(edit found.tree)
+  for line in idle_rules {
+    _ = complain(1, "{about_line(line.number)} has no effect: {line.path} is no readable folder")
+  }
+
   estimate = Estimate.of(take found.tree, now)
+  if conflict(estimate, terms) is some(reason) { fail reason }
+
   text = report(options.root.text(), estimate, found.gaps, terms, advise(estimate, terms))
   io.with_stdout(print => print(text))
-  is_complete
+  Outcome { is_complete, has_idle_rules: not idle_rules.is_empty() }
+}
+
+fn about_line(number: Size) -> Text { "line {number} of the --rules file" }
+
+fn conflict_text(reason: Conflict) -> Text {
+  match reason {
+    :remote_folder(path) =>
+      "a watch rule reaches the remote folder {path_text(path)}, which takes --watch-remote"
+    :too_few_watches(needed, limit) =>
+      "the watch rules reach {counted(needed, "folder")}, which takes --limit {limit}"
+  }
 }
 
 fn complain(exit_code: u8, message: Str) -> u8 {
@@ -91,15 +129,18 @@ fn complain(exit_code: u8, message: Str) -> u8 {
 
 fn main() -> u8 {
   options = cli.read<Options>("watch-budget") catch e { return cli.report(e) }
-  is_complete = run(options) catch e {
+  outcome = run(options) catch e {
     return complain(2, match e {
       io.Error(failure) => "{failure}"
       kernel.UnknownLimit(unknown) => "give --limit, as the kernel's is unknown: {unknown.why}"
       kernel.UnknownMounts(unknown) => "can't tell which mounts are remote: {unknown.why}"
       history.Refusal(refusal) => "the --history file {refusal.message}"
       ReserveOverLimit(over) => "--reserve is more than the limit of {over.limit}"
+      BadLine(line) => "{about_line(line.number)} {line.fault.message}"
+      Conflict(reason) => conflict_text(reason)
     })
   }
 
-  if is_complete { 0 } else { complain(1, "errors left the survey incomplete") }
+  if not outcome.is_complete { return complain(1, "errors left the survey incomplete") }
+  if outcome.has_idle_rules { 1 } else { 0 }
 }

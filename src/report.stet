@@ -4,11 +4,14 @@ import unicode
 import ./advice { Advice, Terms, keeps_the_rules }
 import ./parts { Part, are_rescanned_least, is_affordable, scan_micros_per_day, watches_used }
 import ./plan { Estimate, Plan }
+import ./rule { word_for }
 import ./survey { Gap }
 import ./window { window_days }
 
 // The plan is meant to be short, so only this many unreadable paths are named.
 const gaps_shown = 5
+
+const rule_column = 5
 
 pub fn report(root: Str, estimate: Estimate, gaps: [Gap], terms: Terms, advice: Advice) -> Text {
   proved require keeps_the_rules(advice.plan, estimate, terms)
@@ -16,7 +19,7 @@ pub fn report(root: Str, estimate: Estimate, gaps: [Gap], terms: Terms, advice: 
 
   var sections: List<Text> = [
     survey_text(root, estimate, advice.plan),
-    plan_text(estimate, advice.plan),
+    plan_text(estimate, advice.plan, terms.has_rules),
     outcome_text(advice, terms),
     raises_text(advice),
   ]
@@ -35,11 +38,16 @@ fn survey_text(root: Str, estimate: Estimate, plan: Plan) -> Text {
   text + "A watch would miss changes in {counted(remote, "folder")} on network or FUSE mounts.\n"
 }
 
-fn plan_text(estimate: Estimate, plan: Plan) -> Text {
+fn plan_text(estimate: Estimate, plan: Plan, has_rules: Bool) -> Text {
   proved require plan.adds_up(estimate.tree.folders)
 
-  var rows: List<List<Text>> = [["Action", "Folders", "Scan", "Changes/day", "Pace", "Branch"]]
+  var rows: List<List<Text>> = [
+    ["Action", "Folders", "Scan", "Changes/day", "Pace", "Rule", "Branch"],
+  ]
   for at in 0..plan.parts.size { rows.push(row(estimate, plan, at)) }
+  if not has_rules {
+    for edit cells in rows { _ = cells.remove(rule_column) }
+  }
 
   text = unicode.format_table(rows, [:left, :right, :right, :right])
   if plan.parts.size == 1 { return text }
@@ -49,12 +57,13 @@ fn plan_text(estimate: Estimate, plan: Plan) -> Text {
 
 fn row(estimate: Estimate, plan: Plan, at: Size) -> List<Text> {
   proved require plan.adds_up(estimate.tree.folders)
-  claim result.size == 6
+  claim result.size == 7
   claim (result[0] == "watch") == (plan.parts[at].treatment == :watched)
   claim result[1].bytes == decimal_with_commas(plan.owners.count(owner => owner == at))
   claim result[3] == rounded(plan.parts[at].totals.changes / 28.0)
   claim result[4] == plan.paces[at].name
-  claim result[5] == path_text(estimate.tree.path(plan.parts[at].root))
+  claim result[rule_column] == word_for(plan.parts[at].rule)
+  claim result[6] == path_text(estimate.tree.path(plan.parts[at].root))
 
   part = plan.parts[at]
   [
@@ -63,6 +72,7 @@ fn row(estimate: Estimate, plan: Plan, at: Size) -> List<Text> {
     duration_text(part.totals.scan_micros * 1us),
     rounded(part.totals.changes / F64(window_days)),
     plan.paces[at].name,
+    word_for(part.rule),
     path_text(estimate.tree.path(part.root)),
   ]
 }
@@ -74,7 +84,7 @@ fn action_text(part: Part) -> Text {
   }
 }
 
-fn verdict_text(parts: [Part], allowance: Size) -> Text {
+fn verdict_text(parts: [Part], allowance: Size, has_rules: Bool) -> Text {
   proved require is_affordable(parts, allowance)
   claim if scan_micros_per_day(parts) <= allowance {
     result.starts_with("within ")
@@ -85,6 +95,8 @@ fn verdict_text(parts: [Part], allowance: Size) -> Text {
   allowed = "the {duration_text(allowance * 1us)} allowed"
   if scan_micros_per_day(parts) <= allowance {
     "within {allowed}"
+  } else if has_rules {
+    "OVER {allowed}, though each row is rescanned as rarely as its rule permits"
   } else {
     "OVER {allowed}, though none is more than daily"
   }
@@ -97,7 +109,7 @@ fn outcome_text(advice: Advice, terms: Terms) -> Text {
   used = watches_used(advice.plan.parts).with_commas()
   set_aside = (terms.limit - supply.watches).with_commas()
   scanning = scan_micros_per_day(advice.plan.parts)
-  verdict = verdict_text(advice.plan.parts, supply.scan_micros_per_day)
+  verdict = verdict_text(advice.plan.parts, supply.scan_micros_per_day, terms.has_rules)
 
   """
     Watches: {used} of {terms.limit.with_commas()}, with {set_aside} set aside for growth.
@@ -145,14 +157,14 @@ test "an error isn't hidden behind the paths that were denied" {
   expect lines.size == 7 and lines[1].starts_with("  bad: ") and lines[6] == "  and 2 more"
 }
 
-fn counted(count: Int, noun: Str) -> Text {
+pub fn counted(count: Int, noun: Str) -> Text {
   "{count.with_commas()} {noun}{if count == 1 { "" } else { "s" }}"
 }
 
 // Other people chose these names, so whatever could garble a terminal or forge a line is written as
 // \xNN. So is a space at either end, which would look like a column's padding. Two paths never get
 // the same text.
-fn path_text(path: Str) -> Text {
+pub fn path_text(path: Str) -> Text {
   var text = ""
   for char in path.chars {
     raw = system.raw_name_bytes("{char}")
