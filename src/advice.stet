@@ -1,7 +1,7 @@
 // The plan for the present limit, and what higher limits would gain.
 import ./budget { Reserve, ScanLoad, Watches, least_limit, leaves_room, spendable }
 import ./outline { Branch, outline, spare_supply }
-import ./parts { Supply, is_affordable, scan_micros_per_day, watched_folders }
+import ./parts { Supply, fit_in, is_affordable, scan_micros_per_day, watched_folders }
 import ./plan { Estimate, PartCount, Plan, extra_parts }
 import ./search { propose }
 
@@ -44,6 +44,8 @@ pub spec fn keeps_the_rules(plan: Plan, estimate: Estimate, terms: Terms) -> Boo
     and plan.watches_needed() == watched_folders(plan.parts)
     and plan.watches_nothing_remote(estimate.tree.folders)
     and is_affordable(plan.parts, terms.scan_load.micros_per_day())
+    and (fit_in(plan.parts, terms.scan_load.micros_per_day())
+      or not estimate.has_to_fit(terms.supply()))
 }
 
 // Why no plan can keep the `watch` rules.

@@ -134,9 +134,13 @@ spec fn daily_work(part: Part) -> Int {
   }
 }
 
+pub spec fn fit_in(parts: [Part], allowance: Int) -> Bool {
+  parts.sum(part => daily_work(part)) <= allowance
+}
+
 // The rescans fit in the allowance, or else none could be any rarer.
 pub spec fn is_affordable(parts: [Part], allowance: Int) -> Bool {
-  parts.sum(part => daily_work(part)) <= allowance or are_rescanned_least(parts)
+  fit_in(parts, allowance) or are_rescanned_least(parts)
 }
 
 pub spec fn are_rescanned_least(parts: [Part]) -> Bool {
@@ -153,6 +157,14 @@ pub spec fn obey_their_rules(parts: [Part]) -> Bool {
 pub fn can_all_be_watched(parts: [Part], watches: Int, is_chosen: fn(Rule) -> Bool) -> Bool {
   parts.sum(part => if is_chosen(part.rule) { Int(part.totals.folders) } else { 0 }) <= watches
     and parts.all(part => not is_chosen(part.rule) or part.totals.remote_folders == 0)
+}
+
+// Whether the `watch` and `within` parts can all be watched, and daily rescans of the others then
+// fit.
+pub fn can_surely_fit(parts: [Part], supply: Supply) -> Bool {
+  can_all_be_watched(parts, supply.watches, rule => rule.is_urgent())
+    and parts.sum(part => if part.rule.is_urgent() { 0 } else { Int(part.totals.scan_micros) })
+      <= supply.scan_micros_per_day
 }
 
 pub spec fn watches_nothing_remote(parts: [Part]) -> Bool {
@@ -179,15 +191,22 @@ pub fn allot(edit parts: [Part], supply: Supply) {
   claim watched_folders(parts) <= supply.watches
   claim watches_nothing_remote(parts)
   claim is_affordable(parts, supply.scan_micros_per_day)
+  claim if can_surely_fit(old parts, supply) { fit_in(parts, supply.scan_micros_per_day) }
 
-  grant_watches(edit parts, supply.watches)
+  grant_watches(edit parts, supply.watches, rule => rule == :watch)
+  if scan_micros_per_day(parts) > supply.scan_micros_per_day and can_surely_fit(parts, supply) {
+    grant_watches(edit parts, supply.watches, rule => rule.is_urgent())
+  }
+
   shorten_intervals(edit parts, supply.scan_micros_per_day)
 }
 
-// Watches what has to be, and then each part that still fits when its turn comes. The others are
-// rescanned as rarely as their rules permit.
-fn grant_watches(edit parts: [Part], watches: Watches) {
-  proved require can_all_be_watched(parts, watches, rule => rule == :watch)
+// Watches the parts that are required, and then each part that still fits when its turn comes. The
+// others are rescanned as rarely as their rules permit.
+fn grant_watches(edit parts: [Part], watches: Watches, is_required: fn(Rule) -> Bool) {
+  proved require is_required(:watch) and not is_required(:background)
+  proved require can_all_be_watched(parts, watches, is_required)
+  claim every part in parts { not is_required(part.rule) or part.treatment == :watched }
   claim have_same_folders(parts, old parts)
   claim obey_their_rules(parts)
   claim watched_folders(parts) <= watches
@@ -200,7 +219,7 @@ fn grant_watches(edit parts: [Part], watches: Watches) {
   })
 
   for edit part in parts {
-    part.treatment = if part.rule == :watch {
+    part.treatment = if is_required(part.rule) {
       :watched
     } else {
       :rescanned(longest_interval(part.rule))

@@ -76,3 +76,11 @@ test "a background part's changes are left out of the expected delay" {
     == 450.0
   expect expected_delay([cache]) == 0.0
 }
+
+test "the within parts get the watches if the plan is OVER without, and surely fits with" {
+  parts = [part(2, 900.0, 10, :watched), part(2, 1.0, 10).under(:within(60))]
+  expect allotted(parts, 2, 240) == [:watched, :rescanned(:hourly)]
+  expect allotted(parts, 2, 239) == [:rescanned(:every_2h), :watched]
+  expect allotted(parts, 2, 10) == [daily, :watched]
+  expect allotted(parts, 2, 9) == [:watched, :rescanned(:hourly)]
+}

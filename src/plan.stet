@@ -2,7 +2,7 @@
 // folder once, keeps the rules, and stays within the supply of watches and the limit on parts.
 import ./activity { Daily, Pace, add_hours, borne_out, changes_by_folder, no_changes, pace }
 import ./parts {
-  Part, Supply, Totals, allot, expected_delay, is_affordable, obeys, watched_folders,
+  Part, Supply, Totals, allot, expected_delay, fit_in, is_affordable, obeys, watched_folders,
 }
 import ./rule { Rule }
 import ./tree { Folder, Tree, nearest_rule, top }
@@ -44,6 +44,15 @@ pub fn Estimate.totals_of(self, id: Size) -> Totals {
 pub spec fn Estimate.can_watch(self, watches: Int, is_chosen: fn(Rule) -> Bool) -> Bool {
   @rules.count(is_chosen) <= watches
     and every id, rule in @rules { not (is_chosen(rule) and @tree.folders[id].is_remote) }
+}
+
+// Whether the `watch` and `within` folders can all be watched, and daily rescans of the others then
+// fit. No plan may then be OVER.
+pub spec fn Estimate.has_to_fit(self, supply: Supply) -> Bool {
+  @can_watch(supply.watches, rule => rule.is_urgent())
+    and range_list(0, @rules.size).sum(id => {
+      if @rules[id].is_urgent() { 0 } else { max(@tree.folders[id].scan_micros, 1) }
+    }) <= supply.scan_micros_per_day
 }
 
 pub type PartCount = Int where it >= 1
@@ -274,6 +283,7 @@ pub fn Plan.of(
   claim result.watches_needed() <= supply.watches
   claim result.watches_needed() == watched_folders(result.parts)
   claim is_affordable(result.parts, supply.scan_micros_per_day)
+  claim if estimate.has_to_fit(supply) { fit_in(result.parts, supply.scan_micros_per_day) }
   claim result.watches_nothing_remote(estimate.tree.folders)
   claim result.adds_up(estimate.tree.folders)
 

@@ -134,3 +134,18 @@ test "each raised limit has the delay and the verdict of a plan that fits it" (
     })
   }
 }
+
+// NOTES.md's open question. No plan for two watches may be OVER, and the one that fits is slower.
+test "a raised limit shows no longer delay, even where its own plan has to fit" {
+  var tree = Tree.new()
+  hourly: List<Hour> = List.filled_by(672, hour => -hour)
+  _ = tree.add(Folder { name: "news", parent: top, scan_micros: 4_000_000, changed: hourly })
+  legal = tree.add(Folder { name: "legal", parent: top, scan_micros: 500_000, rule: :within(1) })
+  _ = tree.add(Folder { name: "old", parent: legal, scan_micros: 500_000 })
+
+  estimate = Estimate.of(tree, 0)
+  (now, raised) = (advise(estimate, tight_terms(1)), advise(estimate, tight_terms(2)))
+  expect scan_micros_per_day(raised.plan.parts) <= 8_640_000 and raised.delay > now.delay
+  expect now.raises.map(raise => (raise.limit, raise.delay, raise.is_over))
+    == [(2, now.delay, true), (4, 0s, false)]
+}

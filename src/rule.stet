@@ -17,3 +17,6 @@ pub table word_for(rule: Rule) -> Str {
 
 // Whether a branch's treatment is still the survey's to choose, so that it may be divided.
 pub fn Rule.leaves_choice(self) -> Bool { self is :within(_) | :auto }
+
+// Whether a rule promises that a change is noticed in a certain time.
+pub fn Rule.is_urgent(self) -> Bool { self is :watch | :within(_) }
