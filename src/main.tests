@@ -305,7 +305,7 @@ fn Drawn.changes_on(self, day: Int, import_start: Int) -> Bool {
 fn row_of(path: Str, rows: [List<Text>]) -> Size {
   var above = path
   loop {
-    if rows.find_where(row => row[5] == above) is some(at) { return at }
+    if rows.find_where(row => row.last() == above) is some(at) { return at }
     above = match above.cut_last('/') {
       (parent, some(_)) => parent
       else => if above == "." { panic("the top isn't listed") } else { "." }
@@ -541,4 +541,132 @@ test "a watch rule on a remote folder is refused before the limit is looked at" 
     expect run_command("site --rules rules --limit 100 --watch-remote").stdout
       .contains("Watches: 5 of")
   })
+}
+
+// A folder of a generated tree, with the rule that names it.
+data Ruled { parent: u8, rule: Asked?, is_recent: Bool }
+
+type Asked = watch | background | auto | within(Minutes)
+type Minutes = Int where 1 <= it <= 1440
+type RuledTree = List<Ruled> where 1 <= it.size <= 12
+
+// The usual intervals as a plan words them, and in minutes.
+const usual: List<(Text, Int)> = [
+  ("1 min", 1),
+  ("2 min", 2),
+  ("5 min", 5),
+  ("15 min", 15),
+  ("30 min", 30),
+  ("1 h", 60),
+  ("2 h", 120),
+  ("6 h", 360),
+  ("12 h", 720),
+  ("24 h", 1440),
+]
+
+fn Asked.word(self) -> Str {
+  match self {
+    :watch => "watch"
+    :background => "background"
+    :auto => "auto"
+    :within(_) => "within"
+  }
+}
+
+// The minutes between a row's rescans, which are 0 if it's watched.
+fn minutes_of(row: [Text]) -> Int {
+  if row[0] == "watch" { return 0 }
+
+  (usual.first_where(known => row[0] == "rescan every {known.0}") else panic("it's usual")).1
+}
+
+// The simulated disk takes a microsecond to list a folder.
+test "a printed plan gives every folder what its nearest rule asks" (
+  drawn: RuledTree,
+  limit: Few,
+  reserve: Few,
+  extra_parts: Few,
+  doublings: Few,
+) with scenarios {
+  var paths: List<Text> = ["."]
+  var asked: List<Asked> = [drawn[0].rule else :auto]
+  var lines = List<Text>()
+  for id in 1..drawn.size {
+    parent = Int(drawn[id].parent) % id
+    paths.push(if parent == 0 { "d{id}" } else { "{paths[parent]}/d{id}" })
+    asked.push(drawn[id].rule else asked[parent])
+  }
+
+  for id, folder in reverse drawn {
+    rule = folder.rule else continue
+    lines.push(
+      "{rule.word()} {if rule is :within(minutes) { "{minutes}m " } else { "" }}{paths[id]}"
+    )
+  }
+
+  allowance = 1 << doublings
+  load = (F64(allowance) / 864e6).to_fixed(15)
+  budget =
+    "--limit {limit + reserve} --reserve {reserve} --parts {1 + extra_parts} --scan-load {load}"
+  scenarios.run(
+    main,
+    autostart: false,
+    files: [("site/file", ""), ("rules", lines.join("\n"))],
+    () => {
+      for path in paths[1..] { write_file("site/{path}/file", "") }
+      _ = tasks.sleep(1000h)
+      for id in 1..drawn.size {
+        if drawn[id].is_recent { write_file("site/{paths[id]}/file", "new") }
+      }
+
+      result = run_command("site --rules rules {budget}")
+      needed = asked.count(rule => rule == :watch)
+      if needed > limit {
+        expect result.exit_code == 2 and result.stdout == ""
+        expect result.stderr.ends_with(" --limit {needed + reserve}\n")
+        return
+      }
+
+      rows = rows_of(result.stdout)
+      is_over = result.stdout.contains(" a day, OVER ")
+      expect result.exit_code == 0 and result.stderr == ""
+      expect rows.size <= 1 + extra_parts + drawn[1..].count(folder => folder.rule is not none)
+
+      var counts = List.filled(rows.size, 0), watches = 0, scanning = 0
+      for id, rule in asked {
+        at = row_of(paths[id], rows)
+        (row, minutes) = (rows[at], minutes_of(rows[at]))
+        counts[at] += 1
+        if minutes == 0 { watches += 1 } else { scanning += 1440 / minutes }
+
+        expect row[5] == rule.word()
+        if drawn[id].rule is not none { expect row[6] == paths[id] }
+        if drawn[id].rule is none and rule is :watch | :background { expect row[6] != paths[id] }
+        if rule == :background { expect minutes == 1440 }
+
+        most = match rule {
+          :watch => 0
+          :within(time) => time
+          :background | :auto => 1440
+        }
+
+        expect minutes <= most
+        if is_over and minutes > 0 { expect not usual.any(known => minutes < known.1 <= most) }
+      }
+
+      expect rows.map(row => row[1]) == counts.map(count => "{count}")
+      expect watches <= limit and is_over == (scanning > allowance)
+
+      urgent = asked.count(rule => rule is :watch | :within(_))
+      if urgent <= limit and asked.size - urgent <= allowance { expect not is_over }
+
+      watchable = asked.count(rule => rule != :background)
+      if watchable <= limit {
+        expect watches == watchable and result.stdout.ends_with("would gain nothing.\n")
+      } else {
+        last_raise = result.stdout.lines().last() else panic("there's a plan")
+        expect last_raise.words().list()[..3] == ["{watchable + reserve}", "0", "s"]
+      }
+    },
+  )
 }
