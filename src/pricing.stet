@@ -5,6 +5,7 @@
 // subfolders were left out.
 import ./outline { Branch }
 import ./parts { Totals }
+import ./rule { Rule }
 
 // Says for each branch whether its own folders are watched, which are those in no branch below it.
 pub type WatchSet = List<Bool>
@@ -23,18 +24,19 @@ pub fn watch_sets(
   branches: [Branch],
   watches: Int,
   max_parts: Int,
-  burden: fn(Totals) -> F64,
+  burden: fn(Totals, Rule) -> F64,
 ) -> List<WatchSet> {
   var own = branches.map(branch => branch.totals)
   for at, branch in branches {
     if branch.parent != at { own[branch.parent] = own[branch.parent].minus(branch.totals) }
   }
 
-  whole = own.sum(burden)
+  burdens = List.filled_by(own.size, at => burden(own[at], branches[at].rule))
+  whole = burdens.sum()
   stakes = List.filled_by(own.size, at => Stake {
     parent: branches[at].parent,
     folders: own[at].folders,
-    burden: burden(own[at]) / whole,
+    burden: burdens[at] / whole,
     is_remote: own[at].remote_folders > 0,
   })
 

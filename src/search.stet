@@ -6,9 +6,12 @@
 // better. The right price isn't known, so it tries several, and judges every division that it meets
 // by the delay that it would really have.
 import ./outline { Branch }
-import ./parts { Part, Supply, Totals, Treatment, allot, expected_delay, watches_used }
+import ./parts {
+  Part, Supply, Totals, Treatment, allot, expected_delay, longest_interval, watches_used,
+}
 import ./plan { Proposal }
 import ./pricing { watch_sets }
+import ./rule { Rule }
 
 // A shorter plan is preferred if its delay is at most this many times the best one's.
 const brevity_margin = 1.01
@@ -20,22 +23,39 @@ const rounding_noise = 1e-9
 // to end all of the delay that's left.
 const prices = [8.0, 2.0, 0.5, 0.1, 0.0]
 
-// Two guesses at how much delay a part adds if it isn't watched.
-type Regime = scarce_scans | ample_scans
+// Guesses at how much delay a part adds if it isn't watched.
+type Regime = scarce_scans | ample_scans | forced_scans(price: F64)
 
-fn Regime.burden(self, totals: Totals) -> F64 {
+fn Regime.burden(self, totals: Totals, rule: Rule) -> F64 {
   match self {
     // With the best intervals, the delay grows with the sum of this over the rescanned parts.
     :scarce_scans => (totals.changes * F64(totals.scan_micros)).sqrt()
     // Every part has the shortest interval anyway.
     :ample_scans => totals.changes
+    // Scans are scarce, and those that a `within` rule forces are taken from the other parts.
+    :forced_scans(price) => {
+      forced = F64(totals.scan_micros) * F64(longest_interval(rule).scans_per_day - 1)
+      Regime.scarce_scans.burden(totals, rule) + price * forced
+    }
   }
+}
+
+fn regimes(undivided: [Part], supply: Supply) -> List<Regime> {
+  var all: List<Regime> = [:scarce_scans, :ample_scans]
+  if undivided.any(part => part.rule is :within(_)) {
+    // At this price, the whole allowance weighs as much as the whole burden.
+    burden = undivided.sum(part => Regime.scarce_scans.burden(part.totals, part.rule))
+    all.push(:forced_scans(burden / F64(max(supply.scan_micros_per_day, 1))))
+  }
+
+  all
 }
 
 // Parts whose roots are positions in the outline, with their treatments allotted.
 data Division { parts: List<Part>, delay: F64 }
 
 fn Division.of(take parts: List<Part>, supply: Supply) -> Division {
+  // allow(slow-guard): the check is one pass over the parts, and allot makes several.
   allot(edit parts, supply)
   delay = expected_delay(parts)
   Division { parts, delay }
@@ -43,9 +63,12 @@ fn Division.of(take parts: List<Part>, supply: Supply) -> Division {
 
 // `supply` is for the outline's folders alone. Its roots count as one part between them.
 pub fn propose(branches: [Branch], supply: Supply, max_parts: Int) -> Proposal {
-  var best = Division.of(Draft.new(branches).parts, supply)
-  for regime in Regime.all {
-    for set in watch_sets(branches, supply.watches, max_parts, totals => regime.burden(totals)) {
+  undivided = Draft.new(branches).parts
+  var best = Division.of(undivided, supply)
+  for regime in regimes(undivided, supply) {
+    sets =
+      watch_sets(branches, supply.watches, max_parts, (totals, rule) => regime.burden(totals, rule))
+    for set in sets {
       start = Draft.watching(branches, set)
       for first in 0..prices.size {
         found = refined(start, regime, prices[first..], supply, max_parts)
@@ -128,8 +151,12 @@ type Side = inside | outside | neither
 // Each move either adds a part or watches one that wasn't, so they come to an end.
 fn Draft.best_move(self, regime: Regime, price: F64, supply: Supply, max_parts: Int) -> Move? {
   free_watches = supply.watches - watches_used(@parts)
-  burden =
-    @parts.sum(part => if part.treatment == :watched { 0.0 } else { regime.burden(part.totals) })
+  burden = @parts.sum(part => if part.treatment == :watched {
+    0.0
+  } else {
+    regime.burden(part.totals, part.rule)
+  })
+
   watch_cost = price * burden / F64(max(supply.watches, 1))
 
   var best: Move? = none, best_gain = burden * rounding_noise
@@ -145,16 +172,17 @@ fn Draft.best_move(self, regime: Regime, price: F64, supply: Supply, max_parts: 
     before = if was_watched {
       watch_cost * F64(part.totals.folders)
     } else {
-      regime.burden(part.totals)
+      regime.burden(part.totals, part.rule)
     }
 
     for watched in Side.all {
       if not is_split and watched != :inside { continue }
 
       (covered, burden_left) = match watched {
-        :inside => (inside, regime.burden(outside))
-        :outside => (outside, regime.burden(inside))
-        :neither => (Totals {}, regime.burden(inside) + regime.burden(outside))
+        :inside => (inside, regime.burden(outside, part.rule))
+        :outside => (outside, regime.burden(inside, part.rule))
+        :neither =>
+          (Totals {}, regime.burden(inside, part.rule) + regime.burden(outside, part.rule))
       }
 
       gain = before - burden_left - watch_cost * F64(covered.folders)

@@ -2,6 +2,7 @@ import random
 import ./outline { outline, spare_supply }
 import ./parts { scan_micros_per_day }
 import ./plan { Estimate, Plan }
+import ./rule { Rule }
 import ./tree { Folder, Tree, top }
 import ./window { Hour }
 
@@ -116,6 +117,17 @@ test "a within branch is divided, to watch what's busy in it" {
   expect described(tree, 5, 2) == [". 86400s", "legal 900s", "legal/open 0s"]
 }
 
+test "some of a within branch is watched, if its rescans would leave no time for the others" {
+  var tree = Tree.new()
+  legal = tree.grow(top, "legal", 1)
+  tree.set_rule(legal, :within(1))
+  _ = tree.grow(legal, "old", 5)
+  _ = tree.grow(legal, "older", 5)
+  _ = tree.grow(top, "news", 5, every_nth_hour(1))
+  _ = tree.grow(top, "wiki", 30, every_nth_hour(1))
+  expect described(tree, 5, 2).any(line => line is "legal/old 0s" | "legal/older 0s")
+}
+
 test "there's nothing to search for if the rules decide everything" {
   var tree = Tree.new()
   tree.set_rule(top, :watch)
@@ -149,7 +161,8 @@ fn least_delay(estimate: Estimate, supply: Supply, max_parts: Size) -> F64 {
       digits /= 3
     }
 
-    if proposal.has(top) and proposal.size <= max_parts {
+    counted = proposal.count((id, _) => id == top or estimate.tree.folders[id].rule is none)
+    if proposal.has(top) and counted <= max_parts {
       least = min(least, expected_delay(Plan.of(estimate, proposal, supply, size).parts))
     }
   }
@@ -185,4 +198,28 @@ test "every plan is short and affordable" (
   expect watches_used(plan.parts) <= watches
   expect scan_micros_per_day(plan.parts) <= allowance
     or plan.parts.all(part => part.treatment is :watched | :rescanned(:daily))
+}
+
+fn with_random_rules(edit rng: random.Rng, estimate: Estimate) -> Estimate {
+  rules: List<Rule> = [:within(1), :within(5), :within(20), :within(120), :background, :auto]
+  var tree = copy estimate.tree
+  for _ in 0..3 {
+    tree.set_rule(rng.below(tree.folders.size), rules[rng.below(rules.size)])
+  }
+
+  Estimate.of(tree, 0)
+}
+
+test "with rules too, the search comes close to trying everything" {
+  var rng = random.new(1), ratios = List<F64>()
+  for _ in 0..200 {
+    estimate = with_random_rules(edit rng, random_estimate(edit rng, 8))
+    supply = Supply { watches: rng.below(7), scan_micros_per_day: 20_000 << rng.below(7) }
+    found = expected_delay(planned(estimate, supply, 4).parts)
+    least = least_delay(estimate, supply, 4)
+    ratios.push(if found == 0.0 { 1.0 } else { found / least })
+  }
+
+  expect ratios.count(ratio => ratio <= brevity_margin) >= 170
+  expect ratios.count(ratio => ratio <= 1.5) >= 190
 }
