@@ -154,17 +154,34 @@ pub spec fn obey_their_rules(parts: [Part]) -> Bool {
 }
 
 // Whether the parts with these rules can all be watched at once.
-pub fn can_all_be_watched(parts: [Part], watches: Int, is_chosen: fn(Rule) -> Bool) -> Bool {
-  parts.sum(part => if is_chosen(part.rule) { Int(part.totals.folders) } else { 0 }) <= watches
-    and parts.all(part => not is_chosen(part.rule) or part.totals.remote_folders == 0)
+pub spec fn can_all_be_watched(parts: [Part], watches: Int, is_chosen: fn(Rule) -> Bool) -> Bool {
+  chosen_folders(parts, is_chosen) <= watches
+    and every part in parts { not is_chosen(part.rule) or part.totals.remote_folders == 0 }
+}
+
+pub spec fn chosen_folders(parts: [Part], is_chosen: fn(Rule) -> Bool) -> Int {
+  parts.sum(part => if is_chosen(part.rule) { Int(part.totals.folders) } else { 0 })
 }
 
 // Whether the `watch` and `within` parts can all be watched, and daily rescans of the others then
 // fit.
-pub fn can_surely_fit(parts: [Part], supply: Supply) -> Bool {
+pub spec fn have_to_fit(parts: [Part], supply: Supply) -> Bool {
   can_all_be_watched(parts, supply.watches, rule => rule.is_urgent())
-    and parts.sum(part => if part.rule.is_urgent() { 0 } else { Int(part.totals.scan_micros) })
-      <= supply.scan_micros_per_day
+    and other_scan_micros(parts) <= supply.scan_micros_per_day
+}
+
+pub spec fn other_scan_micros(parts: [Part]) -> Int {
+  parts.sum(part => if part.rule.is_urgent() { 0 } else { Int(part.totals.scan_micros) })
+}
+
+fn fit_with_urgent_watched(parts: [Part], supply: Supply) -> Bool {
+  claim result == have_to_fit(parts, supply)
+
+  watches = parts.sum(part => if part.rule.is_urgent() { Int(part.totals.folders) } else { 0 })
+  micros = parts.sum(part => if part.rule.is_urgent() { 0 } else { Int(part.totals.scan_micros) })
+  watches <= supply.watches
+    and micros <= supply.scan_micros_per_day
+    and parts.all(part => not part.rule.is_urgent() or part.totals.remote_folders == 0)
 }
 
 pub spec fn watches_nothing_remote(parts: [Part]) -> Bool {
@@ -184,18 +201,25 @@ pub spec fn have_same_folders(parts: [Part], others: [Part]) -> Bool {
 // Gives each part its treatment. After the `watch` rules, those that come in as watched are first
 // in line for watches.
 pub fn allot(edit parts: [Part], supply: Supply) {
-  require can_all_be_watched(parts, supply.watches, rule => rule == :watch)
-
+  proved require can_all_be_watched(parts, supply.watches, rule => rule == :watch)
   claim have_same_folders(parts, old parts)
   claim obey_their_rules(parts)
   claim watched_folders(parts) <= supply.watches
   claim watches_nothing_remote(parts)
   claim is_affordable(parts, supply.scan_micros_per_day)
-  claim if can_surely_fit(old parts, supply) { fit_in(parts, supply.scan_micros_per_day) }
+  claim if have_to_fit(old parts, supply) { fit_in(parts, supply.scan_micros_per_day) }
 
   grant_watches(edit parts, supply.watches, rule => rule == :watch)
-  if scan_micros_per_day(parts) > supply.scan_micros_per_day and can_surely_fit(parts, supply) {
+  is_over = scan_micros_per_day(parts) > supply.scan_micros_per_day
+  prove have_to_fit(parts, supply) == have_to_fit(old parts, supply)
+  if is_over and fit_with_urgent_watched(parts, supply) {
     grant_watches(edit parts, supply.watches, rule => rule.is_urgent())
+    prove every part in parts {
+      daily_work(part) <= if part.rule.is_urgent() { 0 } else { Int(part.totals.scan_micros) }
+    }
+
+    prove other_scan_micros(parts) == other_scan_micros(old parts)
+    prove fit_in(parts, supply.scan_micros_per_day)
   }
 
   shorten_intervals(edit parts, supply.scan_micros_per_day)
@@ -226,6 +250,7 @@ fn grant_watches(edit parts: [Part], watches: Watches, is_required: fn(Rule) -> 
     }
   }
 
+  prove watched_folders(parts) == chosen_folders(old parts, is_required)
   var left = watches - watches_used(parts)
   for at in queue {
     invariant left >= 0 and watched_folders(parts) + left == watches
@@ -272,6 +297,12 @@ fn shorten_intervals(edit parts: [Part], allowance: Size) {
 }
 
 fn speedups(parts: [Part]) -> List<Speedup> {
+  claim every speedup in result {
+    speedup.at < parts.size
+      and parts[speedup.at].rule != :background
+      and speedup.to.period() <= speedup.from.period()
+  }
+
   var all = List<Speedup>()
   for at, part in parts {
     if part.treatment == :watched or part.rule == :background { continue }

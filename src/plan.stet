@@ -2,7 +2,8 @@
 // folder once, keeps the rules, and stays within the supply of watches and the limit on parts.
 import ./activity { Daily, Pace, add_hours, borne_out, changes_by_folder, no_changes, pace }
 import ./parts {
-  Part, Supply, Totals, allot, expected_delay, fit_in, is_affordable, obeys, watched_folders,
+  Part, Supply, Totals, allot, can_all_be_watched, chosen_folders, have_to_fit, other_scan_micros,
+  expected_delay, fit_in, is_affordable, obeys, watched_folders,
 }
 import ./rule { Rule }
 import ./tree { Folder, Tree, nearest_rule, top }
@@ -49,9 +50,9 @@ pub spec fn Estimate.can_watch(self, watches: Int, is_chosen: fn(Rule) -> Bool) 
 // Whether the `watch` and `within` folders can all be watched, and daily rescans of the others then
 // fit. No plan may then be OVER.
 pub spec fn Estimate.has_to_fit(self, supply: Supply) -> Bool {
-  @can_watch(supply.watches, rule => rule.is_urgent())
+  @can_watch(supply.watches, rule => rule is :watch | :within(_))
     and range_list(0, @rules.size).sum(id => {
-      if @rules[id].is_urgent() { 0 } else { max(@tree.folders[id].scan_micros, 1) }
+      if @rules[id] is :watch | :within(_) { 0 } else { max(@tree.folders[id].scan_micros, 1) }
     }) <= supply.scan_micros_per_day
 }
 
@@ -117,7 +118,7 @@ pub spec fn Plan.follows_rules(self, folders: [Folder]) -> Bool {
 
 // The parts that rules begin below the top. They're extra to the limit on parts.
 pub spec fn extra_parts(folders: [Folder]) -> Int {
-  range_list(1, folders.size).count(id => folders[id].rule is not none)
+  if folders.size == 0 { 0 } else { folders[1..].count(folder => folder.rule is not none) }
 }
 
 // Each part's counts and scan time are those of its own folders.
@@ -269,6 +270,45 @@ proof fn totals_add_up(owners: [Size], parts: [Part]) {
   if parts.size > 0 { totals_add_up(owners, parts[..parts.size - 1]) }
 }
 
+// And these carry what's known of each rule's folders over to its parts.
+proof fn chosen_folders_add_up(owners: [Size], parts: [Part], is_chosen: fn(Rule) -> Bool) {
+  require is_counted(owners, parts)
+
+  claim chosen_folders(parts, is_chosen)
+    == owners.count(owner => owner < parts.size and is_chosen(parts[owner].rule))
+
+  if parts.size > 0 {
+    chosen_folders_add_up(owners, parts[..parts.size - 1], is_chosen)
+  }
+}
+
+proof fn other_scans_add_up(folders: [Folder], owners: [Size], parts: [Part]) {
+  require is_measured(folders, owners, parts), owners.size == folders.size
+
+  claim other_scan_micros(parts) == range_list(0, owners.size).sum(id => {
+    if owners[id] < parts.size and not parts[owners[id]].rule.is_urgent() {
+      max(folders[id].scan_micros, 1)
+    } else {
+      0
+    }
+  })
+
+  if parts.size > 0 { other_scans_add_up(folders, owners, parts[..parts.size - 1]) }
+}
+
+proof fn rules_carry_over(estimate: Estimate, owners: [Size], parts: [Part], supply: Supply) {
+  require owners.size == estimate.tree.folders.size, is_divided_by_rule(estimate, owners, parts)
+  require is_counted(owners, parts), is_measured(estimate.tree.folders, owners, parts)
+  require estimate.can_watch(supply.watches, rule => rule == :watch)
+
+  claim can_all_be_watched(parts, supply.watches, rule => rule == :watch)
+  claim if estimate.has_to_fit(supply) { have_to_fit(parts, supply) }
+
+  chosen_folders_add_up(owners, parts, rule => rule == :watch)
+  chosen_folders_add_up(owners, parts, rule => rule.is_urgent())
+  other_scans_add_up(estimate.tree.folders, owners, parts)
+}
+
 pub fn Plan.of(
   estimate: Estimate,
   proposal: Proposal,
@@ -290,6 +330,7 @@ pub fn Plan.of(
   var (parts, owners) = divide(estimate, proposal, max_parts)
   days = daily_changes(estimate, owners, parts.size)
   paces = weigh(edit parts, days)
+  proof rules_carry_over(estimate, owners, parts, supply)
   allot(edit parts, supply)
 
   spec folders = estimate.tree.folders
@@ -323,6 +364,9 @@ fn divide(
   var parts = List<Part>(), owners = List<Size>(), splits_left = max_parts - 1
   for id, folder in estimate.tree.folders {
     invariant owners.size == id
+    invariant splits_left >= 0
+    invariant parts.size + splits_left
+      == max_parts - Int(id == 0) + extra_parts(estimate.tree.folders[..id])
     invariant every owner in owners { owner < parts.size }
     invariant is_measured(estimate.tree.folders, owners, parts)
 

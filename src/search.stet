@@ -55,7 +55,8 @@ fn regimes(undivided: [Part], supply: Supply) -> List<Regime> {
 data Division { parts: List<Part>, delay: F64 }
 
 fn Division.of(take parts: List<Part>, supply: Supply) -> Division {
-  // allow(slow-guard): the check is one pass over the parts, and allot makes several.
+  if parts.any(part => part.rule == :watch) { panic("the outline has no watch rules") }
+
   allot(edit parts, supply)
   delay = expected_delay(parts)
   Division { parts, delay }
