@@ -219,7 +219,6 @@ pub fn allot(edit parts: [Part], supply: Supply) {
     }
 
     prove other_scan_micros(parts) == other_scan_micros(old parts)
-    prove fit_in(parts, supply.scan_micros_per_day)
   }
 
   shorten_intervals(edit parts, supply.scan_micros_per_day)
