@@ -33,6 +33,7 @@ Options is cli.Cli {
   limit as "--limit N"
   reserve as "--reserve N|N%"
   scan_load as "--scan-load N%"
+  rules as "--rules FILE"
   dates as "--dates"
 }
 

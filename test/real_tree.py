@@ -9,13 +9,15 @@ import time
 
 LONG_AGO = time.time() - 400 * 86400
 Row = collections.namedtuple("Row", "action folders scan changes pace branch")
+RuledRow = collections.namedtuple("RuledRow", "action folders scan changes pace rule branch")
 
 
 def survey(*arguments):
     """Returns the output, and the plan's rows by branch."""
     output = subprocess.check_output([os.environ["PROGRAM"], *arguments], text=True)
     lines = [line for line in output.splitlines() if line.startswith(("watch ", "rescan "))]
-    rows = [Row(*re.split(r" {2,}", line)) for line in lines]
+    make_row = RuledRow if any(argument.startswith("--rules") for argument in arguments) else Row
+    rows = [make_row(*re.split(r" {2,}", line)) for line in lines]
     plan = {row.branch: row for row in rows}
     assert len(plan) == len(rows), output
     return output, plan
@@ -54,6 +56,31 @@ def large_tree_is_covered_within_the_limit():
         watches = sum(count for branch, count in counts.items() if plan[branch].action == "watch")
         assert most / 2 <= watches <= most and f"Watches: {watches:,} of" in output, output
         assert len(plan) <= 20, output
+
+    return folders
+
+
+def many_rules_are_kept_on_a_large_tree(folders):
+    rng = random.Random(2)
+    most_minutes = {"watch": 0, "within 20m": 20, "within 3h": 180, "background": 1440, "auto": 1440}
+    rules = {".": "auto"} | {path: rng.choice(list(most_minutes)) for path in rng.sample(folders, 1000)}
+    with open("large.rules", "w") as file:
+        file.writelines(f"{rule} {path}\n" for path, rule in rules.items())
+
+    asked = {folder: rules[part_of(folder, rules)] for folder in folders}
+    limit = list(asked.values()).count("watch") + 500
+    output, plan = survey("large", "--rules=large.rules", f"--limit={limit}", "--reserve=0", "--dates=modified")
+    assert rules.keys() <= plan.keys() and len(plan) <= len(rules) + 19, output
+
+    watches = 0
+    for folder, rule in asked.items():
+        row = plan[part_of(folder, plan)]
+        *_, count, unit = ("0 min" if row.action == "watch" else row.action).split()
+        minutes = int(count) * {"min": 1, "h": 60}[unit]
+        assert row.rule == rule.split()[0] and minutes <= most_minutes[rule], (folder, row)
+        assert rule != "background" or minutes == 1440, (folder, row)
+        watches += row.action == "watch"
+    assert limit - 250 <= watches <= limit and f"Watches: {watches:,} of" in output, output
 
 
 def import_with_old_dates_is_quiet():
@@ -100,7 +127,8 @@ def tree_may_be_deeper_than_a_path_is_long():
         subprocess.check_call(["rm", "-r", "deep"])
 
 
-large_tree_is_covered_within_the_limit()
+large_folders = large_tree_is_covered_within_the_limit()
+many_rules_are_kept_on_a_large_tree(large_folders)
 import_with_old_dates_is_quiet()
 slow_listing_gets_the_only_watch()
 tree_may_be_deeper_than_a_path_is_long()
