@@ -1,10 +1,11 @@
 # Notes
 
 ## Open questions about the spec
-- **What should a raised limit show if fitting the allowance makes it slower?** A plan that's OVER can
-  have a shorter delay than any that fits a higher limit, where the `within` folders need the watches.
-  No plan for that limit may be OVER, but rule 5 forbids showing a longer delay. Rule 5 wins: the row
-  keeps the lower limit's delay, and says OVER. A survey at that limit prints the slower plan that fits.
+- **What should a raised limit show if fitting the allowance makes it slower?** A plan that's OVER
+  can have a shorter delay than any that fits a higher limit, where the `within` folders need the
+  watches. No plan for that limit may be OVER, but rule 5 forbids showing a longer delay. Rule 5
+  wins: the row keeps the lower limit's delay, and says OVER. A survey at that limit prints the
+  slower plan that fits. The alternative is to leave that row out.
 
 ## Rules that must always hold
 1. Every readable folder is covered by exactly one part of the plan, whatever my rules say.
@@ -75,5 +76,7 @@
   `news/`, `/news` or `./news`, or with a backslash that doesn't begin `\xNN`. Any byte may be escaped,
   and two spellings of the same bytes are one path.
 - A refusal names only the first bad line, or the first remote folder that a `watch` rule reaches.
+- The `--limit N` in a refusal is for the same `--reserve`, even if the kernel would accept no such
+  limit.
 - A rule with no effect is named even if the plan is then refused, since it may be the cause.
 - With `--rules`, the column `Rule` and the wording of OVER appear even if the file holds no rule.

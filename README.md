@@ -34,37 +34,81 @@ Run it as the indexer's user. A plan looks like this:
 | `--limit N` | the kernel's | The limit on watches (`fs.inotify.max_user_watches`). |
 | `--reserve N` or `N%` | 10% | Room for growth, which is set aside from the limit. |
 | `--scan-load N%` | 5% | The share of the time that rescans may take. |
-| `--parts N` | 20 | The most parts in the plan. Thousands take minutes to plan. |
+| `--parts N` | 20 | The most parts in the plan, besides those that rules begin below the top. Thousands take minutes to plan. |
+| `--rules FILE` | none | Says what matters, as below. |
 | `--history FILE` | none | Remembers what each survey saw. A file's date only shows its last change, so survey daily with this to find the files that are rewritten all the time. Each kind of `--dates` has its own record there. Keep it outside the tree, or saving it counts as a change. |
 | `--dates modified` | `changed` | Goes by mtime and not ctime. Use it if a restore or a backup tool has reset the ctimes. An import that brings its old dates along then looks like past work. |
 | `--watch-remote` | off | Allows watches on network and FUSE mounts, where they miss other machines' changes. |
 
-It exits with 0 for a plan, with 1 for a plan from a survey that errors left incomplete, and with 2
-if there's no plan. Folders that the user may not read are reported, and aren't an error. A million
-folders in memory take about 20 seconds and 260 MB.
+It exits with 0 for a plan, with 1 for a plan from a survey that errors left incomplete or with a
+rule that had no effect, and with 2 if there's no plan. Folders that the user may not read are
+reported, and aren't an error. A million folders in memory take about 20 seconds and 260 MB. A
+thousand `within` or `auto` rules add a few seconds to that, and ten thousand add minutes.
+
+## Rules
+The file that `--rules` names has one rule on each line:
+
+    # What matters here
+    watch news
+    within 20m teams/legal
+    background builds
+    auto builds/releases
+
+| Rule | What a folder gets |
+|-|-|
+| `watch` | It's watched. |
+| `within TIME` | It's watched, or rescanned at a usual interval that's no longer. The time is in whole minutes or hours, from `1m` to `24h`. |
+| `background` | It takes no watch, and is rescanned daily. Its changes are left out of the expected delay. |
+| `auto` | The survey decides, as where there's no rule. |
+
+The rest of the line is a path as the plan prints it: `.` for the top, inner spaces, `\xNN` escapes,
+and no wildcards or final `/`. White space at a line's ends, blank lines and lines that begin with
+`#` are ignored. Each folder follows the nearest rule at or above it, whatever the order of the
+lines.
+
+Each rule's branch begins a row, and a column `Rule` gives the word that each row follows. The
+survey may divide `within` and `auto` branches further. Rules outrank `--scan-load`, so a plan may
+be OVER, with each row rescanned as rarely as its rule permits. But it never is if the `watch` and
+`within` folders can all be watched, and daily rescans of the others then fit.
+
+- A file that can't be read, a malformed line or a second rule for one path is refused before the
+  survey, with the history untouched.
+- A `watch` rule that reaches a remote folder without `--watch-remote` is refused after the survey,
+  and so are `watch` rules that need more than the limit less the reserve. The message names the
+  folder, or the lowest `--limit` that would do. The history is saved as usual.
+- A rule whose path is no readable folder, such as a misspelling or a link, has no effect. The plan
+  is printed, standard error gives the rule's line, and the exit code is 1.
 
 ## How it estimates
 A *change* is an hour of the last 28 days in which a folder or a file in it changed. A branch is
 *quiet* if it changed on at most 4 of those days, *busy* if on at least 14, and otherwise
-*occasional*. One day counts for at most twice a busy branch's median day, and for at most one change
-in any other branch, however many folders an import touched. A busy branch is left out when the one
-above it is judged, so an import can't hide behind a busy neighbor. Each row of the plan is then
-judged by its own folders alone, without the rows below it. The expected delay is the average over
-all changes: nothing in a watched part, and half the interval in a rescanned one.
+*occasional*. One day counts for at most twice a busy branch's median day, and for at most one
+change in any other branch, however many folders an import touched. A busy branch is left out when
+the one above it is judged, so an import can't hide behind a busy neighbor. Each row of the plan is
+then judged by its own folders alone, without the rows below it. The expected delay is the average
+over all changes outside `background` rows: nothing in a watched part, and half the interval in a
+rescanned one.
 
 A folder that's moved into the tree keeps its files' dates, which can look like weeks of work. To
 have it count as an import, survey at least weekly with `--history`.
 
 ## What's proved
-The proofs start from the folders, dates and times that the survey and the history gave, and hold of
-the plan that's handed to the report, for the options that were read.
+The proofs start from the folders, dates and times that the survey and the history gave, and from
+the rules as they were matched to folders. They hold of the plan that's handed to the report, for
+the options that were read.
 - Each folder belongs to exactly one part: that of the nearest listed branch.
 - A part's count of folders and its scan time are those of its own folders.
-- The plan has no more parts than `--parts`.
+- Every folder gets what its nearest rule asks. Each rule begins a part, and no other part begins in
+  a `watch` or `background` branch.
+- The plan has no more parts than `--parts`, plus one for each rule below the top.
 - The folders in watched parts never number more than the limit less the room for growth.
 - No folder that's marked as remote is watched. The step that clears the marks runs only with
   `--watch-remote`.
-- The rescans fit in the time allowed, or else all of them are daily and the verdict is OVER.
+- The rescans fit in the time allowed, or else the verdict is OVER and each is as rare as its rule
+  permits, which is daily unless it's `within`. They do fit if the `watch` and `within` folders can
+  all be watched, and daily rescans of the others then fit.
+- The check of the `watch` rules objects just if they reach a remote folder or need too many
+  watches. It only suggests a limit if none is remote, and that limit is the lowest that would do.
 - A part's pace comes from the days on which its own folders changed. If those are at most four,
   apart from one import of up to eight days, it isn't busy. A part that isn't busy counts for at most
   14 changes in the 28 days, and a busy one for at least 14. This is about the dates as they were
@@ -72,17 +116,21 @@ the plan that's handed to the report, for the options that were read.
 - The expected delay is worked out from that very plan. No raised limit has a longer delay than the
   plan's, or than the row before it.
 - A row's cells say `watch` just if its part is watched, and give that part's count of folders, its
-  changes a day, its pace and the path of its branch.
+  changes a day, its pace, its rule and the path of its branch.
 
 Of the history, and of files:
 - Merging a survey into the history, in memory, drops no saved change that's less than 28 days old. A
   survey by mtime adds nothing to the record of ctimes, and the record of mtimes has no effect on a
   survey by ctime. NOTES.md has a caution about files from before the two were kept apart.
 - Only the history's code writes to the disk, and the history is checked before the survey starts.
+  The rules are parsed before that check, and the history is merged before the `watch` rules are
+  checked.
 
 ## What's only tested
 - Finding every readable folder, timing it, reading its dates, recognizing remote mounts, and reading
   the kernel's limit. Handing all that to the planner unchanged.
+- Reading the rules, matching their paths to folders, and naming the lines that are bad or have no
+  effect. Which remote folder a refusal names.
 - Sharing a branch's capped changes among its folders. Those shares guide the search, and set a row's
   changes within the bounds above. It's tested that an import into one quiet branch doesn't take a
   busy one's watches, and adds little to a row that was already busy. A long import into several quiet
@@ -90,14 +138,16 @@ Of the history, and of files:
 - That a survey gets its folders' earlier changes from the history, adds its own, and ignores the old
   ctimes of a folder that was moved in. Reading and saving the file, also under crashes, power cuts
   and two surveys at once.
-- The formula for the expected delay, turning `--scan-load` into a time, which raised limits are
-  shown, and that each has the delay of a real plan, with OVER if that plan's rescans don't fit.
+- The formula for the expected delay, with `background` left out, and turning `--scan-load` into a
+  time. Which raised limits are shown, and that each has the delay of a real plan for that limit or
+  a lower one, with OVER if that plan's rescans don't fit. NOTES.md has a question about such a row.
 - Rounding numbers, wording intervals and times, escaping paths, and putting the cells and the other
   lines together. Whole printed plans are checked against a plain model on generated trees, and
   against large real ones.
 - That the plan is a good one. The search is a heuristic. Of 200 small random trees it comes within
   1% of the best division on at least 150, and within 50% on at least 180. On the rest its delay can
-  be many times the best: 81 times, in the worst of 1,500 others.
+  be many times the best: 81 times, in the worst of 1,500 others. With rules, it's within 1% on at
+  least 170 of 200 and within 50% on at least 190, and the worst of 600 was 216 times the best.
 
 The limits in package.stet are enforced as it runs: it can write only the history, and read only
-that, the tree and three files in /proc.
+that, the tree, the rules and three files in /proc.
