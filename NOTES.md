@@ -1,11 +1,10 @@
 # Notes
 
 ## Open questions about the spec
-- **What should a raised limit show if fitting the allowance makes it slower?** A plan that's OVER
-  can have a shorter delay than any that fits a higher limit, where the `within` folders need the
-  watches. No plan for that limit may be OVER, but rule 5 forbids showing a longer delay. Rule 5
-  wins: the row keeps the lower limit's delay, and says OVER. A survey at that limit prints the
-  slower plan that fits. The alternative is to leave that row out.
+- **What if `--min-interval` leaves a `within` rule no interval?** `within 20m` permits 15 minutes at
+  most, and `--min-interval 20m` 30 at least. The ticket doesn't say. Only a watch keeps both rules 7
+  and 8, so those folders are watched. If they can't be, the plan is refused, as for a `watch` rule.
+  The alternative is to print a plan that rescans them more often than the indexer can.
 
 ## Rules that must always hold
 1. Every readable folder is covered by exactly one part of the plan, whatever my rules say.
@@ -18,6 +17,8 @@
 5. A higher limit is never shown as giving a longer delay.
 6. A survey changes nothing but its history file, and never spoils what earlier surveys saved there.
 7. A printed plan never breaks my rules: every folder gets what its nearest rule asks.
+8. No row is rescanned more often than I asked.
+9. The delays and gains that I'm shown come from plans that my indexer can follow.
 
 ## Other rules
 - A branch is *busy* once it has changed on 14 of the last 28 days, and *quiet* if on 4 or fewer, so an
@@ -44,6 +45,8 @@
 - Intervals are 1, 2, 5, 15 or 30 minutes, or 1, 2, 6, 12 or 24 hours. If the rarest rescans that the
   rules permit (daily, with no rule) take more than the time allowed, the plan keeps them and says
   OVER, and the exit code is still 0.
+- `--min-interval` removes the intervals that are shorter than it, for the raised limits too. Scan time
+  that the others can't use is left unspent.
 - A listing's time includes looking at each file in it, and is this survey's alone, with the caches
   as they were.
 - A date in the future is ignored. A folder's own date counts, so removals and renames do.
@@ -53,11 +56,13 @@
 - A part is left out if the plan's delay is at most 1% longer without it. The search judges that by
   the folders' shares, before each row is held to its own days.
 - Apart from the rules' own branches, only the 10,000 largest, liveliest or slowest can begin a part,
-  remote mounts first. Folders that follow `watch` or `background` aren't among them.
+  remote mounts first. Folders that follow `background`, or have to be watched, aren't among them.
 - The raised limits are twice and four times the present one, and then the lowest with a watch for
   every folder that may have one, which leaves out remote and `background` folders. None is above
   that, or above what the kernel accepts. Their plans keep the rules too. A row says OVER if its delay
   comes from a plan whose rescans take more than the time allowed.
+- Where the plan for a raised limit is slower than a lower limit's OVER plan, because it has to fit,
+  the row keeps the lower limit's delay and says OVER. A survey at that limit prints the slower plan.
 - A history belongs to one top folder, by its real path. Another folder's, or a file that can't be
   read as one, is refused before the survey starts, and left as it is. An empty file is a new history.
 - The history knows a folder by its path, so a renamed one starts afresh. It forgets after 28 days.
@@ -75,7 +80,8 @@
 - A line is malformed if no plan could print its path: one with an empty name, `.` or `..` in it, as in
   `news/`, `/news` or `./news`, or with a backslash that doesn't begin `\xNN`. Any byte may be escaped,
   and two spellings of the same bytes are one path.
-- A refusal names only the first bad line, or the first remote folder that a `watch` rule reaches.
+- A refusal names only the first bad line, the first remote folder that has to be watched, or the first
+  `within` branch that `--min-interval` leaves no interval.
 - The `--limit N` in a refusal is for the same `--reserve`, even if the kernel would accept no such
   limit.
 - A rule with no effect is named even if the plan is then refused, since it may be the cause.

@@ -140,7 +140,7 @@ Of the history, and of files:
   and two surveys at once.
 - The formula for the expected delay, with `background` left out, and turning `--scan-load` into a
   time. Which raised limits are shown, and that each has the delay of a real plan for that limit or
-  a lower one, with OVER if that plan's rescans don't fit. NOTES.md has a question about such a row.
+  a lower one, with OVER if that plan's rescans don't fit.
 - Rounding numbers, wording intervals and times, escaping paths, and putting the cells and the other
   lines together. Whole printed plans are checked against a plain model on generated trees, and
   against large real ones.

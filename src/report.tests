@@ -135,7 +135,7 @@ test "each raised limit has the delay and the verdict of a plan that fits it" (
   }
 }
 
-// NOTES.md's open question. No plan for two watches may be OVER, and the one that fits is slower.
+// No plan for two watches may be OVER, and the one that fits is slower.
 test "a raised limit shows no longer delay, even where its own plan has to fit" {
   var tree = Tree.new()
   hourly: List<Hour> = List.filled_by(672, hour => -hour)
