@@ -1,6 +1,6 @@
 // Given the parts of a plan, decides which are watched and how often the others are rescanned.
 import ./budget { Watches }
-import ./rule { Rule }
+import ./rule { Minutes, Rule }
 
 // Each interval divides a day, so that the time spent on rescans in a day is exact.
 pub table Interval | scans_per_day: Int {
@@ -17,6 +17,8 @@ pub table Interval | scans_per_day: Int {
 }
 
 pub fn Interval.period(self) -> Duration { 24h / @scans_per_day }
+
+fn Interval.is_at_least(self, minutes: Minutes) -> Bool { minutes * @scans_per_day <= 24 * 60 }
 
 pub type Treatment = watched | rescanned(Interval)
 
@@ -43,6 +45,11 @@ pub fn longest_interval(rule: Rule) -> Interval {
   :within(minutes) = rule else return :daily
   Interval.all.first_where(interval => minutes * interval.scans_per_day >= 24 * 60)
     else panic("no rule asks for less than a minute")
+}
+
+// Whether only a watch can keep a rule, since it permits no interval that's long enough.
+pub fn needs_watch(rule: Rule, min_interval: Minutes) -> Bool {
+  rule == :watch or not longest_interval(rule).is_at_least(min_interval)
 }
 
 // What a set of folders adds up to.
@@ -79,7 +86,7 @@ pub fn Totals.minus(self, other: Totals) -> Totals {
 // The folder `root` and all that's below it, apart from the other parts that begin there.
 pub data Part { root: Size, totals: Totals, treatment: Treatment, rule: Rule = :auto }
 
-pub data Supply { watches: Watches, scan_micros_per_day: Size }
+pub data Supply { watches: Watches, scan_micros_per_day: Size, min_interval: Minutes = 1 }
 
 fn Part.watches(self) -> Int {
   if @treatment == :watched { @totals.folders } else { 0 }
@@ -198,10 +205,14 @@ pub spec fn have_same_folders(parts: [Part], others: [Part]) -> Bool {
   }
 }
 
-// Gives each part its treatment. After the `watch` rules, those that come in as watched are first
-// in line for watches.
+// Gives each part its treatment. After the parts that need watches, those that come in as watched
+// are first in line for them.
 pub fn allot(edit parts: [Part], supply: Supply) {
-  proved require can_all_be_watched(parts, supply.watches, rule => rule == :watch)
+  proved require can_all_be_watched(
+    parts,
+    supply.watches,
+    rule => needs_watch(rule, supply.min_interval),
+  )
   claim have_same_folders(parts, old parts)
   claim obey_their_rules(parts)
   claim watched_folders(parts) <= supply.watches
@@ -209,7 +220,7 @@ pub fn allot(edit parts: [Part], supply: Supply) {
   claim is_affordable(parts, supply.scan_micros_per_day)
   claim if have_to_fit(old parts, supply) { fit_in(parts, supply.scan_micros_per_day) }
 
-  grant_watches(edit parts, supply.watches, rule => rule == :watch)
+  grant_watches(edit parts, supply.watches, rule => needs_watch(rule, supply.min_interval))
   is_over = scan_micros_per_day(parts) > supply.scan_micros_per_day
   prove have_to_fit(parts, supply) == have_to_fit(old parts, supply)
   if is_over and fit_with_urgent_watched(parts, supply) {
@@ -221,7 +232,7 @@ pub fn allot(edit parts: [Part], supply: Supply) {
     prove other_scan_micros(parts) == other_scan_micros(old parts)
   }
 
-  shorten_intervals(edit parts, supply.scan_micros_per_day)
+  shorten_intervals(edit parts, supply.scan_micros_per_day, supply.min_interval)
 }
 
 // Watches the parts that are required, and then each part that still fits when its turn comes. The
@@ -267,7 +278,7 @@ data Speedup { at: Size, from: Interval, to: Interval, worth: F64 }
 
 // Spends the allowance on the most worthwhile speedups. A part's speedups are each worth less than
 // the one before, so they come up in order.
-fn shorten_intervals(edit parts: [Part], allowance: Size) {
+fn shorten_intervals(edit parts: [Part], allowance: Size, min_interval: Minutes) {
   claim have_same_folders(parts, old parts)
   claim every at, part in parts {
     (part.treatment == :watched) == ((old parts)[at].treatment == :watched)
@@ -280,7 +291,7 @@ fn shorten_intervals(edit parts: [Part], allowance: Size) {
   var left = allowance - scan_micros_per_day(parts)
   if left < 0 { return }
 
-  for speedup in speedups(parts).sorted_by(each_one => -each_one.worth) {
+  for speedup in speedups(parts, min_interval).sorted_by(each_one => -each_one.worth) {
     invariant left >= 0 and parts.sum(each_one => daily_work(each_one)) + left == allowance
 
     part = parts[speedup.at]
@@ -295,7 +306,7 @@ fn shorten_intervals(edit parts: [Part], allowance: Size) {
   }
 }
 
-fn speedups(parts: [Part]) -> List<Speedup> {
+fn speedups(parts: [Part], min_interval: Minutes) -> List<Speedup> {
   claim every speedup in result {
     speedup.at < parts.size
       and parts[speedup.at].rule != :background
@@ -308,6 +319,8 @@ fn speedups(parts: [Part]) -> List<Speedup> {
 
     for step in 1..Interval.all.size {
       (from, to) = (Interval.all[step - 1], Interval.all[step])
+      if not to.is_at_least(min_interval) { break }
+
       saved = part.totals.changes * (from.period() - to.period()).float_seconds()
       added = F64(part.totals.scan_micros) * F64(to.scans_per_day - from.scans_per_day)
       all.push(Speedup { at, from, to, worth: saved / added })

@@ -11,8 +11,9 @@ fn allotted(
   take parts: List<Part>,
   watches: Watches,
   scan_micros_per_day: Size,
+  min_interval: Minutes = 1,
 ) -> List<Treatment> {
-  allot(edit parts, Supply { watches, scan_micros_per_day })
+  allot(edit parts, Supply { watches, scan_micros_per_day, min_interval })
   parts.map(each_one => each_one.treatment)
 }
 
@@ -83,4 +84,24 @@ test "the within parts get the watches if the plan is OVER without, and surely f
   expect allotted(parts, 2, 239) == [:rescanned(:every_2h), :watched]
   expect allotted(parts, 2, 10) == [daily, :watched]
   expect allotted(parts, 2, 9) == [:watched, :rescanned(:hourly)]
+}
+
+test "however much time is left, rescans stop at the shortest interval that's permitted" {
+  times: List<Minutes> = [1, 2, 3, 15, 16, 20, 90, 720, 721, 1440]
+  expect times.map(minutes => {
+    [:rescanned(interval)] = allotted([part(1, 1.0, 1)], 0, 1_000_000, minutes) else return 0s
+    interval.period()
+  }) == [1m, 2m, 5m, 15m, 30m, 30m, 2h, 12h, 24h, 24h]
+}
+
+test "time that a lively part can no longer use goes to the others" {
+  parts = [part(1, 1e9, 1), part(1, 1.0, 20)]
+  expect allotted(parts, 0, 1460) == [:rescanned(:every_minute), daily]
+  expect allotted(parts, 0, 1460, 15) == [:rescanned(:every_15m), :rescanned(:every_30m)]
+}
+
+test "a within part comes before a livelier one, if no usual interval is left for it" {
+  parts = [part(2, 900.0, 1, :watched), part(2, 1.0, 1).under(:within(20))]
+  expect allotted(parts, 2, 1000, 15) == [:watched, :rescanned(:every_15m)]
+  expect allotted(parts, 2, 1000, each(16, 20, 30)) == [:rescanned(:every_30m), :watched]
 }
