@@ -1,8 +1,9 @@
 // The plan for the present limit, and what higher limits would gain.
 import ./budget { Reserve, ScanLoad, Watches, least_limit, leaves_room, spendable }
 import ./outline { Branch, outline, spare_supply }
-import ./parts { Supply, fit_in, is_affordable, scan_micros_per_day, watched_folders }
+import ./parts { Supply, fit_in, is_affordable, needs_watch, scan_micros_per_day, watched_folders }
 import ./plan { Estimate, PartCount, Plan, extra_parts }
+import ./rule { Minutes, Rule }
 import ./search { propose }
 
 // What the administrator allows.
@@ -11,6 +12,7 @@ pub data Terms {
   reserve: Reserve,
   scan_load: ScanLoad,
   max_parts: PartCount,
+  min_interval: Minutes = 1,
   has_rules: Bool = false,  // whether there's a file of them, even an empty one
 } where spendable(limit, reserve) is not none
 
@@ -18,6 +20,7 @@ pub fn Terms.supply(self) -> Supply {
   Supply {
     watches: spendable(@limit, @reserve) else panic("the reserve fits in the limit"),
     scan_micros_per_day: @scan_load.micros_per_day(),
+    min_interval: @min_interval,
   }
 }
 
@@ -48,32 +51,38 @@ pub spec fn keeps_the_rules(plan: Plan, estimate: Estimate, terms: Terms) -> Boo
       or not estimate.has_to_fit(terms.supply()))
 }
 
-// Why no plan can keep the `watch` rules.
-pub type Conflict = remote_folder(path: Text) | too_few_watches(needed: Size, least_limit: Int)
+// Why no plan can keep the rules that need watches. `first_within` is the path of a `within` branch
+// that's among them.
+pub type Conflict =
+  | remote_folder(path: Text, rule: Rule)
+  | too_few_watches(needed: Size, least_limit: Int, first_within: Text?)
 
 pub spec fn can_keep_rules(estimate: Estimate, terms: Terms) -> Bool {
-  estimate.can_watch(terms.supply().watches, rule => rule == :watch)
+  estimate.can_watch(terms.supply().watches, rule => needs_watch(rule, terms.min_interval))
 }
 
 pub fn conflict(estimate: Estimate, terms: Terms) -> Conflict? {
   claim (result is none) == can_keep_rules(estimate, terms)
-  claim if result is some(:too_few_watches(needed, limit)) {
-    needed == estimate.rules.count(rule => rule == :watch)
+  claim if result is some(:too_few_watches(needed, limit, _)) {
+    needed == estimate.rules.count(rule => needs_watch(rule, terms.min_interval))
       and leaves_room(limit, terms.reserve, needed)
       and not leaves_room(limit - 1, terms.reserve, needed)
       and estimate.can_watch(needed, rule => rule == :watch)
   }
 
   for id, rule in estimate.rules {
-    if rule == :watch and estimate.tree.folders[id].is_remote {
-      return :remote_folder(estimate.tree.path(id))
+    if needs_watch(rule, terms.min_interval) and estimate.tree.folders[id].is_remote {
+      return :remote_folder(estimate.tree.path(id), rule)
     }
   }
 
-  needed = estimate.rules.count(rule => rule == :watch)
+  needed = estimate.rules.count(rule => needs_watch(rule, terms.min_interval))
   if needed <= terms.supply().watches { return none }
 
-  :too_few_watches(needed, least_limit(needed, terms.reserve))
+  first_within = estimate.rules
+    .find_where(rule => rule != :watch and needs_watch(rule, terms.min_interval))
+    .map(id => estimate.tree.path(id))
+  :too_few_watches(needed, least_limit(needed, terms.reserve), first_within)
 }
 
 pub fn advise(estimate: Estimate, terms: Terms) -> Advice {
@@ -83,7 +92,7 @@ pub fn advise(estimate: Estimate, terms: Terms) -> Advice {
   claim every raise in result.raises { raise.limit > terms.limit and raise.delay <= result.delay }
   claim every at in 1..result.raises.size { result.raises[at].delay <= result.raises[at - 1].delay }
 
-  branches = outline(estimate)
+  branches = outline(estimate, terms.min_interval)
   plan = plan_for(estimate, branches, terms)
   delay = plan.delay()
 

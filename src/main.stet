@@ -117,11 +117,20 @@ fn about_line(number: Size) -> Text { "line {number} of the --rules file" }
 
 fn conflict_text(reason: Conflict) -> Text {
   match reason {
-    :remote_folder(path) =>
+    :remote_folder(path, :watch) =>
       "a watch rule reaches the remote folder {path_text(path)}, which takes --watch-remote"
-    :too_few_watches(needed, limit) =>
+    :remote_folder(path, _) =>
+      "{no_interval_text(path)}, and watching that remote folder takes --watch-remote"
+    :too_few_watches(needed, limit, none) =>
       "the watch rules reach {counted(needed, "folder")}, which takes --limit {limit}"
+    :too_few_watches(needed, limit, some(path)) =>
+      "{no_interval_text(path)}, so the rules need watches for {counted(needed, "folder")}"
+        + ", which takes --limit {limit}"
   }
+}
+
+fn no_interval_text(path: Str) -> Text {
+  "--min-interval leaves no interval that keeps the within rule for {path_text(path)}"
 }
 
 fn complain(exit_code: u8, message: Str) -> u8 {

@@ -2,10 +2,11 @@
 // times, so its cost doesn't grow with the tree.
 //
 // No part reaches past a rule, so the outline is a forest, with a root at the top and at each rule.
-// It leaves out the `watch` and `background` folders, where there's nothing to search for.
-import ./parts { Supply, Totals }
+// It leaves out the `background` folders and those that need watches, where there's nothing to
+// search for.
+import ./parts { Supply, Totals, needs_watch }
 import ./plan { Estimate }
-import ./rule { Rule }
+import ./rule { Minutes, Rule }
 
 // `parent` is a position in the outline, and a root is its own parent. `totals` is for the folder
 // and all that's below it, as far as the next rules.
@@ -13,7 +14,11 @@ pub data Branch { folder: Size, parent: Size, totals: Totals, rule: Rule }
 
 // Returns the roots, and the branches with the largest share of the forest's folders, changes or
 // scan time, in the tree's order. The roots below the top are extra to `max_branches`.
-pub fn outline(estimate: Estimate, max_branches: Size = 10_000) -> List<Branch> {
+pub fn outline(
+  estimate: Estimate,
+  min_interval: Minutes,
+  max_branches: Size = 10_000,
+) -> List<Branch> {
   require max_branches > 0
 
   folders = estimate.tree.folders
@@ -25,7 +30,7 @@ pub fn outline(estimate: Estimate, max_branches: Size = 10_000) -> List<Branch> 
 
   var kept = List<Size>(), others = List<Size>(), whole = Totals {}
   for id, rule in estimate.rules {
-    if not rule.leaves_choice() { continue }
+    if rule == :background or needs_watch(rule, min_interval) { continue }
 
     if parent_of(estimate, id) == id {
       kept.push(id)
@@ -71,10 +76,10 @@ fn largest_share(branch: Totals, whole: Totals) -> F64 {
 pub fn spare_supply(estimate: Estimate, supply: Supply) -> Supply {
   var watches: Int = supply.watches, micros: Int = supply.scan_micros_per_day
   for id, rule in estimate.rules {
-    if rule == :watch { watches -= 1 }
+    if needs_watch(rule, supply.min_interval) { watches -= 1 }
     if rule == :background { micros -= estimate.totals_of(id).scan_micros }
   }
 
   // The background alone may take more than the allowance, and then there's no time to spare.
-  Supply { watches, scan_micros_per_day: max(micros, 0) }
+  Supply { ..supply, watches, scan_micros_per_day: max(micros, 0) }
 }

@@ -5,7 +5,7 @@ test "a small branch is kept if it's lively or slow" {
   for _ in 0..100 { _ = tree.add(Folder { name: "dull", parent: top }) }
   lively = tree.add(Folder { name: "lively", parent: 7, changed: [0] })
   slow = tree.add(Folder { name: "slow", parent: top, scan_micros: 50 })
-  expect outline(Estimate.of(tree, 0), 4)
+  expect outline(Estimate.of(tree, 0), min_interval: 1, max_branches: 4)
       .map(kept => (kept.folder, kept.parent, kept.totals.folders))
     == [(top, 0, 103), (7, 0, 2), (lively, 1, 1), (slow, 0, 1)]
 }
@@ -17,7 +17,7 @@ test "every branch comes with its parent" (folders: List<(u8, u16, Bool)>, extra
     if has_changed { tree.note_change(id, 0) }
   }
 
-  branches = outline(Estimate.of(tree, 0), 1 + Int(extra))
+  branches = outline(Estimate.of(tree, 0), min_interval: 1, max_branches: 1 + Int(extra))
   expect branches[0].folder == top and branches[0].totals.folders == tree.folders.size
   expect branches.all(kept => branches[kept.parent].folder == tree.folders[kept.folder].parent)
 }
@@ -34,7 +34,8 @@ test "every rule that leaves a choice is a root, and the others' folders take no
   _ = tree.add(Folder { name: "news", parent: top, rule: :watch })
   legal = tree.add(Folder { name: "legal", parent: top, rule: :within(20) })
   estimate = Estimate.of(tree, 0)
-  expect outline(estimate, 2).map(kept => (kept.folder, kept.parent, kept.totals.folders))
+  expect outline(estimate, min_interval: 1, max_branches: 2)
+      .map(kept => (kept.folder, kept.parent, kept.totals.folders))
     == [(top, 0, 1), (releases, 1, 2), (latest, 1, 1), (legal, 3, 1)]
 
   expect spare_supply(estimate, Supply { watches: 5, scan_micros_per_day: 100_000 })

@@ -3,7 +3,7 @@
 import ./activity { Daily, Pace, add_hours, borne_out, changes_by_folder, no_changes, pace }
 import ./parts {
   Part, Supply, Totals, allot, can_all_be_watched, chosen_folders, have_to_fit, other_scan_micros,
-  expected_delay, fit_in, is_affordable, obeys, watched_folders,
+  expected_delay, fit_in, is_affordable, needs_watch, obeys, watched_folders,
 }
 import ./rule { Rule }
 import ./tree { Folder, Tree, nearest_rule, top }
@@ -299,12 +299,12 @@ proof fn other_scans_add_up(folders: [Folder], owners: [Size], parts: [Part]) {
 proof fn rules_carry_over(estimate: Estimate, owners: [Size], parts: [Part], supply: Supply) {
   require owners.size == estimate.tree.folders.size, is_divided_by_rule(estimate, owners, parts)
   require is_counted(owners, parts), is_measured(estimate.tree.folders, owners, parts)
-  require estimate.can_watch(supply.watches, rule => rule == :watch)
+  require estimate.can_watch(supply.watches, rule => needs_watch(rule, supply.min_interval))
 
-  claim can_all_be_watched(parts, supply.watches, rule => rule == :watch)
+  claim can_all_be_watched(parts, supply.watches, rule => needs_watch(rule, supply.min_interval))
   claim if estimate.has_to_fit(supply) { have_to_fit(parts, supply) }
 
-  chosen_folders_add_up(owners, parts, rule => rule == :watch)
+  chosen_folders_add_up(owners, parts, rule => needs_watch(rule, supply.min_interval))
   chosen_folders_add_up(owners, parts, rule => rule.is_urgent())
   other_scans_add_up(estimate.tree.folders, owners, parts)
 }
@@ -315,7 +315,7 @@ pub fn Plan.of(
   supply: Supply,
   max_parts: PartCount,
 ) -> Plan {
-  proved require estimate.can_watch(supply.watches, rule => rule == :watch)
+  proved require estimate.can_watch(supply.watches, rule => needs_watch(rule, supply.min_interval))
   claim result.parts.size <= max_parts + extra_parts(estimate.tree.folders)
   claim result.follows_rules(estimate.tree.folders)
   claim result.covers_once(estimate.tree.folders)

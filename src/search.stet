@@ -7,7 +7,8 @@
 // by the delay that it would really have.
 import ./outline { Branch }
 import ./parts {
-  Part, Supply, Totals, Treatment, allot, expected_delay, longest_interval, watches_used,
+  Part, Supply, Totals, Treatment, allot, expected_delay, longest_interval, needs_watch,
+  watches_used,
 }
 import ./plan { Proposal }
 import ./pricing { watch_sets }
@@ -55,7 +56,9 @@ fn regimes(undivided: [Part], supply: Supply) -> List<Regime> {
 data Division { parts: List<Part>, delay: F64 }
 
 fn Division.of(take parts: List<Part>, supply: Supply) -> Division {
-  if parts.any(part => part.rule == :watch) { panic("the outline has no watch rules") }
+  if parts.any(part => needs_watch(part.rule, supply.min_interval)) {
+    panic("the outline leaves out the folders that need watches")
+  }
 
   allot(edit parts, supply)
   delay = expected_delay(parts)

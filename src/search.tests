@@ -2,7 +2,7 @@ import random
 import ./outline { outline, spare_supply }
 import ./parts { scan_micros_per_day }
 import ./plan { Estimate, Plan }
-import ./rule { Rule }
+import ./rule { Minutes, Rule }
 import ./tree { Folder, Tree, top }
 import ./window { Hour }
 
@@ -20,13 +20,20 @@ fn Tree.grow(edit self, parent: Size, name: Str, size: Size, changed: [Hour] = [
 
 fn planned(estimate: Estimate, supply: Supply, max_parts: Size) -> Plan {
   // The plan is given room for any proposal, so that it can't hide one that's too long.
-  proposal = propose(outline(estimate), spare_supply(estimate, supply), max_parts)
+  branches = outline(estimate, supply.min_interval)
+  proposal = propose(branches, spare_supply(estimate, supply), max_parts)
   Plan.of(estimate, proposal, supply, Int.max_value())
 }
 
-fn described(take tree: Tree, watches: u16, max_parts: Size = 20) -> List<Text> {
+fn described(
+  take tree: Tree,
+  watches: u16,
+  max_parts: Size = 20,
+  min_interval: Minutes = 1,
+) -> List<Text> {
   estimate = Estimate.of(tree, 0)
-  plan = planned(estimate, Supply { watches, scan_micros_per_day: 10_000_000 }, max_parts)
+  supply = Supply { watches, scan_micros_per_day: 10_000_000, min_interval }
+  plan = planned(estimate, supply, max_parts)
   plan.parts.map(part => "{estimate.tree.path(part.root)} {part.delay() * 2}")
 }
 
@@ -133,6 +140,32 @@ test "there's nothing to search for if the rules decide everything" {
   tree.set_rule(top, :watch)
   tree.set_rule(tree.grow(top, "cache", 10), :background)
   expect described(tree, 1) == [". 0s", "cache 86400s"]
+}
+
+test "the search only spends the watches that a within rule with no interval leaves" {
+  var tree = Tree.new()
+  tree.set_rule(tree.grow(top, "vital", 10), :within(5))
+  _ = tree.grow(top, "large", 15, every_nth_hour(1))
+  _ = tree.grow(top, "small", 5, every_nth_hour(2))
+  _ = tree.grow(top, "archive", 500)
+  expect described(tree, 15, 3, min_interval: 15).filter(line => line.ends_with(" 0s"))
+    == ["vital 0s", "small 0s"]
+}
+
+test "a branch gets no row for rescans that it can't have" {
+  var tree = Tree.new()
+  _ = tree.grow(top, "archive", 90)
+  _ = tree.grow(top, "news", 5, every_nth_hour(1))
+  expect described(tree, 0).size > 1
+  expect described(tree, 0, min_interval: 15) == [". 900s"]
+}
+
+test "the watches go to the livelier branch, once rescans can't keep up with it" {
+  var tree = Tree.new()
+  _ = tree.grow(top, "news", 1, every_nth_hour(1))
+  tree.add_scan_time(tree.grow(top, "slow", 1, every_nth_hour(3)), 90_000)
+  expect described(tree, 1).has("slow 0s")
+  expect described(tree, 1, min_interval: 15) == [". 900s", "news 0s"]
 }
 
 fn random_estimate(edit rng: random.Rng, size: Size) -> Estimate {
