@@ -1,4 +1,5 @@
-// How many watches a plan may spend, and how much time on rescans.
+// How many watches a plan may spend, how much time on rescans, and how often.
+import ./rule { Minutes, minutes_in }
 
 // The kernel keeps its limit in a C int.
 pub const max_limit = 2_147_483_647
@@ -77,6 +78,17 @@ pub ScanLoad is Shown, FromText {
 
 pub fn ScanLoad.micros_per_day(self) -> Size {
   (F64(24h.micros() / 100) * @percent).round().to_int() else panic("it's at most a day")
+}
+
+// The least time from one rescan of a row to the next.
+pub data MinInterval { minutes: Minutes }
+
+pub MinInterval is Shown, FromText {
+  misfit = "must be a time in whole minutes or hours, from 1m to 24h"
+
+  fn text(self) -> Text { "{@minutes}m" }
+
+  fn read(text: Str) -> MinInterval? { MinInterval { minutes: try minutes_in(text) } }
 }
 
 test "a scan load is a percentage, which may be a fraction" {

@@ -5,7 +5,7 @@ import cli
 import io
 import system
 import ./advice { Conflict, Terms, advise, conflict }
-import ./budget { Reserve, ScanLoad, Watches }
+import ./budget { MinInterval, Reserve, ScanLoad, Watches }
 import ./history
 import ./kernel
 import ./plan { Estimate, PartCount }
@@ -21,6 +21,8 @@ data Options {
   limit: Watches?,  // the limit on watches, if not the kernel's
   reserve: Reserve = :percent(10),  // room for growth, as a count or a percentage of the limit
   scan_load: ScanLoad = ScanLoad { percent: 5.0 },  // the share of the time that rescans may take
+  // rescan no row more often than this, in whole minutes or hours from 1m to 24h
+  min_interval: MinInterval = MinInterval { minutes: 1 },
   parts: PartCount = 20,  // the most lines that the plan may have, besides those that rules begin
   rules: cli.File?,  // lines of "watch PATH", "within 20m PATH", "background PATH" or "auto PATH"
   history: cli.File?,  // where to keep what this survey and earlier ones saw
@@ -33,6 +35,7 @@ Options is cli.Cli {
   limit as "--limit N"
   reserve as "--reserve N|N%"
   scan_load as "--scan-load N%"
+  min_interval as "--min-interval TIME"
   rules as "--rules FILE"
   dates as "--dates"
 }
@@ -47,6 +50,7 @@ fn terms_of(options: Options) -> Terms {
     result.reserve == options.reserve
       and identical(result.scan_load, options.scan_load)
       and result.max_parts == options.parts
+      and result.min_interval == options.min_interval.minutes
       and result.has_rules == (options.rules is not none)
       and if options.limit is some(limit) {
         result.limit == limit
@@ -63,6 +67,7 @@ fn terms_of(options: Options) -> Terms {
     reserve: options.reserve,
     scan_load: options.scan_load,
     max_parts: options.parts,
+    min_interval: options.min_interval.minutes,
     has_rules: options.rules is not none,
   }
 }

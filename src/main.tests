@@ -543,6 +543,104 @@ test "a watch rule on a remote folder is refused before the limit is looked at" 
   })
 }
 
+// Returns each row's action, folders and branch.
+fn brief_rows(output: Str) -> List<Text> {
+  rows_of(output).map(row => "{row[0]}, {row[1]}, {row[row.size - 1]}")
+}
+
+test "--min-interval sets the rows, the rescans, the delay and the gain" with scenarios {
+  with_rules("", () => {
+    expect run_command("site --limit 0 --min-interval 15m") == CommandResult {
+      stdout: """
+        Surveyed 7 folders in site. A full scan takes <0.1 ms.
+
+        Action               Folders     Scan  Changes/day  Pace   Branch
+        rescan every 15 min        7  <0.1 ms          0.1  quiet  .
+
+        Watches: 0 of 0, with 0 set aside for growth.
+        Rescans: 0.7 ms a day, within the 1.2 h allowed.
+        Expected delay: 7.5 min until a change is noticed.
+
+        Raised limit  Expected delay     Gain
+                   8             0 s  7.5 min
+
+        """,
+    }
+  })
+}
+
+test "--min-interval is rounded up to a usual interval, and doesn't slow a watch" with scenarios {
+  (options, row, verdict, delay) = each(
+    ("20m --limit 0", "rescan every 30 min, 7, .", "within", "15 min"),
+    ("24h --limit 0", "rescan every 24 h, 7, .", "within", "12 h"),
+    ("1h --limit 7 --reserve 0", "watch, 7, .", "within", "0 s"),
+    ("2h --limit 0 --scan-load 0.000000001%", "rescan every 24 h, 7, .", "OVER", "12 h"),
+  )
+
+  with_rules("", () => {
+    result = run_command("site --min-interval {options}")
+    expect result.exit_code == 0 and brief_rows(result.stdout) == [row]
+    expect result.stdout.contains(" a day, {verdict} the ")
+    expect result.stdout.contains("Expected delay: {delay} until")
+  })
+}
+
+test "--min-interval leaves watch and background rules as they are" with scenarios {
+  with_rules("watch news\nbackground builds\n", () => {
+    result = run_command("site --limit 2 --reserve 0 --min-interval 90m --rules rules")
+    expect result.exit_code == 0
+    expect brief_rows(result.stdout)
+      == ["rescan every 2 h, 2, .", "rescan every 24 h, 3, builds", "watch, 2, news"]
+    raises = result.stdout.cut_text("Gain\n").1 else panic("a raise would gain")
+    expect raises.lines().size == 1 and raises.words().list()[..3] == ["4", "0", "s"]
+  })
+}
+
+test "--min-interval is 1m by default, as --help says" with scenarios {
+  with_rules(every_kind, () => {
+    command = "site --rules rules --limit 3"
+    expect run_command("{command} --min-interval 1m") == run_command(command)
+    expect run_command("--help").stdout
+      .lines()
+      .any(line => line.contains("--min-interval TIME") and line.ends_with("24h (1m by default)"))
+  })
+}
+
+test "a bad --min-interval is refused, and no history is written" with scenarios {
+  time = each("25h", "15", "0m", "1441m", "900s", "1.5h", "1h30m", "1d", "-5m", "+5m", "15M", "m")
+  with_rules("", () => {
+    result = run_command("site --limit 0 --history seen --min-interval {time}")
+    expect result.exit_code == 2 and result.stdout == ""
+    expect result.stderr.contains("--min-interval") and result.stderr.contains("from 1m to 24h")
+    expect read_file_bytes("seen") is none
+  })
+}
+
+test "a within rule with no interval left is kept by a watch, or else refused" with scenarios {
+  with_rules(every_kind, () => {
+    command = "site --rules rules --reserve 0 --min-interval {each("20m", "1h")}"
+    cause = "--min-interval leaves no interval that keeps the within rule for legal"
+    expect run_command("{command} --limit 2 --history seen")
+      == refusal("{cause}, so the rules need watches for 3 folders, which takes --limit 3")
+    expect read_file_bytes("seen") is not none
+
+    result = run_command("{command} --limit 3")
+    expect result.exit_code == 0 and ruled_rows(result.stdout).has("watch, 1, within, legal")
+  })
+}
+
+test "a remote folder's within rule needs an interval, or --watch-remote" with scenarios {
+  with_rules("within 20m legal\n", () => {
+    write_file("/proc/self/mountinfo", "25 1 0:1 / / rw - nfs4 server:/ rw\n")
+    command = "site --rules rules --limit 100 --min-interval"
+    cause = "--min-interval leaves no interval that keeps the within rule for legal"
+    expect brief_rows(run_command("{command} 15m").stdout).has("rescan every 15 min, 1, legal")
+    expect run_command("{command} 16m")
+      == refusal("{cause}, and watching that remote folder takes --watch-remote")
+    expect brief_rows(run_command("{command} 16m --watch-remote").stdout).has("watch, 1, legal")
+  })
+}
+
 // A folder of a generated tree, with the rule that names it.
 data Ruled { parent: u8, rule: Asked?, is_recent: Bool }
 

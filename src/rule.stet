@@ -2,6 +2,17 @@
 
 pub type Minutes = Int where 1 <= it <= 24 * 60
 
+// Reads a time such as 90m or 2h.
+pub fn minutes_in(time: Str) -> Minutes? {
+  if time.strip_suffix("h") is some(digits) {
+    hours = try digits.parse_digits(10)
+    return Minutes.of(try hours.checked_mul(60))
+  }
+
+  digits = try time.strip_suffix("m")
+  Minutes.of(try digits.parse_digits(10))
+}
+
 pub type Rule =
   | watch
   | within(Minutes)  // watched, or rescanned at least this often

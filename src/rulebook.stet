@@ -1,6 +1,6 @@
 // Reads the administrator's rules, and finds the folders that they name.
 import system
-import ./rule { Minutes, Rule }
+import ./rule { Rule, minutes_in }
 import ./tree { Tree, top }
 
 // A rule of the file. `path` is as it was written.
@@ -63,16 +63,6 @@ fn rule_and_path(text: Str) -> (Rule, Str) {
 fn first_word(text: Str) -> (Str, Str) {
   end = text.find_in(white_space) else text.size
   (text[..end], text[end..].trim_chars(white_space))
-}
-
-fn minutes_in(time: Str) -> Minutes? {
-  if time.strip_suffix("h") is some(digits) {
-    hours = try digits.parse_digits(10)
-    return Minutes.of(try hours.checked_mul(60))
-  }
-
-  digits = try time.strip_suffix("m")
-  Minutes.of(try digits.parse_digits(10))
 }
 
 // Returns the names that lead from the top to a path, or none if no plan could print it.
