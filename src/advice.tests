@@ -45,7 +45,11 @@ test "a within rule conflicts in the same ways, once it has no interval left" {
     == :remote_folder("nfs", :within(60))
 }
 
-test "the delay falls with each raise, until there's none" (parents: List<u8>, limit: u8) {
+test "the delay falls with each raise, until there's none" (
+  parents: List<u8>,
+  limit: u8,
+  drawn: Minutes,
+) {
   var tree = Tree.new()
   for n, parent in parents.first_items(30) {
     changed: List<Hour> = List.filled_by(Int(parent) % 28, day => -24 * day)
@@ -53,13 +57,24 @@ test "the delay falls with each raise, until there's none" (parents: List<u8>, l
   }
 
   estimate = Estimate.of(tree, 0)
-  advice = advise(estimate, terms(limit))
+  asked = Terms { ..terms(limit), min_interval: each(1, drawn) }
+  advice = advise(estimate, asked)
   delays = [advice.delay] + advice.raises.map(raise => raise.delay)
   expect delays.reversed().is_sorted()
   expect delays.last() == 0s
 
   // The administrator who does raise the limit gets what was promised, or can keep an earlier plan.
   for at, raise in advice.raises {
-    expect raise.delay == min(delays[at], advise(estimate, terms(raise.limit)).delay)
+    raised = advise(estimate, Terms { ..asked, limit: raise.limit })
+    expect raise.delay == min(delays[at], raised.delay)
   }
+}
+
+test "a raised limit's plan has the same least interval" {
+  var tree = Tree.new()
+  for _ in 0..3 { _ = tree.add(Folder { name: "", parent: 0 }) }
+
+  advice = advise(Estimate.of(tree, 0), Terms { ..terms(1, :watches(0)), min_interval: 120 })
+  expect advice.delay == 45m
+  expect advice.raises.map(raise => (raise.limit, raise.delay)) == [(2, 30m), (4, 0s)]
 }

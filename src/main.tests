@@ -671,6 +671,15 @@ fn Asked.word(self) -> Str {
   }
 }
 
+// The most minutes that a rule permits between rescans.
+fn Asked.most(self) -> Int {
+  match self {
+    :watch => 0
+    :within(time) => time
+    :background | :auto => 1440
+  }
+}
+
 // The minutes between a row's rescans, which are 0 if it's watched.
 fn minutes_of(row: [Text]) -> Int {
   if row[0] == "watch" { return 0 }
@@ -685,6 +694,7 @@ test "a printed plan gives every folder what its nearest rule asks" (
   reserve: Few,
   extra_parts: Few,
   doublings: Few,
+  min_interval: Minutes,
 ) with scenarios {
   var paths: List<Text> = ["."]
   var asked: List<Asked> = [drawn[0].rule else :auto]
@@ -702,6 +712,7 @@ test "a printed plan gives every folder what its nearest rule asks" (
     )
   }
 
+  (least, option) = each((1, ""), (Int(min_interval), " --min-interval {min_interval}m"))
   allowance = 1 << doublings
   load = (F64(allowance) / 864e6).to_fixed(15)
   budget =
@@ -717,8 +728,8 @@ test "a printed plan gives every folder what its nearest rule asks" (
         if drawn[id].is_recent { write_file("site/{paths[id]}/file", "new") }
       }
 
-      result = run_command("site --rules rules {budget}")
-      needed = asked.count(rule => rule == :watch)
+      result = run_command("site --rules rules {budget}{option}")
+      needed = asked.count(rule => not usual.any(known => least <= known.1 <= rule.most()))
       if needed > limit {
         expect result.exit_code == 2 and result.stdout == ""
         expect result.stderr.ends_with(" --limit {needed + reserve}\n")
@@ -742,13 +753,8 @@ test "a printed plan gives every folder what its nearest rule asks" (
         if drawn[id].rule is none and rule is :watch | :background { expect row[6] != paths[id] }
         if rule == :background { expect minutes == 1440 }
 
-        most = match rule {
-          :watch => 0
-          :within(time) => time
-          :background | :auto => 1440
-        }
-
-        expect minutes <= most
+        most = rule.most()
+        expect minutes == 0 or least <= minutes <= most
         if is_over and minutes > 0 { expect not usual.any(known => minutes < known.1 <= most) }
       }
 
