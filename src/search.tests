@@ -256,3 +256,22 @@ test "with rules too, the search comes close to trying everything" {
   expect ratios.count(ratio => ratio <= brevity_margin) >= 170
   expect ratios.count(ratio => ratio <= 1.5) >= 190
 }
+
+test "with a least interval too, the search comes close to trying everything" {
+  times: List<Minutes> = [5, 15, 20, 90, 1440]
+  var rng = random.new(1), ratios = List<F64>()
+  for n in 0..200 {
+    estimate = random_estimate(edit rng, 8)
+    supply = Supply {
+      watches: rng.below(7),
+      scan_micros_per_day: 2500 << rng.below(10),
+      min_interval: times[n % times.size],
+    }
+
+    found = expected_delay(planned(estimate, supply, 4).parts)
+    ratios.push(found / least_delay(estimate, supply, 4))
+  }
+
+  expect ratios.count(ratio => ratio <= brevity_margin) >= 160
+  expect ratios.count(ratio => ratio <= 1.5) >= 185
+}
