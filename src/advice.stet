@@ -1,7 +1,10 @@
 // The plan for the present limit, and what higher limits would gain.
 import ./budget { Reserve, ScanLoad, Watches, least_limit, leaves_room, spendable }
 import ./outline { Branch, outline, spare_supply }
-import ./parts { Supply, fit_in, is_affordable, needs_watch, scan_micros_per_day, watched_folders }
+import ./parts {
+  Supply, can_all_be_followed, fit_in, is_affordable, needs_watch, scan_micros_per_day,
+  watched_folders,
+}
 import ./plan { Estimate, PartCount, Plan, extra_parts }
 import ./rule { Minutes, Rule }
 import ./search { propose }
@@ -25,13 +28,25 @@ pub fn Terms.supply(self) -> Supply {
 }
 
 // What a limit would give. `is_over` says that its rescans take longer than is allowed.
-pub data Raise { limit: Watches, delay: Duration, is_over: Bool }
+pub data Raise {
+  limit: Watches,
+  delay: Duration,
+  is_over: Bool,
+  plan: ProofOnly<Plan>,  // the one that the delay comes from
+}
 
 fn Raise.of(plan: Plan, terms: Terms) -> Raise {
   claim result.limit == terms.limit and result.delay == plan.delay()
+  claim identical(result.plan, plan)
 
   is_over = scan_micros_per_day(plan.parts) > terms.scan_load.micros_per_day()
-  Raise { limit: terms.limit, delay: plan.delay(), is_over }
+  Raise { limit: terms.limit, delay: plan.delay(), is_over, plan: proof_only(plan) }
+}
+
+pub spec fn Raise.can_be_followed(self, estimate: Estimate, terms: Terms) -> Bool {
+  @plan.covers_once(estimate.tree.folders)
+    and @plan.follows_rules(estimate.tree.folders)
+    and can_all_be_followed(@plan.parts, terms.min_interval)
 }
 
 pub data Advice { plan: Plan, delay: Duration, raises: List<Raise> }
@@ -40,6 +55,7 @@ pub data Advice { plan: Plan, delay: Duration, raises: List<Raise> }
 pub spec fn keeps_the_rules(plan: Plan, estimate: Estimate, terms: Terms) -> Bool {
   plan.covers_once(estimate.tree.folders)
     and plan.follows_rules(estimate.tree.folders)
+    and can_all_be_followed(plan.parts, terms.min_interval)
     and plan.parts.size <= terms.max_parts + extra_parts(estimate.tree.folders)
     and plan.adds_up(estimate.tree.folders)
     and plan.is_paced(estimate)
@@ -67,7 +83,7 @@ pub fn conflict(estimate: Estimate, terms: Terms) -> Conflict? {
     needed == estimate.rules.count(rule => needs_watch(rule, terms.min_interval))
       and leaves_room(limit, terms.reserve, needed)
       and not leaves_room(limit - 1, terms.reserve, needed)
-      and estimate.can_watch(needed, rule => rule == :watch)
+      and estimate.can_watch(needed, rule => needs_watch(rule, terms.min_interval))
   }
 
   for id, rule in estimate.rules {
@@ -92,6 +108,11 @@ pub fn advise(estimate: Estimate, terms: Terms) -> Advice {
   claim every raise in result.raises { raise.limit > terms.limit and raise.delay <= result.delay }
   claim every at in 1..result.raises.size { result.raises[at].delay <= result.raises[at - 1].delay }
 
+  // No gain is promised that would take a plan that the indexer can't follow.
+  claim every raise in result.raises {
+    raise.delay == raise.plan.delay() and raise.can_be_followed(estimate, terms)
+  }
+
   branches = outline(estimate, terms.min_interval)
   plan = plan_for(estimate, branches, terms)
   delay = plan.delay()
@@ -101,6 +122,11 @@ pub fn advise(estimate: Estimate, terms: Terms) -> Advice {
     invariant best.delay <= delay
     invariant every raise in raises {
       raise.limit > terms.limit and best.delay <= raise.delay <= delay
+    }
+
+    invariant best.delay == best.plan.delay() and best.can_be_followed(estimate, terms)
+    invariant every raise in raises {
+      raise.delay == raise.plan.delay() and raise.can_be_followed(estimate, terms)
     }
 
     raised = Terms { ..terms, limit }

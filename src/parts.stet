@@ -47,8 +47,20 @@ pub fn longest_interval(rule: Rule) -> Interval {
     else panic("no rule asks for less than a minute")
 }
 
+// Whether an indexer can give this treatment, if it needs this long from one rescan to the next.
+pub spec fn can_be_followed(treatment: Treatment, min_interval: Minutes) -> Bool {
+  match treatment {
+    :watched => true
+    :rescanned(interval) => interval.period() >= min_interval * 1m
+  }
+}
+
 // Whether only a watch can keep a rule, since it permits no interval that's long enough.
 pub fn needs_watch(rule: Rule, min_interval: Minutes) -> Bool {
+  claim result == every interval: Interval {
+    not (obeys(:rescanned(interval), rule) and can_be_followed(:rescanned(interval), min_interval))
+  }
+
   rule == :watch or not longest_interval(rule).is_at_least(min_interval)
 }
 
@@ -160,6 +172,10 @@ pub spec fn obey_their_rules(parts: [Part]) -> Bool {
   every part in parts { obeys(part.treatment, part.rule) }
 }
 
+pub spec fn can_all_be_followed(parts: [Part], min_interval: Minutes) -> Bool {
+  every part in parts { can_be_followed(part.treatment, min_interval) }
+}
+
 // Whether the parts with these rules can all be watched at once.
 pub spec fn can_all_be_watched(parts: [Part], watches: Int, is_chosen: fn(Rule) -> Bool) -> Bool {
   chosen_folders(parts, is_chosen) <= watches
@@ -215,6 +231,7 @@ pub fn allot(edit parts: [Part], supply: Supply) {
   )
   claim have_same_folders(parts, old parts)
   claim obey_their_rules(parts)
+  claim can_all_be_followed(parts, supply.min_interval)
   claim watched_folders(parts) <= supply.watches
   claim watches_nothing_remote(parts)
   claim is_affordable(parts, supply.scan_micros_per_day)
@@ -285,6 +302,7 @@ fn shorten_intervals(edit parts: [Part], allowance: Size, min_interval: Minutes)
   }
 
   claim if obey_their_rules(old parts) { obey_their_rules(parts) }
+  claim if can_all_be_followed(old parts, min_interval) { can_all_be_followed(parts, min_interval) }
   claim watched_folders(parts) == watched_folders(old parts)
   claim parts.sum(part => daily_work(part)) <= allowance or identical(parts, old parts)
 
@@ -311,6 +329,7 @@ fn speedups(parts: [Part], min_interval: Minutes) -> List<Speedup> {
     speedup.at < parts.size
       and parts[speedup.at].rule != :background
       and speedup.to.period() <= speedup.from.period()
+      and can_be_followed(:rescanned(speedup.to), min_interval)
   }
 
   var all = List<Speedup>()

@@ -2,8 +2,8 @@
 // folder once, keeps the rules, and stays within the supply of watches and the limit on parts.
 import ./activity { Daily, Pace, add_hours, borne_out, changes_by_folder, no_changes, pace }
 import ./parts {
-  Part, Supply, Totals, allot, can_all_be_watched, chosen_folders, have_to_fit, other_scan_micros,
-  expected_delay, fit_in, is_affordable, needs_watch, obeys, watched_folders,
+  Part, Supply, Totals, allot, can_all_be_followed, can_all_be_watched, chosen_folders, have_to_fit,
+  other_scan_micros, expected_delay, fit_in, is_affordable, needs_watch, obeys, watched_folders,
 }
 import ./rule { Rule }
 import ./tree { Folder, Tree, nearest_rule, top }
@@ -318,6 +318,7 @@ pub fn Plan.of(
   proved require estimate.can_watch(supply.watches, rule => needs_watch(rule, supply.min_interval))
   claim result.parts.size <= max_parts + extra_parts(estimate.tree.folders)
   claim result.follows_rules(estimate.tree.folders)
+  claim can_all_be_followed(result.parts, supply.min_interval)
   claim result.covers_once(estimate.tree.folders)
   claim result.is_paced(estimate)
   claim result.watches_needed() <= supply.watches
