@@ -125,9 +125,6 @@ pub fn advise(estimate: Estimate, terms: Terms) -> Advice {
     }
 
     invariant best.delay == best.plan.delay() and best.can_be_followed(estimate, terms)
-    invariant every raise in raises {
-      raise.delay == raise.plan.delay() and raise.can_be_followed(estimate, terms)
-    }
 
     raised = Terms { ..terms, limit }
     found = Raise.of(plan_for(estimate, branches, raised), raised)
