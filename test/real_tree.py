@@ -60,7 +60,7 @@ def large_tree_is_covered_within_the_limit():
     return folders
 
 
-def many_rules_are_kept_on_a_large_tree(folders):
+def many_rules_are_kept_on_a_large_tree(folders, least_minutes, need_watches):
     rng = random.Random(2)
     most_minutes = {"watch": 0, "within 20m": 20, "within 3h": 180, "background": 1440, "auto": 1440}
     rules = {".": "auto"} | {path: rng.choice(list(most_minutes)) for path in rng.sample(folders, 1000)}
@@ -68,8 +68,9 @@ def many_rules_are_kept_on_a_large_tree(folders):
         file.writelines(f"{rule} {path}\n" for path, rule in rules.items())
 
     asked = {folder: rules[part_of(folder, rules)] for folder in folders}
-    limit = list(asked.values()).count("watch") + 500
-    output, plan = survey("large", "--rules=large.rules", f"--limit={limit}", "--reserve=0", "--dates=modified")
+    limit = sum(rule in need_watches for rule in asked.values()) + 500
+    budget = [f"--limit={limit}", "--reserve=0", f"--min-interval={least_minutes}m"]
+    output, plan = survey("large", "--rules=large.rules", *budget, "--dates=modified")
     assert rules.keys() <= plan.keys() and len(plan) <= len(rules) + 19, output
 
     watches = 0
@@ -79,6 +80,7 @@ def many_rules_are_kept_on_a_large_tree(folders):
         minutes = int(count) * {"min": 1, "h": 60}[unit]
         assert row.rule == rule.split()[0] and minutes <= most_minutes[rule], (folder, row)
         assert rule != "background" or minutes == 1440, (folder, row)
+        assert minutes == 0 or minutes >= least_minutes, (folder, row)
         watches += row.action == "watch"
     assert limit - 250 <= watches <= limit and f"Watches: {watches:,} of" in output, output
 
@@ -128,7 +130,8 @@ def tree_may_be_deeper_than_a_path_is_long():
 
 
 large_folders = large_tree_is_covered_within_the_limit()
-many_rules_are_kept_on_a_large_tree(large_folders)
+many_rules_are_kept_on_a_large_tree(large_folders, 1, need_watches={"watch"})
+many_rules_are_kept_on_a_large_tree(large_folders, 20, need_watches={"watch", "within 20m"})
 import_with_old_dates_is_quiet()
 slow_listing_gets_the_only_watch()
 tree_may_be_deeper_than_a_path_is_long()
