@@ -34,6 +34,7 @@ Run it as the indexer's user. A plan looks like this:
 | `--limit N` | the kernel's | The limit on watches (`fs.inotify.max_user_watches`). |
 | `--reserve N` or `N%` | 10% | Room for growth, which is set aside from the limit. |
 | `--scan-load N%` | 5% | The share of the time that rescans may take. |
+| `--min-interval TIME` | `1m` | No row is rescanned more often than this, in the plan or in those for the raised limits. The time is in whole minutes or hours, from `1m` to `24h`. The usual intervals are 1, 2, 5, 15 or 30 minutes, or 1, 2, 6, 12 or 24 hours, so `20m` permits 30 minutes and longer. Scan time that can't be used is left unspent. |
 | `--parts N` | 20 | The most parts in the plan, besides those that rules begin below the top. Thousands take minutes to plan. |
 | `--rules FILE` | none | Says what matters, as below. |
 | `--history FILE` | none | Remembers what each survey saw. A file's date only shows its last change, so survey daily with this to find the files that are rewritten all the time. Each kind of `--dates` has its own record there. Keep it outside the tree, or saving it counts as a change. |
@@ -71,11 +72,17 @@ survey may divide `within` and `auto` branches further. Rules outrank `--scan-lo
 be OVER, with each row rescanned as rarely as its rule permits. But it never is if the `watch` and
 `within` folders can all be watched, and daily rescans of the others then fit.
 
+`--min-interval` can leave a `within` rule no usual interval, as `1h` does for `within 20m`. So does
+`20m`, since no interval lies between 15 and 30 minutes. Only a watch can keep that rule, so its
+folders are watched.
+
 - A file that can't be read, a malformed line or a second rule for one path is refused before the
   survey, with the history untouched.
 - A `watch` rule that reaches a remote folder without `--watch-remote` is refused after the survey,
   and so are `watch` rules that need more than the limit less the reserve. The message names the
   folder, or the lowest `--limit` that would do. The history is saved as usual.
+- A `within` rule with no interval left is refused in the same ways, and its folders are counted with
+  the `watch` rules'. The message then names `--min-interval` too.
 - A rule whose path is no readable folder, such as a misspelling or a link, has no effect. The plan
   is printed, standard error gives the rule's line, and the exit code is 1.
 
@@ -100,6 +107,7 @@ the options that were read.
 - A part's count of folders and its scan time are those of its own folders.
 - Every folder gets what its nearest rule asks. Each rule begins a part, and no other part begins in
   a `watch` or `background` branch.
+- No part is rescanned more often than `--min-interval`.
 - The plan has no more parts than `--parts`, plus one for each rule below the top.
 - The folders in watched parts never number more than the limit less the room for growth.
 - No folder that's marked as remote is watched. The step that clears the marks runs only with
@@ -107,14 +115,16 @@ the options that were read.
 - The rescans fit in the time allowed, or else the verdict is OVER and each is as rare as its rule
   permits, which is daily unless it's `within`. They do fit if the `watch` and `within` folders can
   all be watched, and daily rescans of the others then fit.
-- The check of the `watch` rules objects just if they reach a remote folder or need too many
-  watches. It only suggests a limit if none is remote, and that limit is the lowest that would do.
+- The check of the rules objects just if the folders whose rule only a watch can keep include a
+  remote one, or are too many. It only suggests a limit if none is remote, and that limit is the
+  lowest that would do.
 - A part's pace comes from the days on which its own folders changed. If those are at most four,
   apart from one import of up to eight days, it isn't busy. A part that isn't busy counts for at most
   14 changes in the 28 days, and a busy one for at least 14. This is about the dates as they were
   read, so old dates that came with an import, and were believed, aren't part of it.
 - The expected delay is worked out from that very plan. No raised limit has a longer delay than the
-  plan's, or than the row before it.
+  plan's, or than the row before it. Each one's delay is that of a plan that covers every folder,
+  keeps the rules and rescans no part more often than `--min-interval`.
 - A row's cells say `watch` just if its part is watched, and give that part's count of folders, its
   changes a day, its pace, its rule and the path of its branch.
 
@@ -130,7 +140,7 @@ Of the history, and of files:
 - Finding every readable folder, timing it, reading its dates, recognizing remote mounts, and reading
   the kernel's limit. Handing all that to the planner unchanged.
 - Reading the rules, matching their paths to folders, and naming the lines that are bad or have no
-  effect. Which remote folder a refusal names.
+  effect. Which folder a refusal names. Reading the time in `--min-interval`.
 - Sharing a branch's capped changes among its folders. Those shares guide the search, and set a row's
   changes within the bounds above. It's tested that an import into one quiet branch doesn't take a
   busy one's watches, and adds little to a row that was already busy. A long import into several quiet
@@ -139,15 +149,16 @@ Of the history, and of files:
   ctimes of a folder that was moved in. Reading and saving the file, also under crashes, power cuts
   and two surveys at once.
 - The formula for the expected delay, with `background` left out, and turning `--scan-load` into a
-  time. Which raised limits are shown, and that each has the delay of a real plan for that limit or
-  a lower one, with OVER if that plan's rescans don't fit.
+  time. Which raised limits are shown, and that the plan behind each is for that limit or a lower
+  one, with OVER if that plan's rescans don't fit.
 - Rounding numbers, wording intervals and times, escaping paths, and putting the cells and the other
   lines together. Whole printed plans are checked against a plain model on generated trees, and
   against large real ones.
 - That the plan is a good one. The search is a heuristic. Of 200 small random trees it comes within
   1% of the best division on at least 150, and within 50% on at least 180. On the rest its delay can
   be many times the best: 81 times, in the worst of 1,500 others. With rules, it's within 1% on at
-  least 170 of 200 and within 50% on at least 190, and the worst of 600 was 216 times the best.
+  least 170 of 200 and within 50% on at least 190, and the worst of 600 was 216 times the best. With
+  `--min-interval`, it's within 1% on at least 160 of 200 and within 50% on at least 185.
 
 The limits in package.stet are enforced as it runs: it can write only the history, and read only
 that, the tree, the rules and three files in /proc.
