@@ -115,16 +115,19 @@ the options that were read.
 - The rescans fit in the time allowed, or else the verdict is OVER and each is as rare as its rule
   permits, which is daily unless it's `within`. They do fit if the `watch` and `within` folders can
   all be watched, and daily rescans of the others then fit.
-- The check of the rules objects just if the folders whose rule only a watch can keep include a
-  remote one, or are too many. It only suggests a limit if none is remote, and that limit is the
-  lowest that would do.
+- Rules that need watches are refused exactly when their folders are too many, or one is remote. If
+  the refusal suggests a limit, that's the lowest that would do.
 - A part's pace comes from the days on which its own folders changed. If those are at most four,
-  apart from one import of up to eight days, it isn't busy. A part that isn't busy counts for at most
-  14 changes in the 28 days, and a busy one for at least 14. This is about the dates as they were
-  read, so old dates that came with an import, and were believed, aren't part of it.
-- The expected delay is worked out from that very plan. No raised limit has a longer delay than the
-  plan's, or than the row before it. Each one's delay is that of a plan that covers every folder,
-  keeps the rules and rescans no part more often than `--min-interval`.
+  apart from one import of up to eight days, it isn't busy. But a day here is 24 hours, counted back
+  from the survey, so a survey at noon counts one working day as two. And old dates that came with
+  an import, if they were believed, count as days of work.
+- A busy part counts for at least 14 changes in the 28 days, and any other for at most 14. It isn't
+  proved that the count depends only on the part's own folders, and others can lower it.
+- The expected delay is worked out from the plan that's printed.
+- Within one report, no raised limit has a longer delay than the plan's, or than the row before it.
+  A new survey at that limit may still print a slower plan.
+- Each raised limit's delay is that of a plan that covers every folder, keeps the rules and rescans
+  no part more often than `--min-interval`. That this plan fits the raised limit is only tested.
 - A row's cells say `watch` just if its part is watched, and give that part's count of folders, its
   changes a day, its pace, its rule and the path of its branch.
 
@@ -133,8 +136,8 @@ Of the history, and of files:
   survey by mtime adds nothing to the record of ctimes, and the record of mtimes has no effect on a
   survey by ctime. NOTES.md has a caution about files from before the two were kept apart.
 - Only the history's code writes to the disk, and the history is checked before the survey starts.
-  The rules are parsed before that check, and the history is merged before the `watch` rules are
-  checked.
+- A malformed rules file is refused before the history is touched. Rules that can't get their
+  watches are refused only after the survey has been merged into it.
 
 ## What's only tested
 - Finding every readable folder, timing it, reading its dates, recognizing remote mounts, and reading
