@@ -67,3 +67,62 @@ with a clear message.
   50,000 `background` rules (1 s).
 
 No real remote mount was tried.
+
+## 2027-01-09, at 2382aa3
+A second review of the same code, which looked where the first didn't. Two more bugs. The first
+review's three are still open.
+
+### 1. One read error elsewhere lets a moved-in folder count as busy, despite weekly surveys
+- **Input.** On the simulated machine, by ctime. `site/news` gets a file each day. `staging/batch`,
+  outside the tree, gets one in each of eight hours of days 0 to 28, and is then moved into
+  `site/archive`, which is otherwise idle. Run `site --history seen --limit 1 --reserve 0` on days 0, 7,
+  14 … 42, after that day's work and the move. On day 21 alone, one call fails (`failing_calls`) on the
+  unrelated folder `site/a-broken`, so that survey exits with 1.
+- **Right answer.** `archive/batch` isn't busy, and `news` keeps the watch, as happens without the
+  error. SPEC.md says that one import never makes a quiet branch busy, and README.md that it's enough
+  to "survey at least weekly with `--history`". NOTES.md's rule 3 excepts only a move with no history
+  from the last week, and the survey of day 21 read all of `archive` and was saved. Another line of
+  NOTES.md goes by "the last complete survey", but that's no exception that an administrator is told of.
+- **What it did.** On day 28, `archive/batch` is `busy`, with 4.3 changes a day, and takes the watch from
+  `news`. The exit code is 0, with no warning. It's still busy and watched on days 35 and 42, though
+  nothing in it has changed since the move.
+- **Daily surveys don't help** if the error lasts, as a dead mount's would. With it on days 14 to 28,
+  `archive/batch` is `busy` at 4.6 a day, and is still busy after 14 clean surveys. Without it, its row is
+  `quiet`.
+
+### 2. A very deep branch takes minutes to survey, and that time goes into the plan
+- **Input.** A chain of 60,000 empty folders, `m/m/m/…`, on ext4, with `--limit 8192`, on the built
+  program. A runaway script can leave one, and any user of a share can make one.
+- **Right answer.** A few seconds. `du` reads that tree in 0.45 s, and README.md gives about 20 seconds
+  for a million folders.
+- **What it did.** It took 167 s. It reported that as the scan time ("A full scan takes 2.8 min"), and so
+  planned a delay of 12.6 min. The time grows with the square of the depth: 0.2 s for 2,000 levels, and
+  5.5 s for 10,000. So this is the lesser bug, since few trees are so deep.
+
+### For the owner to decide
+Each of these was tried. They follow from README.md or NOTES.md, but could hurt a user, and give no
+warning. Dates on the built program were mtimes, as in the first review.
+- **After a two-week holiday, the liveliest branch can lose all its watches.** Fifty folders in `teams`
+  changed in eight hours of each of ten working days, and `logs` (51 folders) once a day. At `--limit 51
+  --reserve 0 --parts 2 --min-interval 1h`, the 4,000 changes of `teams` count for 0.4 a day, and `logs`
+  is watched. The delay is given as 8.1 min, though 99% of the changes wait 30. With four more working
+  days, `teams` counts for 200 a day.
+- **One survey with the clock a month ahead empties the history.** In a test of the history's merge, all
+  20 saved days were gone once the clock was put right. Rule 6 says that a survey never spoils them.
+- **A file whose date is ahead of this machine's clock counts for nothing.** With a date 66 minutes
+  ahead, its folder was rescanned, and the watch went to one that last changed three weeks ago. So if a
+  file server's clock is an hour fast, a file that's rewritten all the time would never be seen to change.
+- **A pause counts as scan time.** Stopping a survey of 100,000 folders for 8 s took its full scan from
+  0.9 s to 9 s. With `within 1m .`, no watches and `--scan-load 2`, a plan that fitted became OVER.
+
+### What else was tried, with no bug found
+- 24 awkward names, each nested 100 deep so as to cross the walk's stages, with a rule 60 levels down.
+- Tops and histories named with `*`, `~`, `$`, a dash, bad UTF-8, 255 bytes or `link/..`, with the
+  options in other orders, and with odd numbers.
+- A history under `flock`, behind a dangling link, with its own owner and mode, and too large to write.
+  The top, the history, its folder and the rules replaced or removed during a survey.
+- Too few open files for a deep tree, which is reported, with exit code 1.
+- A million folders in one, with a history (6 s, 260 MB). A thousand rules on 20,000 and 100,000
+  folders, in several shapes (5 to 10 s), and with `--parts 200` (25 s).
+
+No real remote mount was tried, and nothing was run as a user other than root.
