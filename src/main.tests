@@ -3,6 +3,7 @@ import file_details
 import sim
 import system { FileTime }
 import tasks
+import time
 import server/scenarios {
   CommandResult, check_all_or_nothing, check_concurrent, main_host, read_file, read_file_bytes,
   run_command, write_file,
@@ -773,4 +774,35 @@ test "a printed plan gives every folder what its nearest rule asks" (
       }
     },
   )
+}
+
+fn wait_until(moment: Moment) { _ = tasks.sleep(moment - Clock.now()) }
+
+fn in_utc(clock: Str) -> Moment { time.parse("{clock}:00Z") else panic("it's a time") }
+
+// Returns the action and the pace of the row that a branch belongs to.
+fn verdict_on(path: Str, output: Str) -> Text {
+  rows = rows_of(output)
+  row = rows[row_of(path, rows)]
+  "{row[0]}, {row[4]}"
+}
+
+test "a branch that changed on nine dates isn't busy at midday" with scenarios {
+  with_site(() => {
+    for hour in 0..21 * 24 {
+      now = in_utc("2027-04-13T09:30") + hour * 1h
+      wait_until(now)
+      is_work = time.date(now).day is 14 | 16 | 21 | 23 and hour % 24 < 8
+      is_import = in_utc("2027-04-27T09:30") <= now <= in_utc("2027-05-01T16:30")
+      if is_work or is_import { write_file("site/archive/{hour}", "") }
+      if hour % 24 == 0 { write_file("site/news/{hour}", "") }
+    }
+
+    for clock in ["12:30", "20:30"] {
+      wait_until(in_utc("2027-05-04T{clock}"))
+      output = run_command("site --limit 1 --reserve 0").stdout
+      expect verdict_on("archive", output) == "rescan every 1 min, occasional"
+      expect verdict_on("news", output) == "watch, busy"
+    }
+  })
 }
