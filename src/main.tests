@@ -4,6 +4,7 @@ import sim
 import system { FileTime }
 import tasks
 import time
+import zone { LocalTime, Zone }
 import server/scenarios {
   CommandResult, check_all_or_nothing, check_concurrent, main_host, read_file, read_file_bytes,
   run_command, write_file,
@@ -804,5 +805,71 @@ test "a branch that changed on nine dates isn't busy at midday" with scenarios {
       expect verdict_on("archive", output) == "rescan every 1 min, occasional"
       expect verdict_on("news", output) == "watch, busy"
     }
+  })
+}
+
+// A time zone, which may have summer time from the last Sunday of April to that of May.
+data Place { minutes_east: MinutesEast, has_summer_time: Bool }
+
+type MinutesEast = Int where -12 * 60 <= it <= 14 * 60
+type MinuteOfDay = Int where 0 <= it < 24 * 60
+
+fn Place.setting(self) -> Text {
+  minutes = @minutes_east.abs()
+  offset = "{if @minutes_east > 0 { "-" } else { "" }}{minutes / 60}:{(minutes % 60).zero_pad(2)}"
+  "STD{offset}{if @has_summer_time { "SUM,M4.5.0,M5.5.0/3" } else { "" }}"
+}
+
+// When the place's clocks show this minute, on the date that's this many days after 1 April.
+fn Place.moment(self, day: Int, minute: MinuteOfDay) -> Moment {
+  midnight = Zone.new_utc().to_local(in_utc("2027-04-01T00:00"))
+  clock: LocalTime = midnight.plus(day * 24h + minute * 1m) else panic("it's in 2027")
+  match (zone.parse_posix(@setting()) else panic("it's a zone")).to_moment(clock) {
+    :unique(moment) | :ambiguous(moment, _) | :skipped(_, moment) => moment
+  }
+}
+
+test "a pace counts the last 28 dates, wherever and whenever the surveys run" (
+  place: Place,
+  elsewhere: Place,
+  first_day: u8,
+  work_minute: MinuteOfDay,
+  survey_minute: MinuteOfDay,
+) with scenarios {
+  sim.set_max_delay(0ms)
+  has_history = each(false, true)
+  today = 28 + Int(first_day) % 60
+  paces: List<(Int, Str)> = [(4, "quiet"), (5, "occasional"), (13, "occasional"), (14, "busy")]
+  rules = paces.map(((dates, _)) => "auto {dates}").join("\n")
+  scenarios.run(main, autostart: false, files: [("rules", rules)], () => {
+    for (dates, _) in paces { write_file("site/{dates}/file", "") }
+
+    // Each branch works on a date that's just too old, and then on every other one.
+    for age in reverse 0..=28 {
+      worked = paces.filter(((dates, _)) => age == 28 or (age % 2 == 1 and 27 - age < 2 * dates))
+      if worked.is_empty() { continue }
+
+      for minute in [0, work_minute, 24 * 60 - 1] {
+        wait_until(place.moment(today - age, minute))
+        name = if has_history { "{minute}" } else { "{age}-{minute}" }
+        for (dates, _) in worked { write_file("site/{dates}/{name}", "{age}") }
+      }
+
+      if has_history {
+        expect run_command("TZ={elsewhere.setting()} site --limit 9 --history seen").exit_code == 0
+      }
+    }
+
+    wait_until(place.moment(today, survey_minute))
+    output = run_command("TZ={place.setting()} site --limit 9 --rules rules --history seen").stdout
+    for (dates, pace) in paces { expect verdict_on("{dates}", output) == "watch, {pace}" }
+  })
+}
+
+test "an unknown zone is refused, and no history is written" with scenarios {
+  with_site(() => {
+    result = run_command("TZ={each("Mars/Olympus", "Nowhere", "+5")} site --history seen")
+    expect result.exit_code == 2 and result.stdout == "" and result.stderr.contains("time zone")
+    expect read_file_bytes("seen") is none
   })
 }
