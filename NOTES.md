@@ -11,8 +11,9 @@
 2. Watches never exceed the limit after the requested room for growth is set aside, whatever my rules
    say.
 3. One bulk import never makes a quiet branch count as constantly busy. Dates can't reveal three kinds:
-   an import longer than eight days, old dates believed under `--dates modified`, and a folder moved in
-   with no recent history (none from the last week).
+   an import longer than eight days by the local clock, old dates believed under `--dates modified`, and
+   a folder moved in with no recent history (none from the last week). The hour of my survey makes no
+   difference.
 4. The rescans fit in the time that I allowed them, or the plan tells me that they don't.
 5. A higher limit is never shown as giving a longer delay.
 6. A survey changes nothing but its history file, and never spoils what earlier surveys saved there.
@@ -23,6 +24,10 @@
 ## Other rules
 - A branch is *busy* once it has changed on 14 of the last 28 days, and *quiet* if on 4 or fewer, so an
   import may last 8 days. A new, lively branch counts for one change a day in its first two weeks.
+- Today counts as a whole day in `Changes/day`, however early the survey runs.
+- Hours are UTC's. Where a zone's midnight falls inside one, it counts on each date on which the folder
+  changed. An old history only has the hour, which counts on the date when it began, unless a file
+  still shows the time.
 - With a history, a folder that's moved counts as an import, so a busy branch that's renamed takes two
   weeks to be busy again. With no recent history its ctimes are believed.
 - An import may take a busy branch's watches, if it lasts days and reaches several quiet branches. None
@@ -65,10 +70,11 @@
   the row keeps the lower limit's delay and says OVER. A survey at that limit prints the slower plan.
 - A history belongs to one top folder, by its real path. Another folder's, or a file that can't be
   read as one, is refused before the survey starts, and left as it is. An empty file is a new history.
-- The history knows a folder by its path, so a renamed one starts afresh. It forgets after 28 days.
+- The history knows a folder by its path, so a renamed one starts afresh. It forgets after 29 days,
+  since 28 dates can last longer than 28 times 24 hours. It may be read in any time zone.
   An incomplete survey still adds what it saw. Each kind of date has its own record in the file.
 - With a history, a survey ignores the ctimes that the last complete survey should have seen and
-  didn't: those from more than a day before it started. So a branch that's newly moved in, mounted or
+  didn't: those from more than a day before it started, give or take an hour. So a branch that's newly moved in, mounted or
   made readable starts afresh too.
 - At most five unreadable paths are named, errors first. In a printed path, a backslash, a control
   character, a byte that isn't UTF-8 or a space at either end is written as `\xNN`.

@@ -87,7 +87,11 @@ folders are watched.
   is printed, standard error gives the rule's line, and the exit code is 1.
 
 ## How it estimates
-A *change* is an hour of the last 28 days in which a folder or a file in it changed. A branch is
+A *day* is a calendar date in the machine's time zone, or in `TZ` if that's set, so work across
+midnight counts as two days. An unknown zone is refused before the survey, with exit code 2. A survey
+judges by today and the 27 dates before it.
+
+A *change* is an hour of those 28 days in which a folder or a file in it changed. A branch is
 *quiet* if it changed on at most 4 of those days, *busy* if on at least 14, and otherwise
 *occasional*. One day counts for at most twice a busy branch's median day, and for at most one
 change in any other branch, however many folders an import touched. A busy branch is left out when
@@ -118,9 +122,9 @@ the options that were read.
 - Rules that need watches are refused exactly when their folders are too many, or one is remote. If
   the refusal suggests a limit, that's the lowest that would do.
 - A part's pace comes from the days on which its own folders changed. If those are at most four,
-  apart from one import of up to eight days, it isn't busy. But a day here is 24 hours, counted back
-  from the survey, so a survey at noon counts one working day as two. And old dates that came with
-  an import, if they were believed, count as days of work.
+  apart from one import on up to nine dates in a row, it isn't busy. Eight times 24 hours touch no
+  more than nine dates, unless the clocks are put forward. Old dates that came with an import, if
+  they were believed, count as days of work.
 - A busy part counts for at least 14 changes in the 28 days, and any other for at most 14. It isn't
   proved that the count depends only on the part's own folders, and others can lower it.
 - The expected delay is worked out from the plan that's printed.
@@ -132,16 +136,17 @@ the options that were read.
   changes a day, its pace, its rule and the path of its branch.
 
 Of the history, and of files:
-- Merging a survey into the history, in memory, drops no saved change that's less than 28 days old. A
+- Merging a survey into the history, in memory, drops no saved change that's less than 29 days old. A
   survey by mtime adds nothing to the record of ctimes, and the record of mtimes has no effect on a
   survey by ctime. NOTES.md has a caution about files from before the two were kept apart.
 - Only the history's code writes to the disk, and the history is checked before the survey starts.
-- A malformed rules file is refused before the history is touched. Rules that can't get their
+- A malformed rules file or an unknown zone is refused before the history is touched. Rules that can't get their
   watches are refused only after the survey has been merged into it.
 
 ## What's only tested
 - Finding every readable folder, timing it, reading its dates, recognizing remote mounts, and reading
   the kernel's limit. Handing all that to the planner unchanged.
+- Finding when each date begins in the time zone.
 - Reading the rules, matching their paths to folders, and naming the lines that are bad or have no
   effect. Which folder a refusal names. Reading the time in `--min-interval`.
 - Sharing a branch's capped changes among its folders. Those shares guide the search, and set a row's
@@ -164,4 +169,4 @@ Of the history, and of files:
   `--min-interval`, it's within 1% on at least 160 of 200 and within 50% on at least 185.
 
 The limits in package.stet are enforced as it runs: it can write only the history, and read only
-that, the tree, the rules and three files in /proc.
+that, the tree, the rules, the time zones and three files in /proc.

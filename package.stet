@@ -2,5 +2,5 @@ stet 55 sha384:26ddffcae810c9e652173bd82c143449b901fbec22662ef3d37be99e9c436ea6b
 
 // All that this program may access.
 limits src/main.stet
-  may read $1, $--rules, /proc/sys/fs/inotify/max_user_watches, /proc/sys/user/max_inotify_watches, /proc/self/mountinfo
+  may read $1, $--rules, /proc/sys/fs/inotify/max_user_watches, /proc/sys/user/max_inotify_watches, /proc/self/mountinfo, /etc/localtime, /usr/share/zoneinfo
   may edit $--history

@@ -1,11 +1,12 @@
 // Estimates how often each branch changes.
 //
-// A *change* is an hour in which a folder changed, however many of its files did. That alone would
+// A folder has at most one change in an hour, however many of its files changed. That alone would
 // still let an import into 10,000 folders count 10,000 times. So each branch's count for a day is
 // capped by what that branch does on an ordinary day, and its folders share what's left. A busy
 // branch is left out of the one above it, or an import beside it could hide under its high cap.
+import ./change { Change }
 import ./tree { Tree, top }
-import ./window { Hour, day_of, falls_on, window_days }
+import ./window { Window, window_days }
 
 const quiet_days = 4  // A quiet branch changes about once a week, or less.
 const busy_days = window_days / 2
@@ -125,19 +126,22 @@ proof fn active_days_add_up(daily: [u32], counted: [u32]) {
   }
 }
 
-pub fn add_hours(edit daily: Daily, hours: [Hour], now: Hour) {
+pub fn add_changes(edit daily: Daily, changes: [Change], window: Window) {
   claim every day in 0..window_days {
-    (daily[day] > 0) == ((old daily)[day] > 0 or any hour in hours { falls_on(hour, day, now) })
+    (daily[day] > 0)
+      == ((old daily)[day] > 0 or any change in changes { window.falls_on(change, day) })
   }
 
-  for hour in hours {
-    if day_of(hour, now) is some(day) { daily[day] += 1 }
+  for change in changes {
+    [first, second] = window.days_of(change)
+    if first is some(day) { daily[day] += 1 }
+    if second is some(day) { daily[day] += 1 }
   }
 }
 
 // Returns how many changes each folder counts for, over the whole window. These can be added up for
 // any set of folders, but the caps are on branches, so pass another set's sum through `borne_out`.
-pub fn changes_by_folder(tree: Tree, now: Hour) -> List<F64> {
+pub fn changes_by_folder(tree: Tree, window: Window) -> List<F64> {
   folders = tree.folders
 
   // Going up, a branch has its own folder's changes and what its children's branches count for,
@@ -145,7 +149,7 @@ pub fn changes_by_folder(tree: Tree, now: Hour) -> List<F64> {
   var branches = List.filled(folders.size, no_changes)
   var stands_alone = List.filled(folders.size, false)
   for id in reverse 0..folders.size {
-    add_hours(edit branches[id], folders[id].changed, now)
+    add_changes(edit branches[id], folders[id].changed, window)
     stands_alone[id] = id == top or pace(branches[id]) == :busy
     if stands_alone[id] { continue }
 
@@ -162,7 +166,7 @@ pub fn changes_by_folder(tree: Tree, now: Hour) -> List<F64> {
 
       inherited = if stands_alone[id] { 1.0 } else { worth[folder.parent] }
       worth[id] = inherited * F64(min(changes, caps[id])) / F64(changes)
-      totals[id] += worth[id] * F64(folder.changed.count(hour => day_of(hour, now) == day))
+      totals[id] += worth[id] * F64(folder.changed.count(change => window.falls_on(change, day)))
     }
   }
 

@@ -1,13 +1,7 @@
+import ./helpers { ending_at, hours }
 import ./tree { Folder }
 
-const now = 500_000
-
-// The hours from `start` hours ago, going further back.
-fn hours(start: Int, count: Size, step: Int = 1) -> List<Hour> {
-  List.filled_by(count, n => now - start - n * step)
-}
-
-fn Tree.grow(edit self, parent: Size, take changed: List<Hour> = []) -> Size {
+fn Tree.grow(edit self, parent: Size, take changed: List<Change> = []) -> Size {
   @add(Folder { name: "", parent, changed })
 }
 
@@ -18,15 +12,15 @@ test "steady work counts in full, and branches add up" {
   hourly = tree.grow(top, hours(0, 672))
   daily = tree.grow(top, hours(3, 28, 24))
   once = tree.grow(top, hours(100, 1))
-  changes = changes_by_folder(tree, now)
+  changes = changes_by_folder(tree, ending_at(0))
   expect [top, hourly, daily, once].map(id => changes[id]) == [0.0, 672.0, 28.0, 1.0]
 }
 
 test "a branch that gets a new folder every day is busy, though no folder of it is" {
   var tree = Tree.new()
-  for hour in hours(0, 28, 24) { _ = tree.grow(top, [hour, hour - 1]) }
+  for day in 0..28 { _ = tree.grow(top, hours(24 * day, 2)) }
   for hour in hours(5, 28, 24) { _ = tree.grow(top, [hour]) }
-  expect is_about(changes_by_folder(tree, now).sum(), 56.0)
+  expect is_about(changes_by_folder(tree, ending_at(0)).sum(), 56.0)
 }
 
 test "an import of 5,000 folders counts once, and takes nothing from a busy neighbor" {
@@ -34,7 +28,7 @@ test "an import of 5,000 folders counts once, and takes nothing from a busy neig
   news = tree.grow(top, hours(0, 672))
   archive = tree.grow(top)
   for _ in 0..5000 { _ = tree.grow(archive, hours(30, 3)) }
-  changes = changes_by_folder(tree, now)
+  changes = changes_by_folder(tree, ending_at(0))
   expect changes[news] == 672.0
   expect is_about(changes[archive..].sum(), 1.0)
 }
@@ -43,7 +37,7 @@ test "an import into a busy branch counts as two of its ordinary days" {
   var tree = Tree.new()
   _ = tree.grow(top, hours(0, 28, 24))
   for _ in 0..5000 { _ = tree.grow(top, hours(30, 1)) }
-  expect is_about(changes_by_folder(tree, now).sum(), 29.0)
+  expect is_about(changes_by_folder(tree, ending_at(0)).sum(), 29.0)
 }
 
 test "an import beside busy branches counts once a day, and takes nothing from them" {
@@ -51,7 +45,7 @@ test "an import beside busy branches counts once a day, and takes nothing from t
   news = tree.grow(top, hours(0, 672))
   wiki = tree.grow(top, hours(0, 28, 24))
   for n in 0..200 { _ = tree.grow(top, hours(n * 192 / 200, 1)) }
-  changes = changes_by_folder(tree, now)
+  changes = changes_by_folder(tree, ending_at(0))
   expect changes[news] == 672.0 and changes[wiki] == 28.0
   expect is_about(changes[wiki + 1..].sum(), 8.0)
 }
@@ -73,7 +67,7 @@ test "a sum of shares is held to what the days bear out" {
 test "the paces meet at 4 and at 14 days" {
   paces = [0, 4, 5, 13, 14, 28].map(days => {
     var daily = no_changes
-    add_hours(edit daily, hours(0, days, 24), now)
+    add_changes(edit daily, hours(0, days, 24), ending_at(0))
     pace(daily)
   })
 
@@ -98,12 +92,12 @@ test "no import makes a quiet branch count as much as one that changes every oth
 
   var daily = no_changes
   for id in branch..tree.folders.size {
-    for age in earlier { tree.note_change(id, now - age) }
+    for age in earlier { tree.note_change(id, Change { hour: -age }) }
     for hour in hours(start, length) { tree.note_change(id, hour) }
-    add_hours(edit daily, tree.folders[id].changed, now)
+    add_changes(edit daily, tree.folders[id].changed, ending_at(0))
   }
 
-  changes = changes_by_folder(tree, now)
+  changes = changes_by_folder(tree, ending_at(0))
   expect pace(daily) != :busy
   expect changes[branch..].sum() < 13.001
   expect changes[busy] == 672.0
@@ -125,7 +119,7 @@ test "wherever busy folders lie in an import, the rest of it counts for one chan
     }
   }
 
-  changes = changes_by_folder(tree, now)
+  changes = changes_by_folder(tree, ending_at(0))
   expect imported.sum(id => changes[id]) < 9.001
   expect busy.all(id => changes[id] == 672.0)
 }

@@ -1,5 +1,5 @@
+import ./helpers { ending_at, hours }
 import ./tree { Folder, Tree }
-import ./window { Hour }
 
 fn terms(limit: Watches, reserve: Reserve = :percent(10)) -> Terms {
   Terms { limit, reserve, scan_load: ScanLoad { percent: 0.001 }, max_parts: 4 }
@@ -22,11 +22,12 @@ test "a watch rule conflicts with a remote folder below it, unless a nearer rule
   tree.set_rule(0, :watch)
   teams = tree.add(Folder { name: "teams", parent: 0 })
   mount = tree.add(Folder { name: "nfs", parent: teams, is_remote: true })
-  expect conflict(Estimate.of(tree, 0), terms(100)) == :remote_folder("teams/nfs", :watch)
+  expect conflict(Estimate.of(tree, ending_at(0)), terms(100))
+    == :remote_folder("teams/nfs", :watch)
 
   tree.set_rule(mount, :within(5))
-  expect conflict(Estimate.of(tree, 0), terms(3)) is none
-  expect conflict(Estimate.of(tree, 0), terms(2)) == :too_few_watches(2, 3, none)
+  expect conflict(Estimate.of(tree, ending_at(0)), terms(3)) is none
+  expect conflict(Estimate.of(tree, ending_at(0)), terms(2)) == :too_few_watches(2, 3, none)
 }
 
 test "a within rule conflicts in the same ways, once it has no interval left" {
@@ -36,7 +37,7 @@ test "a within rule conflicts in the same ways, once it has no interval left" {
   legal = tree.add(Folder { name: "legal", parent: 0, rule: :within(20) })
   _ = tree.add(Folder { name: "old", parent: legal })
 
-  estimate = Estimate.of(tree, 0)
+  estimate = Estimate.of(tree, ending_at(0))
   expect conflict(estimate, Terms { ..terms(3), min_interval: 15 }) is none
   expect conflict(estimate, Terms { ..terms(3), min_interval: 16 })
     == :too_few_watches(3, 4, "legal")
@@ -52,11 +53,11 @@ test "the delay falls with each raise, until there's none" (
 ) {
   var tree = Tree.new()
   for n, parent in parents.first_items(30) {
-    changed: List<Hour> = List.filled_by(Int(parent) % 28, day => -24 * day)
+    changed = hours(0, Int(parent) % 28, 24)
     _ = tree.add(Folder { name: "", parent: Int(parent) % (n + 1), scan_micros: 900, changed })
   }
 
-  estimate = Estimate.of(tree, 0)
+  estimate = Estimate.of(tree, ending_at(0))
   asked = Terms { ..terms(limit), min_interval: each(1, drawn) }
   advice = advise(estimate, asked)
   delays = [advice.delay] + advice.raises.map(raise => raise.delay)
@@ -74,7 +75,8 @@ test "a raised limit's plan has the same least interval" {
   var tree = Tree.new()
   for _ in 0..3 { _ = tree.add(Folder { name: "", parent: 0 }) }
 
-  advice = advise(Estimate.of(tree, 0), Terms { ..terms(1, :watches(0)), min_interval: 120 })
+  advice =
+    advise(Estimate.of(tree, ending_at(0)), Terms { ..terms(1, :watches(0)), min_interval: 120 })
   expect advice.delay == 45m
   expect advice.raises.map(raise => (raise.limit, raise.delay)) == [(2, 30m), (4, 0s)]
 }

@@ -3,15 +3,16 @@
 import bytes { Bytes }
 import io
 import siphash { siphash13 }
+import ./change { Change, Hour, kept_hours }
 import ./survey { Survey }
 import ./tree { Tree, top }
-import ./window { Hour, window_days }
+import ./window { Window }
 
 // A hash of a folder's path from the top. So the file holds none of the tree's names, and a deep
 // folder takes no more room than any other.
 type FolderKey = u64
 
-type Seen = Map<FolderKey, List<Hour>>
+type Seen = Map<FolderKey, List<Change>>
 
 // The two kinds of date are kept apart. An import can bring weeks of old `modified` dates with it,
 // which mustn't reach a survey that goes by `changed`.
@@ -22,7 +23,34 @@ data History {
   surveyed: Hour? = none,  // when the last complete survey by `changed` started
 }
 
-History is Bytes { is_saved = true }
+History is Bytes {
+  is_saved = true
+  version = 2
+
+  fn upgrade(take old: HistoryV1) -> History {
+    History {
+      root: old.root,
+      changed: as_changes(old.changed),
+      modified: as_changes(old.modified),
+      surveyed: old.surveyed,
+    }
+  }
+}
+
+data HistoryV1 {
+  root: Text,
+  changed: Map<FolderKey, List<Hour>> = Map(),
+  modified: Map<FolderKey, List<Hour>> = Map(),
+  surveyed: Hour? = none,
+}
+
+HistoryV1 is Bytes
+
+fn as_changes(by_hour: Map<FolderKey, List<Hour>>) -> Seen {
+  var seen: Seen = Map()
+  for key, hours in by_hour { seen[key] = hours.map(hour => Change { hour }) }
+  seen
+}
 
 // How far a file server's clock may be behind this machine's.
 const slack_hours = 24
@@ -43,10 +71,10 @@ pub fn check(file: Path, root: Str) {
 }
 
 // Adds the history's changes to the survey, and the survey's to the history.
-pub fn merge(file: Path, root: Str, edit found: Survey, now: Hour) {
+pub fn merge(file: Path, root: Str, edit found: Survey, window: Window) {
   io.update(file, saved => {
     var history = decode(saved, root)
-    history.merge(edit found, now)
+    history.merge(edit found, window)
     bytes.encode(history)
   })
 }
@@ -60,31 +88,33 @@ fn decode(saved: [u8]?, root: Str) -> History {
   history
 }
 
-spec fn holds(seen: Seen, key: FolderKey, hour: Hour) -> Bool {
-  seen.get(key) is some(hours) and hours.has(hour)
+spec fn holds(seen: Seen, key: FolderKey, change: Change) -> Bool {
+  seen.get(key) is some(changes) and any known in changes { known.includes(change) }
 }
 
 // Whether `after` has all that `before` had from this hour on.
 spec fn keeps(before: Seen, after: Seen, since: Int) -> Bool {
   every key: FolderKey {
-    every hour: Hour {
-      hour < since or not holds(before, key, hour) or holds(after, key, hour)
+    every change: Change {
+      change.hour < since or not holds(before, key, change) or holds(after, key, change)
     }
   }
 }
 
-fn History.merge(edit self, edit found: Survey, now: Hour) {
-  // Nothing that's less than 28 days old is lost.
-  claim keeps(old @changed, @changed, now - 671) and keeps(old @modified, @modified, now - 671)
+fn History.merge(edit self, edit found: Survey, window: Window) {
+  // Nothing that's less than 29 days old is lost.
+  claim keeps(old @changed, @changed, window.now - 695)
+    and keeps(old @modified, @modified, window.now - 695)
 
   // No mtime is saved as a ctime.
   claim if old found.dates == :modified { keeps(@changed, old @changed, Int.min_value()) }
 
-  forget_old(edit @changed, now)
-  forget_old(edit @modified, now)
+  forget_old(edit @changed, window.now)
+  forget_old(edit @modified, window.now)
   match found.dates {
     :changed => {
-      @drop_imported(edit found, now)
+      drop_imported(edit found.tree, @changed, @surveyed, window)
+      if found.is_complete() { @surveyed = found.started }
       exchange(edit @changed, edit found.tree)
     }
     :modified => exchange(edit @modified, edit found.tree)
@@ -96,35 +126,47 @@ pub fn ctimes_ignore_mtimes(
   history: History,
   other_mtimes: Seen,
   found: Survey,
-  now: Hour,
+  window: Window,
 ) -> ProofOnly<Bool> {
   require found.dates == :changed
   claim result
 
   var one = copy history, one_found = copy found
   var other = History { ..history, modified: other_mtimes }, other_found = copy found
-  one.merge(edit one_found, now)
-  other.merge(edit other_found, now)
+  one.merge(edit one_found, window)
+  other.merge(edit other_found, window)
   proof_only(identical(one_found, other_found) and identical(one.changed, other.changed))
 }
 
 // A folder that's moved in keeps its files' ctimes, which can look like weeks of work. But the last
 // survey saw all that had happened here before it started, so earlier dates come from the history
 // alone. That won't do for mtimes, which a nightly mirror always delivers late.
-fn History.drop_imported(edit self, edit found: Survey, now: Hour) {
-  if @surveyed is some(hour) and hour <= now {  // It's only later if the clock was set back.
-    found.tree.drop_changes_before(hour - slack_hours)
+fn drop_imported(edit tree: Tree, seen: Seen, surveyed: Hour?, window: Window) {
+  first = first_believed(surveyed, window) else return
+  for id, key in folder_keys(tree) {
+    tree.retain_changes(id, change => {
+      // A ctime may also give the seconds of an hour that an old history kept.
+      change.hour >= first or seen.get(key)?.has(Change { hour: change.hour }) == true
+    })
   }
+}
 
-  if found.is_complete() { @surveyed = found.started }
+// Returns the first hour whose ctimes the last survey may have missed, or none if that's any hour.
+fn first_believed(surveyed: Hour?, window: Window) -> Int? {
+  hour = try surveyed
+  if hour > window.now { return none }  // The clock was set back.
+
+  // If the slack reached back two dates, a week's ctimes could fall on ten, and look busy.
+  first = hour - slack_hours
+  max(first, window.start_of_eve(hour) else first)
 }
 
 // Age is the only reason to forget. A folder that's missing may just be unmounted today.
 fn forget_old(edit seen: Seen, now: Hour) {
-  claim keeps(old seen, seen, now - 671) and keeps(seen, old seen, Int.min_value())
+  claim keeps(old seen, seen, now - 695) and keeps(seen, old seen, Int.min_value())
 
-  for _, edit hours in seen { hours.retain(hour => now - hour < 24 * window_days) }
-  seen.retain((_, hours) => not hours.is_empty())
+  for _, edit changes in seen { changes.retain(change => now - change.hour < kept_hours) }
+  seen.retain((_, changes) => not changes.is_empty())
 }
 
 // This is a union, so a change that several surveys saw still counts once.
@@ -132,17 +174,19 @@ fn exchange(edit seen: Seen, edit tree: Tree) {
   claim keeps(old seen, seen, Int.min_value())
 
   for id, key in folder_keys(tree) {
-    if seen.get(key) is some(hours) {
-      for at, hour in hours {
-        invariant every noted in hours[..at] {
-          id < tree.folders.size and tree.folders[id].changed.has(noted)
+    if seen.get(key) is some(changes) {
+      for at, change in changes {
+        invariant every noted in changes[..at] {
+          id < tree.folders.size and any known in tree.folders[id].changed { known.includes(noted) }
         }
 
-        tree.note_change(id, hour)
+        tree.note_change(id, change)
       }
     }
 
-    if not tree.folders[id].changed.is_empty() { seen[key] = tree.folders[id].changed.sorted() }
+    if not tree.folders[id].changed.is_empty() {
+      seen[key] = tree.folders[id].changed.sorted_by(change => change.hour)
+    }
   }
 }
 

@@ -1,7 +1,9 @@
 import codec
 import file_details
 import system { FakeDisk }
-import ./activity { add_hours, no_changes, pace }
+import ./activity { add_changes, no_changes, pace }
+import ./change { hour_of }
+import ./helpers { ending_at, in_hours, zone_of }
 import ./survey { Dates, Gap }
 import ./tree { Folder }
 
@@ -15,10 +17,13 @@ fn merged(
   take gaps: List<Gap> = [],
 ) -> List<List<Hour>> {
   var tree = Tree.new()
-  for (name, changed) in folders { _ = tree.add(Folder { name, parent: top, changed }) }
+  for (name, changed) in folders {
+    _ = tree.add(Folder { name, parent: top, changed: in_hours(changed) })
+  }
+
   var found = Survey { dates, started: now, tree, gaps }
-  merge("history", "/site", edit found, now)
-  found.tree.folders[1..].map(folder => folder.changed.sorted())
+  merge("history", "/site", edit found, ending_at(now))
+  found.tree.folders[1..].map(folder => folder.changed.map(change => change.hour).sorted())
 }
 
 test "each folder gets its own earlier changes, once each" {
@@ -26,12 +31,12 @@ test "each folder gets its own earlier changes, once each" {
   expect merged([("new", []), ("b", []), ("a", [2, 20])], 20) == [[], [3], [1, 2, 20]]
 }
 
-test "a folder keeps its history while it's missing, but nothing outlasts the window" {
+test "a folder keeps its history while it's missing, but nothing outlasts 29 days" {
   _ = merged([("a", [1, 2])], 10)
   _ = merged([], 20)
-  expect merged([("a", [])], 673) == [[2]]
-  _ = merged([], 674)
-  expect io.read("history") == bytes.encode(History { root: "/site", surveyed: 674 })
+  expect merged([("a", [])], 697) == [[2]]
+  _ = merged([], 698)
+  expect io.read("history") == bytes.encode(History { root: "/site", surveyed: 698 })
 }
 
 // The hours until the next survey, and how long before it someone worked.
@@ -51,11 +56,11 @@ test "surveyed at least weekly, all work counts, and no import is busy whatever 
     for before in wait.worked { worked.push_unique(now - Int(before) % (wait.hours + 1)) }
     if at == Int(arrival) % waits.size { imported = List.filled_by(672, age => now - age) }
 
-    // A survey only reads the dates that are in its window.
-    recent = worked.filter(hour => now - hour < 672)
-    known = merged([("work", recent), ("archive", imported.filter(hour => now - hour < 672))], now)
+    // A survey only reads the dates of the last 29 days.
+    recent = worked.filter(hour => now - hour < 696)
+    known = merged([("work", recent), ("archive", imported.filter(hour => now - hour < 696))], now)
     var daily = no_changes
-    add_hours(edit daily, known[1], now)
+    add_changes(edit daily, in_hours(known[1]), ending_at(now))
     expect known[0] == recent.sorted()
     expect daily.count(changes => changes > 0) <= 9 and pace(daily) != :busy
   }
@@ -79,7 +84,7 @@ test "what an error hid from one survey counts in the next" {
 
 test "what changes behind a long survey counts in the next" {
   var found = Survey { dates: :changed, started: 400, tree: Tree.new(), gaps: [] }
-  merge("history", "/site", edit found, 500)
+  merge("history", "/site", edit found, ending_at(500))
   expect merged([("a", [401])], 510) == [[401]]
 }
 
@@ -93,8 +98,8 @@ test "each kind of date has its own history, and both are forgotten in time" {
   expect merged([("a", [2])], 10, :modified) == [[2]]
   expect merged([("a", [3])], 10, :changed) == [[1, 3]]
   expect merged([("a", [])], 10, :modified) == [[2]]
-  (dates, surveyed) = each((Dates.changed, 675), (Dates.modified, 10))
-  _ = merged([], 675, dates)
+  (dates, surveyed) = each((Dates.changed, 699), (Dates.modified, 10))
+  _ = merged([], 699, dates)
   expect io.read("history") == bytes.encode(History { root: "/site", surveyed })
 }
 
@@ -137,4 +142,43 @@ test "a history that's cut short is refused, and left as it is" {
   io.save("history", damaged)
   expect merged([], 10) fails Refusal.damaged
   expect io.read("history") == damaged
+}
+
+// Merges a survey of the top alone, and returns what's then known of it.
+fn merged_top(changed: [Change], window: Window, dates: Dates = :changed) -> List<Change> {
+  var found = Survey { dates, started: window.now, tree: Tree.new(), gaps: [] }
+  for change in changed { found.tree.note_change(top, change) }
+  merge("history", "/site", edit found, window)
+  found.tree.folders[top].changed.sorted_by(change => change.hour)
+}
+
+test "a history of whole hours still counts, and a file's date gives an hour its seconds" {
+  hours = Map<FolderKey, List<Hour>>.of_pairs([(0, [100, 200])])
+  saved = HistoryV1 { root: "/site", changed: hours, modified: hours, surveyed: 500 }
+  io.save("history", bytes.encode(saved))
+
+  (dates, exact) = (each(Dates.all), Change { hour: 100, seconds: (2400, 2400) })
+  expect merged_top([exact], ending_at(510), dates) == [exact, Change { hour: 200 }]
+  expect merged_top([], ending_at(520), dates) == [exact, Change { hour: 200 }]
+  expect merged([("moved", [300])], 530, :changed) == [[]]
+}
+
+test "a folder that's moved in between weekly surveys counts for nine dates, in any zone" {
+  local = zone_of(each("UTC0", "IST-5:30", "EST5EDT,M3.2.0,M11.1.0"))
+  for step in 0..4 * 24 * 10 {
+    earlier = Moment.from_seconds(1_804_291_200) + step * 15m  // from 6 March 2027
+    week_on = local.to_local(earlier).plus(7 * 24h) else panic("it's in 2027")
+    :unique(now) = local.to_moment(week_on) else continue
+
+    var history = History { root: "/site", surveyed: hour_of(earlier) }
+    var found = Survey { dates: :changed, started: hour_of(now), tree: Tree.new(), gaps: [] }
+    for age in 0..2 * 24 * 10 { found.tree.note_change(top, Change.at(now - age * 30m)) }
+
+    window = Window.of(local, now)
+    history.merge(edit found, window)
+    var daily = no_changes
+    add_changes(edit daily, found.tree.folders[top].changed, window)
+    expect daily.count(changes => changes > 0) <= 9
+    expect found.tree.folders[top].changed.any(change => change.hour == hour_of(earlier) - 22)
+  }
 }

@@ -4,6 +4,7 @@
 import cli
 import io
 import system
+import zone
 import ./advice { Conflict, Terms, advise, conflict }
 import ./budget { MinInterval, Reserve, ScanLoad, Watches }
 import ./history
@@ -13,7 +14,7 @@ import ./report { counted, path_text, report }
 import ./rulebook { BadLine, Rulebook }
 import ./survey { Dates, survey }
 import ./tree { Tree }
-import ./window { hour_of }
+import ./window { Window }
 
 // Plans which branches of a tree to watch, and how often to rescan the rest.
 data Options {
@@ -78,6 +79,8 @@ data Outcome { is_complete: Bool, has_idle_rules: Bool }
 fn run(options: Options) -> Outcome {
   claim before history.check(_, _) { options.rules is none or Rulebook.parse returned _ }
   claim before survey(_, _) { options.rules is none or Rulebook.parse returned _ }
+  claim before history.check(_, _) { zone.local returned _ }
+  claim before survey(_, _) { zone.local returned _ }
   claim before conflict(_, _) { options.history is none or history.merge returned _ }
   claim before survey(_, _) { options.history is none or history.check returned _ }
   claim if not options.watch_remote { Tree.treat_as_local never called }
@@ -90,6 +93,7 @@ fn run(options: Options) -> Outcome {
   }
 
   terms = terms_of(options)
+  local = zone.local(system.time_zone())
   rulebook = if options.rules is some(file) {
     Rulebook.parse(io.read(file.path()))
   } else {
@@ -101,8 +105,8 @@ fn run(options: Options) -> Outcome {
 
   var found = survey(options.root.path(), options.dates)
   is_complete = found.is_complete()
-  now = hour_of(Clock.now())
-  if options.history is some(file) { history.merge(file.path(), real_root, edit found, now) }
+  window = Window.of(local, Clock.now())
+  if options.history is some(file) { history.merge(file.path(), real_root, edit found, window) }
 
   if options.watch_remote { found.tree.treat_as_local() }
   idle_rules = rulebook.mark(edit found.tree)
@@ -110,7 +114,7 @@ fn run(options: Options) -> Outcome {
     _ = complain(1, "{about_line(line.number)} has no effect: {line.path} is no readable folder")
   }
 
-  estimate = Estimate.of(take found.tree, now)
+  estimate = Estimate.of(take found.tree, window)
   if conflict(estimate, terms) is some(reason) { fail reason }
 
   text = report(options.root.text(), estimate, found.gaps, terms, advise(estimate, terms))
@@ -149,6 +153,7 @@ fn main() -> u8 {
       io.Error(failure) => "{failure}"
       kernel.UnknownLimit(unknown) => "give --limit, as the kernel's is unknown: {unknown.why}"
       kernel.UnknownMounts(unknown) => "can't tell which mounts are remote: {unknown.why}"
+      zone.UnknownZone(unknown) => "{unknown}"
       history.Refusal(refusal) => "the --history file {refusal.message}"
       ReserveOverLimit(over) => "--reserve is more than the limit of {over.limit}"
       BadLine(line) => "{about_line(line.number)} {line.fault.message}"

@@ -256,7 +256,7 @@ test "a row that holds only an import counts for less than a busy one" with scen
   with_site(() => {
     for n in 0..200 { write_file("site/idle{n}/file", "") }
     write_file("site/wiki/a", "")
-    _ = tasks.sleep(1000h)
+    wait_until(in_utc("2027-04-12T00:00"))
     for hour in 0..672 {
       write_file("site/news/{hour}", "")
       if hour % 24 == 0 { write_file("site/wiki/{hour}", "") }

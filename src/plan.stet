@@ -1,32 +1,32 @@
 // Turns a proposed division of the tree into a plan. Whatever is proposed, the plan covers every
 // folder once, keeps the rules, and stays within the supply of watches and the limit on parts.
-import ./activity { Daily, Pace, add_hours, borne_out, changes_by_folder, no_changes, pace }
+import ./activity { Daily, Pace, add_changes, borne_out, changes_by_folder, no_changes, pace }
 import ./parts {
   Part, Supply, Totals, allot, can_all_be_followed, can_all_be_watched, chosen_folders, have_to_fit,
   other_scan_micros, expected_delay, fit_in, is_affordable, needs_watch, obeys, watched_folders,
 }
 import ./rule { Rule }
 import ./tree { Folder, Tree, nearest_rule, top }
-import ./window { Hour, falls_on, hour_of, window_days }
+import ./window { Window, window_days }
 
 // A surveyed tree, with an estimate of each folder's changes.
 pub type Estimate {
   pub readonly tree: Tree,
-  pub readonly now: Hour,
+  pub readonly window: Window,
   pub readonly rules: List<Rule>,  // the one that each folder follows
   changes: List<F64>,
 }
   claim @changes.size == @tree.folders.size and @rules.size == @tree.folders.size
   claim every id, rule in @rules { rule == nearest_rule(@tree.folders, id) }
 
-pub fn Estimate.of(take tree: Tree, now: Hour) -> Estimate {
-  claim identical(result.tree, tree) and result.now == now
+pub fn Estimate.of(take tree: Tree, window: Window) -> Estimate {
+  claim identical(result.tree, tree) and result.window == window
 
   // A folder that hasn't changed lately still might, so the folders share one change that's unseen.
   unseen = 1.0 / F64(tree.folders.size)
-  changes = changes_by_folder(tree, now).map(seen => seen + unseen)
+  changes = changes_by_folder(tree, window).map(seen => seen + unseen)
   rules = tree.nearest_rules()
-  Estimate { tree, now, rules, changes }
+  Estimate { tree, window, rules, changes }
 }
 
 // What one folder adds to its part. No listing is free, even if the clock was too coarse to time
@@ -131,7 +131,7 @@ pub spec fn changed_on(estimate: Estimate, owners: [Size], at: Int, day: Int) ->
   any id, owner in owners {
     owner == at
       and id < estimate.tree.folders.size
-      and any hour in estimate.tree.folders[id].changed { falls_on(hour, day, estimate.now) }
+      and any change in estimate.tree.folders[id].changed { estimate.window.falls_on(change, day) }
   }
 }
 
@@ -153,23 +153,24 @@ pub spec fn Plan.is_paced(self, estimate: Estimate) -> Bool {
   }
 }
 
-// A part whose folders changed on at most four days, apart from one import of up to eight days,
+// A part whose folders changed on at most four days, apart from one import on up to nine in a row,
 // isn't busy. Nor does it count for more than a part that is.
 pub proof fn one_import_never_makes_a_part_busy(
   estimate: Estimate,
   plan: Plan,
   at: Size,
-  start: Moment,
-  end: Moment,
+  import_end: Int,
   other_days: [Int],
 ) {
   require plan.is_paced(estimate), at < plan.parts.size
-  require start <= end, end - start <= 192h, other_days.size <= 4
+  require other_days.size <= 4
   require every id, folder in estimate.tree.folders {
     if plan.owners.get(id) == at {
-      every hour in folder.changed {
-        hour_of(start) <= hour <= hour_of(end) or every day in 0..window_days {
-          other_days.has(day) or not falls_on(hour, day, estimate.now)
+      every change in folder.changed {
+        every day in 0..window_days {
+          import_end <= day < import_end + 9
+            or other_days.has(day)
+            or not estimate.window.falls_on(change, day)
         }
       }
     }
@@ -180,9 +181,7 @@ pub proof fn one_import_never_makes_a_part_busy(
     plan.paces[other] != :busy or plan.parts[at].totals.changes <= part.totals.changes
   }
 
-  // The import touches at most nine days from this one back, and with the other four that's 13.
-  first = (estimate.now - hour_of(end)).floor_div(24)
-  few_days(window_days, first, other_days, day => changed_on(estimate, plan.owners, at, day))
+  few_days(window_days, import_end, other_days, day => changed_on(estimate, plan.owners, at, day))
 }
 
 proof fn few_days(days: Int, first: Int, others: [Int], is_active: fn(Int) -> Bool) {
@@ -409,7 +408,7 @@ fn daily_changes(estimate: Estimate, owners: [Size], part_count: Size) -> List<D
       }
     }
 
-    add_hours(edit days[owners[id]], folder.changed, estimate.now)
+    add_changes(edit days[owners[id]], folder.changed, estimate.window)
   }
 
   days

@@ -1,3 +1,5 @@
+import ./change { Change }
+import ./helpers { ending_at, hours }
 import ./tree { Folder }
 
 test "any proposal gives each folder to the nearest part above it, within the supply" (
@@ -12,7 +14,12 @@ test "any proposal gives each folder to the nearest part above it, within the su
 
   size = tree.folders.size
   proposal = Map.of(cuts, ((id, is_watched)) => (Size(Int(id) % size), is_watched))
-  plan = Plan.of(Estimate.of(tree, 0), proposal, Supply { watches, scan_micros_per_day: 500 }, size)
+  plan = Plan.of(
+    Estimate.of(tree, ending_at(0)),
+    proposal,
+    Supply { watches, scan_micros_per_day: 500 },
+    size,
+  )
 
   var counts = Map<Int, Int>()
   for id in 0..size {
@@ -29,9 +36,8 @@ test "any proposal gives each folder to the nearest part above it, within the su
 
 test "a part's pace leaves out the parts below it" {
   var tree = Tree.new()
-  news =
-    tree.add(Folder { name: "news", parent: top, changed: List.filled_by(20, day => -24 * day) })
-  estimate = Estimate.of(tree, 0)
+  news = tree.add(Folder { name: "news", parent: top, changed: hours(0, 20, 24) })
+  estimate = Estimate.of(tree, ending_at(0))
   supply = Supply { watches: 0, scan_micros_per_day: 0 }
   expect Plan.of(estimate, Map(), supply, 2).paces == [:busy]
   expect Plan.of(estimate, Map.of_pairs([(news, false)]), supply, 2).paces == [:quiet, :busy]
@@ -42,44 +48,44 @@ const no_supply = Supply { watches: 0, scan_micros_per_day: 0 }
 // Returns the pace of each part, and the changes that it counts for.
 fn weighed(take tree: Tree, roots: [Size]) -> List<(Pace, F64)> {
   proposal = Map.of(roots, root => (root, false))
-  plan = Plan.of(Estimate.of(tree, 0), proposal, no_supply, 1 + roots.size)
+  plan = Plan.of(Estimate.of(tree, ending_at(0)), proposal, no_supply, 1 + roots.size)
   List.filled_by(plan.parts.size, at => (plan.paces[at], plan.parts[at].totals.changes))
 }
 
-fn Tree.grow(edit self, take changed: List<Hour>) -> Size {
+fn Tree.grow(edit self, take changed: List<Change>) -> Size {
   @add(Folder { name: "", parent: top, changed })
 }
 
 test "an import isn't made busy by neighbors that are only busy together" {
   var tree = Tree.new()
-  weeks = [0, 1, 2, 3].map(week => tree.grow(List.filled_by(168, hour => -168 * week - hour)))
-  for n in 0..200 { _ = tree.grow([-n * 192 / 200]) }
+  weeks = [0, 1, 2, 3].map(week => tree.grow(hours(168 * week, 168)))
+  for n in 0..200 { _ = tree.grow(hours(n * 192 / 200, 1)) }
   expect weighed(tree, weeks)[0] == (:occasional, 9.0)
 }
 
 test "watches go by what the rows count for, and not by their folders' shares" {
   var tree = Tree.new()
-  for hour in 0..192 { tree.note_change(top, -hour) }
-  neighbors = List.filled_by(100, n => tree.grow([-192 - 24 * (n % 20)]))
-  wiki = tree.grow(List.filled_by(28, day => -24 * day))
+  for hour in 0..192 { tree.note_change(top, Change { hour: -hour }) }
+  neighbors = List.filled_by(100, n => tree.grow(hours(192 + 24 * (n % 20), 1)))
+  wiki = tree.grow(hours(0, 28, 24))
   proposal = Map.of(neighbors + [wiki], root => (root, false))
-  plan = Plan.of(Estimate.of(tree, 0), proposal, Supply { ..no_supply, watches: 1 }, 102)
+  plan = Plan.of(Estimate.of(tree, ending_at(0)), proposal, Supply { ..no_supply, watches: 1 }, 102)
   expect plan.parts.filter(part => part.treatment == :watched).map(part => part.root) == [wiki]
 }
 
 test "a busy part counts for each of its days, though an import diluted its folders' shares" {
   var tree = Tree.new()
-  for day in 9..14 { tree.note_change(top, -24 * day) }
-  _ = tree.grow(List.filled_by(9, day => -24 * day))
-  imported = List.filled_by(100, _ => tree.grow(List.filled_by(9, day => -24 * day)))
+  for day in 9..14 { tree.note_change(top, Change { hour: -24 * day }) }
+  _ = tree.grow(hours(0, 9, 24))
+  imported = List.filled_by(100, _ => tree.grow(hours(0, 9, 24)))
   expect weighed(tree, imported)[0] == (:busy, 14.0)
 }
 
 test "an import counts for two ordinary days of its part, not of the branch around it" {
   var tree = Tree.new()
-  for day in 0..28 { tree.note_change(top, -24 * day) }
-  weeks = [0, 1, 2, 3].map(week => tree.grow(List.filled_by(168, hour => -168 * week - hour)))
-  for _ in 0..200 { _ = tree.grow([0]) }
+  for day in 0..28 { tree.note_change(top, Change { hour: -24 * day }) }
+  weeks = [0, 1, 2, 3].map(week => tree.grow(hours(168 * week, 168)))
+  for _ in 0..200 { _ = tree.grow(hours(0, 1)) }
   expect weighed(tree, weeks)[0] == (:busy, 30.0)
 }
 
@@ -93,7 +99,7 @@ test "a part that never changed still counts for its share of the unseen change"
 test "a proposal that's too long is cut short, and still covers every folder" {
   var tree = Tree.new()
   proposal = Map.of(List.filled_by(4, _ => tree.grow([])), root => (root, false))
-  expect Plan.of(Estimate.of(tree, 0), proposal, no_supply, 3).owners == [0, 1, 2, 0, 0]
+  expect Plan.of(Estimate.of(tree, ending_at(0)), proposal, no_supply, 3).owners == [0, 1, 2, 0, 0]
 }
 
 test "each rule begins a part that's extra to the limit, and only some rules' branches are divided" {
@@ -104,7 +110,7 @@ test "each rule begins a part that's extra to the limit, and only some rules' br
     _ = tree.add(Folder { name: "", parent: root })
   }
 
-  estimate = Estimate.of(tree, 0)
+  estimate = Estimate.of(tree, ending_at(0))
   everywhere = Map.of(List.filled_by(9, id => Size(id)), root => (root, false))
   supply = Supply { ..no_supply, watches: 2 }
   expect Plan.of(estimate, everywhere, supply, 1).owners == [0, 1, 1, 2, 2, 3, 3, 4, 4]
@@ -120,7 +126,7 @@ test "the nearest rule applies, and the top's takes no extra part" {
   middle = tree.add(Folder { name: "", parent: outer })
   _ = tree.add(Folder { name: "", parent: middle, rule: :within(60) })
   _ = tree.grow([])
-  plan = Plan.of(Estimate.of(tree, 0), Map.of_pairs([(middle, false)]), no_supply, 1)
+  plan = Plan.of(Estimate.of(tree, ending_at(0)), Map.of_pairs([(middle, false)]), no_supply, 1)
   expect plan.owners.map(owner => plan.parts[owner].rule)
     == [:background, :auto, :auto, :within(60), :background]
   expect plan.parts.size == 3

@@ -1,9 +1,9 @@
 import codec
 import ./advice { advise }
 import ./budget { ScanLoad, Watches }
+import ./helpers { ending_at, hours }
 import ./rulebook { Rulebook }
 import ./tree { Folder, Tree, top }
-import ./window { Hour }
 
 // Reads a path back from a table's last column, as someone who can't see its padding would.
 fn read_back(path: Str) -> List<u8> {
@@ -50,10 +50,10 @@ test "the times are those of each row's folders, and of the whole tree" {
   var tree = Tree.new()
   tree.add_scan_time(top, 1_000_000)
   _ = tree.add(Folder { name: "archive", parent: top, scan_micros: 20_000_000 })
-  hourly: List<Hour> = List.filled_by(672, hour => -hour)
+  hourly = hours(0, 672)
   _ = tree.add(Folder { name: "news", parent: top, scan_micros: 4_000_000, changed: hourly })
 
-  estimate = Estimate.of(tree, 0)
+  estimate = Estimate.of(tree, ending_at(0))
   terms = Terms {
     limit: 1,
     reserve: :watches(0),
@@ -95,13 +95,13 @@ fn tight_terms(limit: Watches) -> Terms {
 test "a gain that takes more rescanning than is allowed says so" {
   var tree = Tree.new()
   _ = tree.add(Folder { name: "archive", parent: top, scan_micros: 20_000_000 })
-  hourly: List<Hour> = List.filled_by(672, hour => -hour)
+  hourly = hours(0, 672)
   for name in ["a", "b", "c", "d"] {
     _ = tree.add(Folder { name, parent: top, scan_micros: 500_000, changed: hourly })
   }
 
   // With one watch or two the archive has one. With four they all go to the others.
-  estimate = Estimate.of(tree, 0)
+  estimate = Estimate.of(tree, ending_at(0))
   terms = tight_terms(1)
   expect report("site", estimate, [], terms, advise(estimate, terms)).contains(" a day, within ")
   expect raised_rows(estimate, terms).map(line => line.contains("OVER")) == [false, true, false]
@@ -119,11 +119,11 @@ test "each raised limit has the delay and the verdict of a plan that fits it" (
       name: "{n}",
       parent: Int(parent) % (n + 1),
       scan_micros: 100_000 << (slowness % 9),
-      changed: List.filled_by(Int(changes), at => -2 * at),
+      changed: hours(0, changes, 2),
     })
   }
 
-  (estimate, terms) = (Estimate.of(tree, 0), tight_terms(Int(limit) % 5))
+  (estimate, terms) = (Estimate.of(tree, ending_at(0)), tight_terms(Int(limit) % 5))
   raises = advise(estimate, terms).raises
   limits = [terms.limit] + raises.map(raise => raise.limit)
   for at, line in raised_rows(estimate, terms) {
@@ -138,12 +138,12 @@ test "each raised limit has the delay and the verdict of a plan that fits it" (
 // No plan for two watches may be OVER, and the one that fits is slower.
 test "a raised limit shows no longer delay, even where its own plan has to fit" {
   var tree = Tree.new()
-  hourly: List<Hour> = List.filled_by(672, hour => -hour)
+  hourly = hours(0, 672)
   _ = tree.add(Folder { name: "news", parent: top, scan_micros: 4_000_000, changed: hourly })
   legal = tree.add(Folder { name: "legal", parent: top, scan_micros: 500_000, rule: :within(1) })
   _ = tree.add(Folder { name: "old", parent: legal, scan_micros: 500_000 })
 
-  estimate = Estimate.of(tree, 0)
+  estimate = Estimate.of(tree, ending_at(0))
   (now, raised) = (advise(estimate, tight_terms(1)), advise(estimate, tight_terms(2)))
   expect scan_micros_per_day(raised.plan.parts) <= 8_640_000 and raised.delay > now.delay
   expect now.raises.map(raise => (raise.limit, raise.delay, raise.is_over))

@@ -1,15 +1,16 @@
 import random
+import ./change { Change }
+import ./helpers { ending_at, hours }
 import ./outline { outline, spare_supply }
 import ./parts { scan_micros_per_day }
 import ./plan { Estimate, Plan }
 import ./rule { Minutes, Rule }
 import ./tree { Folder, Tree, top }
-import ./window { Hour }
 
-fn every_nth_hour(step: Int) -> List<Hour> { List.filled_by(672 / step, n => -n * step) }
+fn every_nth_hour(step: Int) -> List<Change> { hours(0, 672 / step, step) }
 
 // Adds a branch of `size` folders that take a millisecond each, and returns its top.
-fn Tree.grow(edit self, parent: Size, name: Str, size: Size, changed: [Hour] = []) -> Size {
+fn Tree.grow(edit self, parent: Size, name: Str, size: Size, changed: [Change] = []) -> Size {
   root = @add(Folder { name, parent, scan_micros: 1000, changed: copy changed })
   for n in 1..size {
     _ = @add(Folder { name: "{n}", parent: root, scan_micros: 1000, changed: copy changed })
@@ -31,7 +32,7 @@ fn described(
   max_parts: Size = 20,
   min_interval: Minutes = 1,
 ) -> List<Text> {
-  estimate = Estimate.of(tree, 0)
+  estimate = Estimate.of(tree, ending_at(0))
   supply = Supply { watches, scan_micros_per_day: 10_000_000, min_interval }
   plan = planned(estimate, supply, max_parts)
   plan.parts.map(part => "{estimate.tree.path(part.root)} {part.delay() * 2}")
@@ -76,9 +77,9 @@ test "two small branches beat one that takes every watch" {
 
 test "a bulk import doesn't take the watches of a branch that's in use" {
   var tree = Tree.new()
-  _ = tree.grow(top, "imported", 100, List.filled_by(72, hour => -hour))
+  _ = tree.grow(top, "imported", 100, hours(0, 72))
   wiki = tree.grow(top, "wiki", 100)
-  for day in 0..20 { tree.note_change(wiki + day, -24 * day) }
+  for day in 0..20 { tree.note_change(wiki + day, Change { hour: -24 * day }) }
   expect described(tree, 100, 2).has("wiki 0s")
 }
 
@@ -87,7 +88,7 @@ test "nor does an import that's spread among the top's own subfolders" {
   _ = tree.grow(top, "news", 1, every_nth_hour(1))
   wiki = tree.grow(top, "wiki", 200)
   for hour in every_nth_hour(24) { tree.note_change(wiki, hour) }
-  for n in 0..200 { _ = tree.grow(top, "idle{n}", 1, [-n * 192 / 200]) }
+  for n in 0..200 { _ = tree.grow(top, "idle{n}", 1, hours(n * 192 / 200, 1)) }
   expect described(tree, 202, 3).filter(line => line.ends_with(" 0s")) == ["news 0s", "wiki 0s"]
 }
 
@@ -180,7 +181,7 @@ fn random_estimate(edit rng: random.Rng, size: Size) -> Estimate {
     })
   }
 
-  Estimate.of(tree, 0)
+  Estimate.of(tree, ending_at(0))
 }
 
 // Tries every way to divide the tree, and every choice of parts to watch.
@@ -240,7 +241,7 @@ fn with_random_rules(edit rng: random.Rng, estimate: Estimate) -> Estimate {
     tree.set_rule(rng.below(tree.folders.size), rules[rng.below(rules.size)])
   }
 
-  Estimate.of(tree, 0)
+  Estimate.of(tree, ending_at(0))
 }
 
 test "with rules too, the search comes close to trying everything" {

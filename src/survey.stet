@@ -5,9 +5,9 @@ import file_trees { WalkAction, WalkEntry }
 import io
 import system { FsError }
 import unix { Metadata }
+import ./change { Change, Hour, hour_of, kept_hours }
 import ./kernel
 import ./tree { Folder, Tree, top }
-import ./window { Hour, day_of, hour_of }
 
 // Which of a file's dates says when it changed. An import can bring old `modified` dates with it,
 // which look like weeks of work, but only the kernel sets `changed` (ctime). Only a folder that's
@@ -159,8 +159,8 @@ fn Walk.note_date(edit self, metadata: Metadata) {
 
   // The clock is read each time, or what changes during a long survey would seem to be in the
   // future.
-  hour = hour_of(date.moment())
-  if day_of(hour, hour_of(Clock.now())) is not none { @tree.note_change(@current(), hour) }
+  change = Change.at(date.moment())
+  if 0 <= hour_of(Clock.now()) - change.hour < kept_hours { @tree.note_change(@current(), change) }
 }
 
 // Makes the folder that holds this entry the current one.

@@ -168,7 +168,7 @@ fn backdate(path: Path, age: Duration) {
 // Returns how many hours ago each folder changed.
 fn Survey.ages(self) -> List<List<Int>> {
   now = hour_of(Clock.now())
-  @tree.folders.map(folder => folder.changed.map(hour => now - hour).sorted())
+  @tree.folders.map(folder => folder.changed.map(change => now - change.hour).sorted())
 }
 
 test "a change counts for the folder that it's in, once an hour" {

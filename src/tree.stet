@@ -1,18 +1,18 @@
 // What a survey learns about a tree, as a flat list in which a parent comes before its children.
 // A folder's position in that list is its id. Nothing here recurses, so any depth will do.
+import ./change { Change }
 import ./rule { Rule }
-import ./window { Hour }
 
 // The id of the folder that the survey starts from.
 pub const top = 0
 
 pub data Folder {
   name: Text,
-  parent: Size,              // The top is its own parent.
-  is_remote: Bool = false,   // whether a watch on it would miss changes
-  scan_micros: Size = 0,     // how long it took to list, without its subfolders
-  changed: List<Hour> = [],  // the hours in which it or a file directly in it changed, once each
-  rule: Rule? = none,        // the administrator's rule for this very path
+  parent: Size,                // The top is its own parent.
+  is_remote: Bool = false,     // whether a watch on it would miss changes
+  scan_micros: Size = 0,       // how long it took to list, without its subfolders
+  changed: List<Change> = [],  // the hours in which it or a file directly in it changed, once each
+  rule: Rule? = none,          // the administrator's rule for this very path
 }
 
 pub type Tree { pub readonly folders: List<Folder> }
@@ -45,10 +45,16 @@ pub fn Tree.treat_as_local(edit self) {
   for edit folder in @folders { folder.is_remote = false }
 }
 
-pub fn Tree.note_change(edit self, id: Size, hour: Hour) { @folders[id].changed.push_unique(hour) }
+pub fn Tree.note_change(edit self, id: Size, change: Change) {
+  edit changed = @folders[id].changed
+  match changed.find_where(known => known.hour == change.hour) {
+    some(at) => changed[at] = changed[at].joined(change)
+    none => changed.push(change)
+  }
+}
 
-pub fn Tree.drop_changes_before(edit self, first: Int) {
-  for edit folder in @folders { folder.changed.retain(hour => hour >= first) }
+pub fn Tree.retain_changes(edit self, id: Size, is_kept: fn(Change) -> Bool) {
+  @folders[id].changed.retain(is_kept)
 }
 
 // The rule that a folder follows: go up from it until you meet one.

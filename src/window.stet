@@ -1,37 +1,75 @@
-// The stretch of time that a survey judges by: the last 28 days, in whole hours.
+// The stretch of time that a survey judges by: today and the 27 dates before it, in a time zone.
+import zone { Zone }
+import ./change { Change, Hour, hour_of }
 
 pub const window_days = 28
 
-// Hours since 1970. The range holds any Moment.
-pub type Hour = Int where -(1 << 30) <= it <= 1 << 30
-
-// How many times 24 hours ago. Days are counted back from now, so no time zone comes into it.
+// How many dates before today.
 pub type Day = Int where 0 <= it < window_days
 
-pub fn hour_of(time: Moment) -> Hour { time.seconds().floor_div(3600) }
+// `midnights` has the second at which each day ends, from today back, and then the one at which the
+// oldest begins.
+pub data Window { now: Hour, midnights: [Int; window_days + 1] }
+  where every day in 0..window_days { midnights[day + 1] <= midnights[day] }
 
-pub spec fn falls_on(hour: Int, day: Int, now: Int) -> Bool {
-  24 * day <= now - hour < 24 * (day + 1)
-}
-
-// Returns none for an hour that's too old to count, or in the future.
-pub fn day_of(hour: Hour, now: Hour) -> Day? {
-  claim (result is not none) == (now - 24 * window_days < hour <= now)
-  claim if result is some(day) { falls_on(hour, day, now) }
-
-  Day.of((now - hour).floor_div(24))
-}
-
-// Whatever lasts up to eight days touches at most nine of the window's.
-pub proof fn eight_days_touch_nine(start: Moment, end: Moment, now: Hour) {
-  require start <= end, end - start <= 192h
-
-  claim if day_of(hour_of(start), now) is some(first) and day_of(hour_of(end), now) is some(last) {
-    0 <= first - last < 9
+pub fn Window.of(local: Zone, now: Moment) -> Window {
+  today = local.to_local(now).date
+  var midnights = [0; window_days + 1]
+  for day in 0..=window_days {
+    next = today.plus_days(1 - day) else panic("the clock shows a year from 1 to 9998")
+    midnights[day] = local.start_of_day(next).seconds()
   }
+
+  Window { now: hour_of(now), midnights }
 }
 
-test "the window ends with this hour" {
-  expect [1001, 1000, 977, 976, 329, 328].map(hour => day_of(hour, 1000) else -1)
-    == [-1, 0, 0, 1, 27, -1]
+fn Window.is_on(self, second: Int, day: Int) -> Bool {
+  0 <= day < window_days and @midnights[day + 1] <= second < @midnights[day]
+}
+
+fn Window.day_of(self, second: Int) -> Day? {
+  claim every day in 0..window_days { (result == day) == @is_on(second, day) }
+
+  // This is right unless the clocks have changed, and much quicker than the search.
+  guess = (@midnights[0] - 1 - second).floor_div(86_400)
+  if @is_on(second, guess) { return guess }
+
+  passed = try @midnights.find_where(midnight => midnight <= second)
+  Day.of(passed - 1)
+}
+
+// A change in the future falls on no day.
+pub fn Window.falls_on(self, change: Change, day: Int) -> Bool {
+  change.hour <= @now and (@is_on(change.first(), day) or @is_on(change.last(), day))
+}
+
+// Returns the day that a change falls on, and a second one if it ran across midnight.
+pub fn Window.days_of(self, change: Change) -> [Day?; 2] {
+  claim every day in 0..window_days {
+    @falls_on(change, day) == (result[0] == day or result[1] == day)
+  }
+
+  if change.hour > @now { return [none, none] }
+
+  (first, last) = (@day_of(change.first()), @day_of(change.last()))
+  [first, if last == first { none } else { last }]
+}
+
+// Returns the first whole hour of the date before the one on which this hour ends, if the window
+// has them both.
+pub fn Window.start_of_eve(self, hour: Hour) -> Int? {
+  day = try @day_of(3600 * hour + 3599)
+  @midnights.get(day + 2).map(midnight => midnight.ceil_div(3600))
+}
+
+// Whatever lasts up to eight days touches at most nine dates, unless the clocks are put forward.
+pub proof fn eight_days_touch_nine(window: Window, start: Int, end: Int, first: Day, last: Day) {
+  require every day in 0..window_days {
+    window.midnights[day] - window.midnights[day + 1] >= 86_400
+  }
+
+  require start <= end, end - start <= 8 * 86_400
+  require window.is_on(start, first), window.is_on(end, last)
+
+  claim 0 <= first - last < 9
 }
