@@ -126,6 +126,14 @@ test "a history doesn't carry an import's old dates into a survey by ctime" with
   })
 }
 
+fn move_batch_into_archive() {
+  main_host().edit_disk(disk => {
+    with Fs, Disk, FileInfo, FileControl = edit disk {
+      expect Fs.rename(:path("staging/batch"), :path("site/archive/batch")) is :done
+    }
+  })
+}
+
 test "a folder that's moved in with weeks of ctimes doesn't make its new branch busy"
     with scenarios {
   with_site(() => {
@@ -136,12 +144,7 @@ test "a folder that's moved in with weeks of ctimes doesn't make its new branch 
     }
 
     expect rows_of(run_command("site --history seen").stdout)[0][4] == "quiet"
-    main_host().edit_disk(disk => {
-      with Fs, Disk, FileInfo, FileControl = edit disk {
-        expect Fs.rename(:path("staging/batch"), :path("site/archive/batch")) is :done
-      }
-    })
-
+    move_batch_into_archive()
     for _ in 0..3 {
       _ = tasks.sleep(24h)
       expect rows_of(run_command("site --history seen").stdout)[0][3..] == ["0.1", "quiet", "."]
@@ -871,5 +874,58 @@ test "an unknown zone is refused, and no history is written" with scenarios {
     result = run_command("TZ={each("Mars/Olympus", "Nowhere", "+5")} site --history seen")
     expect result.exit_code == 2 and result.stdout == "" and result.stderr.contains("time zone")
     expect read_file_bytes("seen") is none
+  })
+}
+
+// Runs a command while the disk's calls with these numbers fail.
+fn run_failing(command: Str, calls: [Int]) -> CommandResult {
+  main_host().edit_disk(disk => { disk.failing_calls = copy calls })
+  result = run_command(command)
+  main_host().edit_disk(disk => { disk.failing_calls = [] })
+  result
+}
+
+fn names_error_at(result: CommandResult, path: Str) -> Bool {
+  result.stdout.contains("\n  {path}: ")
+}
+
+// Returns the first call whose failure makes a survey with a history name this path.
+fn call_that_reads(path: Str) -> Int {
+  command = "site --history probe --limit 1"
+  expect run_command(command).exit_code == 0
+  for call in 0..100 {
+    if names_error_at(run_failing(command, [call]), path) { return call }
+  }
+
+  panic("the survey reads {path} early")
+}
+
+test "an error elsewhere doesn't let a folder that's moved in count as busy" with scenarios {
+  (first_error, last_error) = each((21, 21), (7, 42))
+  with_site(() => {
+    write_file("site/a-broken/a", "")
+    _ = tasks.sleep(1000h)
+    for day in 0..=42 {
+      write_file("site/news/{day}", "")
+      if day <= 28 { write_file("staging/batch/{day}", "") }
+      if day == 28 { move_batch_into_archive() }
+
+      if day % 7 == 0 {
+        calls: List<Int> = if first_error <= day <= last_error {
+          [call_that_reads("a-broken")]
+        } else {
+          []
+        }
+
+        result = run_failing("site --history seen --limit 1 --reserve 0", calls)
+        expect result.exit_code == calls.size
+        if day >= 28 {
+          expect not verdict_on("archive/batch", result.stdout).ends_with("busy")
+          expect verdict_on("news", result.stdout) == "watch, busy"
+        }
+      }
+
+      _ = tasks.sleep(24h)
+    }
   })
 }
