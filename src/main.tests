@@ -929,3 +929,56 @@ test "an error elsewhere doesn't let a folder that's moved in count as busy" wit
     }
   })
 }
+
+type Call = Int where 0 <= it < 80
+type Calls = List<Call> where it.size <= 2
+
+// Two histories are kept of one tree, and only the surveys for one of them meet errors.
+test "errors outside its branch do nothing for an import, and lose no real work" (
+  weekly_errors: [Calls; 5],
+  lasting_errors: Calls,
+  arrival: u8,
+) with scenarios {
+  // Every file is there from the start, so the same call fails on the same path from week to week.
+  workplaces = [".", "a", "a/b", "archive", "archive/own"]
+  rules = "auto a\nauto a/b\nauto archive\nauto archive/own\n"
+  scenarios.run(main, autostart: false, files: [("rules", rules)], () => {
+    for folder in workplaces {
+      for week in 0..6 { write_file("site/{folder}/{week}", "") }
+    }
+
+    for _ in 0..40 {
+      _ = tasks.sleep(24h)
+      write_file("staging/batch/{Clock.now().seconds()}", "")
+    }
+
+    command = "site --rules rules --limit 1 --reserve 0 --history"
+    for history in ["clean", "troubled"] { _ = run_command("{command} {history}") }
+
+    move_week = Int(arrival) % 6
+    for week in 0..6 {
+      for day in 0..7 {
+        _ = tasks.sleep(24h)
+        if week <= move_week { write_file("staging/batch/{week}-{day}", "") }
+        if day < 5 and week >= 2 * (day % 2) { write_file("site/{workplaces[day]}/{week}", "new") }
+      }
+
+      if week == move_week { move_batch_into_archive() }
+      clean = run_command("{command} clean")
+      calls = if week < 5 {
+        (weekly_errors[week] + lasting_errors).map(call => Int(call))
+      } else {
+        []
+      }
+
+      // A survey that gives no plan is a missed one, and `archive` is the import's own branch.
+      if read_file_bytes("troubled") is some(saved) { write_file("probe", saved) }
+      probe = run_failing("{command} probe", calls)
+      is_elsewhere = probe.exit_code < 2 and not names_error_at(probe, "archive")
+      troubled = run_failing("{command} troubled", if is_elsewhere { calls } else { [] })
+
+      expect not verdict_on("archive/batch", troubled.stdout).ends_with("busy")
+      if troubled.exit_code == 0 { expect troubled == clean }
+    }
+  })
+}
