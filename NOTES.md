@@ -12,8 +12,8 @@
    say.
 3. One bulk import never makes a quiet branch count as constantly busy. Dates can't reveal three kinds:
    an import longer than eight days by the local clock, old dates believed under `--dates modified`, and
-   a folder moved in with no recent history (none from the last week). The hour of my survey makes no
-   difference.
+   a folder moved in with no recent history (none from the last week that could read its branch).
+   The hour of my survey makes no difference, and nor does an error elsewhere.
 4. The rescans fit in the time that I allowed them, or the plan tells me that they don't.
 5. A higher limit is never shown as giving a longer delay.
 6. A survey changes nothing but its history file, and never spoils what earlier surveys saved there.
@@ -73,9 +73,11 @@
 - The history knows a folder by its path, so a renamed one starts afresh. It forgets after 29 days,
   since 28 dates can last longer than 28 times 24 hours. It may be read in any time zone.
   An incomplete survey still adds what it saw. Each kind of date has its own record in the file.
-- With a history, a survey ignores the ctimes that the last complete survey should have seen and
+- With a history, a survey ignores the ctimes that the last survey should have seen and
   didn't: those from more than a day before it started, give or take an hour. So a branch that's newly moved in, mounted or
   made readable starts afresh too.
+- A branch that an error hid goes by the last survey that could read it. An error on a file does that
+  for its folder's own dates, and not for the subfolders. A denial is no error, and excuses nothing.
 - At most five unreadable paths are named, errors first. In a printed path, a backslash, a control
   character, a byte that isn't UTF-8 or a space at either end is written as `\xNN`.
 

@@ -101,7 +101,9 @@ over all changes outside `background` rows: nothing in a watched part, and half 
 rescanned one.
 
 A folder that's moved into the tree keeps its files' dates, which can look like weeks of work. To
-have it count as an import, survey at least weekly with `--history`.
+have it count as an import, survey at least weekly with `--history`. An error elsewhere in the tree
+makes no difference. Work in a branch that an error hid counts once that branch can be read, so a
+folder that's moved into that branch before then can look busy.
 
 ## What's proved
 The proofs start from the folders, dates and times that the survey and the history gave, and from
@@ -154,7 +156,7 @@ Of the history, and of files:
   busy one's watches, and adds little to a row that was already busy. A long import into several quiet
   branches can take them.
 - That a survey gets its folders' earlier changes from the history, adds its own, and ignores the old
-  ctimes of a folder that was moved in. Reading and saving the file, also under crashes, power cuts
+  ctimes of a folder that was moved in, whatever errors it met elsewhere. Reading and saving the file, also under crashes, power cuts
   and two surveys at once.
 - The formula for the expected delay, with `background` left out, and turning `--scan-load` into a
   time. Which raised limits are shown, and that the plan behind each is for that limit or a lower

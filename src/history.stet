@@ -4,13 +4,15 @@ import bytes { Bytes }
 import io
 import siphash { siphash13 }
 import ./change { Change, Hour, kept_hours }
-import ./survey { Survey }
+import ./survey { Gap, Survey }
 import ./tree { Tree, top }
 import ./window { Window }
 
 // A hash of a folder's path from the top. So the file holds none of the tree's names, and a deep
 // folder takes no more room than any other.
 type FolderKey = u64
+
+const top_key: FolderKey = 0
 
 type Seen = Map<FolderKey, List<Change>>
 
@@ -20,8 +22,16 @@ data History {
   root: Text,  // the real path of the tree's top
   changed: Seen = Map(),
   modified: Seen = Map(),
-  surveyed: Hour? = none,  // when the last complete survey by `changed` started
+  surveyed: Hour? = none,                  // when the last survey by `changed` started
+  unread: Map<FolderKey, Unread> = Map(),  // what errors hid from that survey
 }
+
+// A branch, or one folder's files, and the start of the last survey that could read it. `keys` lead
+// to it from the top.
+data Unread { keys: List<FolderKey>, surveyed: Hour? }
+
+// No folder has this name, so it stands for the files that are directly in one.
+const own_files = ""
 
 History is Bytes {
   is_saved = true
@@ -113,8 +123,9 @@ fn History.merge(edit self, edit found: Survey, window: Window) {
   forget_old(edit @modified, window.now)
   match found.dates {
     :changed => {
-      drop_imported(edit found.tree, @changed, @surveyed, window)
-      if found.is_complete() { @surveyed = found.started }
+      drop_imported(edit found.tree, @changed, last_read(found.tree, @surveyed, @unread), window)
+      @unread = left_unread(found.gaps, @surveyed, @unread)
+      @surveyed = found.started
       exchange(edit @changed, edit found.tree)
     }
     :modified => exchange(edit @modified, edit found.tree)
@@ -139,11 +150,11 @@ pub fn ctimes_ignore_mtimes(
 }
 
 // A folder that's moved in keeps its files' ctimes, which can look like weeks of work. But the last
-// survey saw all that had happened here before it started, so earlier dates come from the history
-// alone. That won't do for mtimes, which a nightly mirror always delivers late.
-fn drop_imported(edit tree: Tree, seen: Seen, surveyed: Hour?, window: Window) {
-  first = first_believed(surveyed, window) else return
+// survey to read a folder saw all that had happened there before it started, so earlier dates come
+// from the history alone. That won't do for mtimes, which a nightly mirror always delivers late.
+fn drop_imported(edit tree: Tree, seen: Seen, surveyed: [Hour?], window: Window) {
   for id, key in folder_keys(tree) {
+    first = first_believed(surveyed[id], window) else continue
     tree.retain_changes(id, change => {
       // A ctime may also give the seconds of an hour that an old history kept.
       change.hour >= first or seen.get(key)?.has(Change { hour: change.hour }) == true
@@ -159,6 +170,59 @@ fn first_believed(surveyed: Hour?, window: Window) -> Int? {
   // If the slack reached back two dates, a week's ctimes could fall on ten, and look busy.
   first = hour - slack_hours
   max(first, window.start_of_eve(hour) else first)
+}
+
+// Returns, for each folder, the start of the last survey that could have read its dates.
+fn last_read(tree: Tree, surveyed: Hour?, unread: Map<FolderKey, Unread>) -> List<Hour?> {
+  var branches = List<Hour?>(), folders = List<Hour?>()
+  for id, key in folder_keys(tree) {
+    above = if id == top { surveyed } else { branches[tree.folders[id].parent] }
+    branches.push(last_read_at(key, above, unread))
+    folders.push(last_read_at(key_below(key, own_files), branches[id], unread))
+  }
+
+  folders
+}
+
+// A path was last read when its parent was, unless an error hid it.
+fn last_read_at(key: FolderKey, above: Hour?, unread: Map<FolderKey, Unread>) -> Hour? {
+  if unread.get(key) is some(hidden) { hidden.surveyed } else { above }
+}
+
+// Returns what's unread after a survey with these gaps.
+fn left_unread(
+  gaps: [Gap],
+  surveyed: Hour?,
+  before: Map<FolderKey, Unread>,
+) -> Map<FolderKey, Unread> {
+  var unread = Map<FolderKey, Unread>()
+  for names in gaps.flat_map(hidden_paths) {
+    var keys: List<FolderKey> = [top_key], last = last_read_at(top_key, surveyed, before)
+    for at, name in names {
+      keys.push(key_below(keys[at], name))
+      last = last_read_at(keys[at + 1], last, before)
+    }
+
+    key = keys[names.size]
+    unread[key] = Unread { keys, surveyed: last }
+  }
+
+  // A branch may have been unread for longer than the one around it.
+  for key, hidden in before {
+    if hidden.keys.any(above => unread.has(above)) { unread[key] = hidden }
+  }
+
+  unread
+}
+
+// Returns the names that lead to each thing that a gap may have hidden.
+fn hidden_paths(gap: Gap) -> List<List<Text>> {
+  if not gap.is_error() { return [] }
+
+  names = gap.path.split('/').filter(name => not name.is_empty()).map(name => copy name)
+  if not gap.may_be_file or names.is_empty() { return [names] }
+
+  [names[..names.size - 1] + [own_files], names]
 }
 
 // Age is the only reason to forget. A folder that's missing may just be unmounted today.
@@ -190,10 +254,12 @@ fn exchange(edit seen: Seen, edit tree: Tree) {
   }
 }
 
+fn key_below(parent: FolderKey, name: Str) -> FolderKey { siphash13([0; 16], parent, name) }
+
 fn folder_keys(tree: Tree) -> List<FolderKey> {
   var keys = List<FolderKey>()
   for id, folder in tree.folders {
-    keys.push(if id == top { 0 } else { siphash13([0; 16], keys[folder.parent], folder.name) })
+    keys.push(if id == top { top_key } else { key_below(keys[folder.parent], folder.name) })
   }
 
   keys

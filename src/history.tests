@@ -82,6 +82,48 @@ test "what an error hid from one survey counts in the next" {
   expect merged([("a", [200])], 510) == [[200]]
 }
 
+fn error_at(path: Str, may_be_file: Bool = false) -> Gap {
+  Gap { path, reason: :other, may_be_file }
+}
+
+test "an error excuses only its own branch, for as long as it lasts" {
+  _ = merged([], 100)
+  for now in [300, 500] { _ = merged([], now, gaps: [error_at("a")]) }
+  expect merged([("a", [50, 200]), ("b", [200])], 510) == [[200], []]
+  expect merged([("a", [400])], 520) == [[200]]
+}
+
+test "an error in the first survey excuses every date of its branch" {
+  _ = merged([], 500, gaps: [error_at("a")])
+  expect merged([("a", [50]), ("b", [50])], 510) == [[50], []]
+}
+
+test "a branch that was denied starts afresh" {
+  _ = merged([], 100)
+  _ = merged([], 500, gaps: [Gap { path: "a", reason: :denied }])
+  expect merged([("a", [200])], 510) == [[]]
+}
+
+// Returns when the top, `a`, `a/b` and `a/b/c` were last read, after surveys at 100, 200 and so on.
+fn read_after(surveys: [List<Gap>]) -> List<Int> {
+  var tree = Tree.new(), history = History { root: "/site", surveyed: 0 }
+  for parent, name in ["a", "b", "c"] { _ = tree.add(Folder { name, parent }) }
+  for at, gaps in surveys {
+    var found = Survey { dates: :changed, started: 100 * (at + 1), tree: Tree.new(), gaps }
+    history.merge(edit found, ending_at(found.started))
+  }
+
+  last_read(tree, history.surveyed, history.unread)
+    .filter_map(hour => hour.map(known => Int(known)))
+}
+
+test "each folder goes by the last survey that no error hid it from" {
+  expect read_after([[error_at("a/b")], [error_at("a")]]) == [200, 100, 0, 0]
+  expect read_after([[error_at("a")], [error_at("a/b")]]) == [200, 200, 0, 0]
+  expect read_after([[error_at("a/b")], [], [error_at("a")]]) == [300, 200, 200, 200]
+  expect read_after([[error_at("file", true), error_at("a/b/file", true)]]) == [0, 100, 0, 100]
+}
+
 test "what changes behind a long survey counts in the next" {
   var found = Survey { dates: :changed, started: 400, tree: Tree.new(), gaps: [] }
   merge("history", "/site", edit found, ending_at(500))

@@ -164,12 +164,27 @@ test "two surveys at once leave the history as one after the other would" with s
 test "whatever fails, the history is the old one or the new one" with scenarios {
   with_site(() => {
     _ = tasks.sleep(2h)
-    expect run_command("site --history seen").exit_code == 0
+    expect run_command("site --history seen --dates modified").exit_code == 0
 
     // A survey that meets an error still adds what it did see. The top's date is the one that it
     // can't go on without, so a change there, in the same hour, leaves one possible new history.
     write_file("site/new", "")
-    check_all_or_nothing("site --history seen")
+    check_all_or_nothing("site --history seen --dates modified")
+  })
+}
+
+// A survey by ctime also saves what an error hid from it, so the next survey judges the file.
+test "whatever fails in a survey by ctime, the next has all that the history knew" with scenarios {
+  with_site(() => {
+    command = "site --history seen"
+    for day in 0..5 {
+      _ = tasks.sleep(24h)
+      write_file("site/news/a", "{day}")
+      expect run_command(command).exit_code == 0
+    }
+
+    write_file("site/new", "")
+    check_all_or_nothing(command, reads: [command])
   })
 }
 
@@ -972,10 +987,12 @@ test "errors outside its branch do nothing for an import, and lose no real work"
       }
 
       // A survey that gives no plan is a missed one, and `archive` is the import's own branch.
-      if read_file_bytes("troubled") is some(saved) { write_file("probe", saved) }
-      probe = run_failing("{command} probe", calls)
-      is_elsewhere = probe.exit_code < 2 and not names_error_at(probe, "archive")
-      troubled = run_failing("{command} troubled", if is_elsewhere { calls } else { [] })
+      saved = read_file_bytes("troubled") else panic("a survey wrote it")
+      var troubled = run_failing("{command} troubled", calls)
+      if troubled.exit_code == 2 or names_error_at(troubled, "archive") {
+        write_file("troubled", saved)
+        troubled = run_command("{command} troubled")
+      }
 
       expect not verdict_on("archive/batch", troubled.stdout).ends_with("busy")
       if troubled.exit_code == 0 { expect troubled == clean }

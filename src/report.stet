@@ -139,7 +139,7 @@ fn raises_text(advice: Advice) -> Text {
 
 fn gaps_text(gaps: [Gap]) -> Text {
   var text = "Left out, since {counted(gaps.size, "path")} couldn't be read:\n"
-  errors_first = gaps.sorted_by(gap => gap.reason == :denied)
+  errors_first = gaps.sorted_by(gap => not gap.is_error())
   for gap in errors_first.first_items(gaps_shown) {
     text.add("  {path_text(gap.path)}: {gap.reason}\n")
   }

@@ -15,12 +15,15 @@ import ./tree { Folder, Tree, top }
 pub type Dates = changed | modified
 
 // Something that the survey couldn't read.
-pub data Gap { path: Text, reason: FsError }
+pub data Gap { path: Text, reason: FsError, may_be_file: Bool = false }
+
+// What this user may not read is out of the indexer's reach too, so it's no error.
+pub fn Gap.is_error(self) -> Bool { @reason != :denied }
 
 pub data Survey { dates: Dates, started: Hour, tree: Tree, gaps: List<Gap> }
 
 // Whether the survey saw all that this user may see.
-pub fn Survey.is_complete(self) -> Bool { @gaps.all(gap => gap.reason == :denied) }
+pub fn Survey.is_complete(self) -> Bool { not @gaps.any(gap => gap.is_error()) }
 
 // std's walk keeps about 64 levels open. It has to reopen those above, and drops the rest of any
 // that has changed meanwhile. So the tree is walked in stages that are shallower than that.
@@ -75,7 +78,7 @@ fn Walk.resume(edit self, above: Stage, next: Postponed) -> Stage? {
     handle = above.handle.subfolder(next.path)
     @stage(@tree.add(next.folder), handle)
   } catch io.Error(failure) {
-    @note_gap(above.id, next.path, failure.reason)
+    @note_gap(above.id, next.path, failure.reason, may_be_file: false)
     none
   }
 }
@@ -93,7 +96,7 @@ fn Walk.visit(edit self, entry: WalkEntry) -> WalkAction {
         and system.decode_file_name(entry.name) == @tree.folders[@current()].name
       @return_to_parent(entry)
       if is_unlisted { @tree.remove_last() }
-      @note_gap(@open[0], path_of(entry), reason)
+      @note_gap(@open[0], path_of(entry), reason, may_be_file: not is_unlisted)
     }
   }
 
@@ -133,7 +136,7 @@ fn Walk.examine(edit self, entry: WalkEntry) {
 
 fn Walk.read_metadata(edit self, entry: WalkEntry) -> Metadata? {
   file_trees.metadata_of(entry) catch e {
-    @note_gap(@open[0], path_of(entry), e.reason)
+    @note_gap(@open[0], path_of(entry), e.reason, may_be_file: entry.event is not :found(:folder))
     none
   }
 }
@@ -176,9 +179,9 @@ fn Walk.charge_time(edit self) {
   @timed_until = now
 }
 
-fn Walk.note_gap(edit self, stage_top: Size, below: Str, reason: FsError) {
+fn Walk.note_gap(edit self, stage_top: Size, below: Str, reason: FsError, may_be_file: Bool) {
   if reason == :missing { return }  // It was removed during the survey, so it needs no cover.
 
   path = if stage_top == top { copy below } else { "{@tree.path(stage_top)}/{below}" }
-  @gaps.push(Gap { path, reason })
+  @gaps.push(Gap { path, reason, may_be_file })
 }

@@ -122,8 +122,8 @@ test "each readable folder is found once, at any depth and whatever is added mea
 
   found = with Clock = Colleagues { folders: forks } { survey("site") }
   expect found.paths().sorted() == readable.sorted()
-  expect found.gaps.sorted_by(gap => gap.path[..])
-    == denied.sorted().map(path => Gap { path, reason: :denied })
+  expect found.gaps.map(gap => gap.path).sorted() == denied.sorted()
+  expect found.gaps.all(gap => gap.reason == :denied)
 }
 
 // The folder that holds the tops of a second stage.
@@ -189,6 +189,12 @@ test "whichever call fails, no date is lost in silence" {
   Fs.failing_calls = [each(0..60)]
   found = survey("site") catch _ { return }
   expect found.ages() == [[], [], [0, 5], [], []] or not found.is_complete()
+}
+
+test "whichever call fails, an error on a file is never taken for one on a folder" {
+  Fs.failing_calls = [each(0..60)]
+  found = survey("site") catch _ { return }
+  expect found.gaps.all(gap => gap.may_be_file or not gap.path.ends_with("file"))
 }
 
 test "a file's own date is only believed on request" {
