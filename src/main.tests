@@ -999,3 +999,43 @@ test "errors outside its branch do nothing for an import, and lose no real work"
     }
   })
 }
+
+// Returns a report without its background rows, and with its columns' padding removed.
+fn outside_background(output: Str) -> List<Text> {
+  output.lines()
+    .filter(line => not line.contains(" background "))
+    .map(line => line.words().list().join(" "))
+}
+
+test "builds in background folders don't cost their project its watch" with scenarios {
+  outputs = ["proj/build", "proj/dist", "proj/cache"]
+  rules = outputs.map(path => "background {path}").join("\n")
+  scenarios.run(main, autostart: false, files: [("rules", rules)], () => {
+    for site in ["idle", "live"] {
+      for path in ["other", "proj/build", "proj/dist", "proj/cache"] {
+        write_file("{site}/{path}/file", "")
+      }
+    }
+
+    _ = tasks.sleep(1000h)
+    for age in reverse 0..=24 {
+      _ = tasks.sleep(24h)
+      for site in ["idle", "live"] {
+        if age % 2 == 0 { write_file("{site}/proj/{age}", "") }
+        if age % 2 == 1 and age <= 9 { write_file("{site}/other/{age}", "") }
+      }
+
+      for path in outputs {
+        if age % 2 == 0 { write_file("live/{path}/{age}", "") }
+      }
+    }
+
+    [idle, live] = ["idle", "live"].map(site => {
+      run_command("{site} --rules rules --limit 1 --reserve 0").stdout
+    }) else panic("there are two")
+
+    rows = rows_of(live)
+    expect rows[row_of("proj", rows)][..4] == ["watch", "1", "<0.1 ms", "0.5"]
+    expect outside_background(live)[1..] == outside_background(idle)[1..]
+  })
+}
