@@ -1,3 +1,4 @@
+import ./change { Change }
 import ./helpers { ending_at, hours }
 import ./tree { Folder, Tree }
 
@@ -79,4 +80,79 @@ test "a raised limit's plan has the same least interval" {
     advise(Estimate.of(tree, ending_at(0)), Terms { ..terms(1, :watches(0)), min_interval: 120 })
   expect advice.delay == 45m
   expect advice.raises.map(raise => (raise.limit, raise.delay)) == [(2, 30m), (4, 0s)]
+}
+
+// A folder that changes in `hours_a_day` hours of `days` days, from `age` days ago back.
+data Drawn { parent: u8, rule: Ruling?, work: Work, slowness: Few }
+data Work { age: Days, days: Days, hours_a_day: Few }
+
+type Ruling = background | auto | hourly
+type Days = Int where 0 <= it <= 28
+type Few = Int where 0 <= it <= 6
+type DrawnTree = List<Drawn> where 1 <= it.size <= 10
+
+fn Work.changes(self) -> List<Change> {
+  List.filled_by(@days, day => hours(24 * (@age % 14 + day), @hours_a_day)).flat_map(day => day)
+}
+
+fn tree_of(drawn: [Drawn]) -> Tree {
+  var tree = Tree.new()
+  for n, folder in drawn {
+    id = tree.add(Folder {
+      name: "{n}",
+      parent: Int(folder.parent) % (n + 1),
+      scan_micros: 100 << (2 * folder.slowness),
+      changed: folder.work.changes(),
+    })
+
+    match folder.rule {
+      some(:background) => tree.set_rule(id, :background)
+      some(:auto) => tree.set_rule(id, :auto)
+      some(:hourly) => tree.set_rule(id, :within(60))
+      none => {}
+    }
+  }
+
+  tree
+}
+
+// All that an advice says, to the last digit, apart from the row that begins at this folder.
+fn apart_from(root: Size, advice: Advice) -> List<Text> {
+  var lines = advice.raises.map(raise => "{raise.limit} {raise.delay} {raise.is_over}")
+  lines.push("{advice.delay}")
+  for at, part in advice.plan.parts {
+    if part.root != root { lines.push("{part} {advice.plan.paces[at]}") }
+  }
+
+  lines
+}
+
+test "whatever happens in a background row's folders, the rest of the advice stays as it is" (
+  drawn: DrawnTree,
+  choice: u8,
+  work: Work,
+  new_folders: Few,
+  limit: Few,
+) {
+  root = 1 + Int(choice) % drawn.size
+  var before = tree_of(drawn)
+  before.set_rule(root, :background)
+  asked = terms(limit, :watches(0))
+  advice = advise(Estimate.of(before, ending_at(0)), asked)
+
+  // The row's scan time stays the same, since it comes out of the others' allowance.
+  var after = Tree.new()
+  for id in 1..before.folders.size {
+    var folder = copy before.folders[id]
+    if advice.plan.owners[id] == advice.plan.owners[root] { folder.changed = work.changes() }
+    if id == root { folder.scan_micros -= new_folders }
+    _ = after.add(folder)
+  }
+
+  for _ in 0..new_folders {
+    _ = after.add(Folder { name: "new", parent: root, changed: work.changes() })
+  }
+
+  expect apart_from(root, advise(Estimate.of(after, ending_at(0)), asked))
+    == apart_from(root, advice)
 }
