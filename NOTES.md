@@ -20,6 +20,8 @@
 7. A printed plan never breaks my rules: every folder gets what its nearest rule asks.
 8. No row is rescanned more often than I asked.
 9. The delays and gains that I'm shown come from plans that my indexer can follow.
+10. What changes in `background` folders never alters the rest of my plan. Only the time that their
+    daily rescans take does, since rule 4 counts it.
 
 ## Other rules
 - A branch is *busy* once it has changed on 14 of the last 28 days, and *quiet* if on 4 or fewer, so an
@@ -55,7 +57,9 @@
 - A listing's time includes looking at each file in it, and is this survey's alone, with the caches
   as they were.
 - A date in the future is ignored. A folder's own date counts, so removals and renames do.
-- One unseen change is shared among all folders, so that none counts as never changing.
+- One unseen change is shared among all folders, so that no row counts as never changing. A
+  `background` branch takes one folder's share.
+- Creating or removing a `background` rule's own folder is a change in the folder above it.
 - A busy row counts for at least one change on each day that it changed. No row counts for more than
   its own capped days and that unseen change, so the rows needn't add up to the whole tree's changes.
 - A part is left out if the plan's delay is at most 1% longer without it. The search judges that by

@@ -59,7 +59,7 @@ The file that `--rules` names has one rule on each line:
 |-|-|
 | `watch` | It's watched. |
 | `within TIME` | It's watched, or rescanned at a usual interval that's no longer. The time is in whole minutes or hours, from `1m` to `24h`. |
-| `background` | It takes no watch, and is rescanned daily. Its changes are left out of the expected delay. |
+| `background` | It takes no watch, and is rescanned daily. Its changes alter no other row, no watch and no delay. Its rescans still count toward `--scan-load`. |
 | `auto` | The survey decides, as where there's no rule. |
 
 The rest of the line is a path as the plan prints it: `.` for the top, inner spaces, `\xNN` escapes,
@@ -155,6 +155,8 @@ Of the history, and of files:
   changes within the bounds above. It's tested that an import into one quiet branch doesn't take a
   busy one's watches, and adds little to a row that was already busy. A long import into several quiet
   branches can take them.
+- That dates and new folders in a `background` row alter no other row, no watch and no delay, the
+  raised limits' included, if the row takes as long to scan.
 - That a survey gets its folders' earlier changes from the history, adds its own, and ignores the old
   ctimes of a folder that was moved in, whatever errors it met elsewhere. Reading and saving the file, also under crashes, power cuts
   and two surveys at once.

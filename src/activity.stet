@@ -142,6 +142,33 @@ pub fn add_changes(edit daily: Daily, changes: [Change], window: Window) {
 // Returns how many changes each folder counts for, over the whole window. These can be added up for
 // any set of folders, but the caps are on branches, so pass another set's sum through `borne_out`.
 pub fn changes_by_folder(tree: Tree, window: Window) -> List<F64> {
+  // A cap that background changes had a part in would take worth from the others. So the others are
+  // judged as if there were none, and each background rule's folders by themselves.
+  rules = tree.nearest_rules()
+  var totals = List.filled(rules.size, 0.0)
+  add_shares(edit totals, tree, window, id => rules[id] != :background, _ => false)
+  if rules.has(:background) {
+    add_shares(
+      edit totals,
+      tree,
+      window,
+      id => rules[id] == :background,
+      id => tree.folders[id].rule is not none,
+    )
+  }
+
+  totals
+}
+
+// Adds what the counted folders' changes are worth. A branch that's apart is left out of the one
+// above it, as a busy one is.
+fn add_shares(
+  edit totals: [F64],
+  tree: Tree,
+  window: Window,
+  is_counted: fn(Size) -> Bool,
+  is_apart: fn(Size) -> Bool,
+) {
   folders = tree.folders
 
   // Going up, a branch has its own folder's changes and what its children's branches count for,
@@ -149,8 +176,8 @@ pub fn changes_by_folder(tree: Tree, window: Window) -> List<F64> {
   var branches = List.filled(folders.size, no_changes)
   var stands_alone = List.filled(folders.size, false)
   for id in reverse 0..folders.size {
-    add_changes(edit branches[id], folders[id].changed, window)
-    stands_alone[id] = id == top or pace(branches[id]) == :busy
+    if is_counted(id) { add_changes(edit branches[id], folders[id].changed, window) }
+    stands_alone[id] = id == top or is_apart(id) or pace(branches[id]) == :busy
     if stands_alone[id] { continue }
 
     for day, changes in steadied(branches[id]) { branches[folders[id].parent][day] += changes }
@@ -158,7 +185,7 @@ pub fn changes_by_folder(tree: Tree, window: Window) -> List<F64> {
 
   // Going down, every change in a capped branch loses the same share of its worth.
   caps = branches.map(daily_cap)
-  var totals = List.filled(folders.size, 0.0), worth = List.filled(folders.size, 0.0)
+  var worth = List.filled(folders.size, 0.0)
   for day in 0..window_days {
     for id, folder in folders {
       changes = Int(branches[id][day])
@@ -166,9 +193,9 @@ pub fn changes_by_folder(tree: Tree, window: Window) -> List<F64> {
 
       inherited = if stands_alone[id] { 1.0 } else { worth[folder.parent] }
       worth[id] = inherited * F64(min(changes, caps[id])) / F64(changes)
+      if not is_counted(id) { continue }
+
       totals[id] += worth[id] * F64(folder.changed.count(change => window.falls_on(change, day)))
     }
   }
-
-  totals
 }

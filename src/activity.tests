@@ -123,3 +123,16 @@ test "wherever busy folders lie in an import, the rest of it counts for one chan
   expect imported.sum(id => changes[id]) < 9.001
   expect busy.all(id => changes[id] == 672.0)
 }
+
+test "a background branch's changes are capped as any other's, and by its own days alone" {
+  var tree = Tree.new()
+  project = tree.grow(top, hours(0, 13, 48))
+  build = tree.grow(project, hours(0, 672))
+  cache = tree.grow(project)
+  for _ in 0..100 { _ = tree.grow(cache, hours(0, 3)) }
+  for id in [build, cache] { tree.set_rule(id, :background) }
+
+  changes = changes_by_folder(tree, ending_at(0))
+  expect changes[project] == 13.0 and changes[build] == 672.0
+  expect is_about(changes[cache..].sum(), 1.0)
+}

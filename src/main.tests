@@ -443,11 +443,11 @@ test "each rule begins a row, which shows its word" with scenarios {
 
         Watches: 2 of 2, with 0 set aside for growth.
         Rescans: 4.3 ms a day, within the 1.2 h allowed.
-        Expected delay: 19.6 s until a change is noticed.
+        Expected delay: 20.5 s until a change is noticed.
 
         Raised limit  Expected delay    Gain
-                   4           4.4 s  15.2 s
-                   5             0 s  19.6 s
+                   4           6.8 s  13.6 s
+                   5             0 s  20.5 s
 
         """,
     }

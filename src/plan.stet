@@ -22,11 +22,23 @@ pub type Estimate {
 pub fn Estimate.of(take tree: Tree, window: Window) -> Estimate {
   claim identical(result.tree, tree) and result.window == window
 
-  // A folder that hasn't changed lately still might, so the folders share one change that's unseen.
-  unseen = 1.0 / F64(tree.folders.size)
-  changes = changes_by_folder(tree, window).map(seen => seen + unseen)
   rules = tree.nearest_rules()
+  var changes = changes_by_folder(tree, window)
+  add_unseen(edit changes, tree.folders, rules)
   Estimate { tree, window, rules, changes }
+}
+
+// A folder that hasn't changed lately still might, so the folders share one change that's unseen. A
+// background branch counts as one folder, since those inside it come and go as it changes.
+fn add_unseen(edit changes: [F64], folders: [Folder], rules: [Rule]) {
+  var sharers = 1
+  for id in 1..folders.size {
+    if rules[id] != :background or rules[folders[id].parent] != :background { sharers += 1 }
+  }
+
+  for id, folder in folders {
+    if rules[id] != :background or folder.rule is not none { changes[id] += 1.0 / F64(sharers) }
+  }
 }
 
 // What one folder adds to its part. No listing is free, even if the clock was too coarse to time
