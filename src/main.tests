@@ -1039,3 +1039,23 @@ test "builds in background folders don't cost their project its watch" with scen
     expect outside_background(live)[1..] == outside_background(idle)[1..]
   })
 }
+
+test "doubling the limit gives the delay that was promised for it" with scenarios {
+  scenarios.run(main, autostart: false, () => {
+    for n in 0..2 { write_file("site/a/{n}/file", "") }
+    for n in 0..18 { write_file("site/b/{n}/file", "") }
+    for day in 0..28 {
+      for hour in 0..4 {
+        wait_until(in_utc("2027-04-12T09:30") + day * 24h + hour * 1h)
+        if hour == 0 { write_file("site/a/{day}.txt", "") }
+        write_file("site/b/{day}-{hour}.txt", "")
+      }
+    }
+
+    command = "site --reserve 0 --min-interval 15m --limit"
+    first = run_command("{command} 1").stdout
+    expect first.contains("Expected delay: 1.5 min")
+    expect first.lines().any(line => line.words().list() is ["2", "1.5", "min", "0", "s"])
+    expect run_command("{command} 2").stdout.contains("Expected delay: 1.5 min")
+  })
+}
