@@ -137,6 +137,17 @@ pub fn advise(estimate: Estimate, terms: Terms) -> Advice {
   Advice { plan, delay, raises }
 }
 
+// The administrator who raises the limit to one that's listed, and changes nothing else, gets a
+// plan that's no slower than its row, unless that says OVER.
+pub proof fn promises_are_kept(estimate: Estimate, terms: Terms, raise: Raise, raised: Terms) {
+  require can_keep_rules(estimate, terms), can_keep_rules(estimate, raised)
+  require identical(raised, Terms { ..terms, limit: raised.limit }), raise.limit == raised.limit
+
+  claim if advise(estimate, terms).raises.any(listed => identical(listed, raise)) {
+    raise.is_over or advise(estimate, raised).delay <= raise.delay
+  }
+}
+
 fn plan_for(estimate: Estimate, branches: [Branch], terms: Terms) -> Plan {
   proved require can_keep_rules(estimate, terms)
   claim keeps_the_rules(result, estimate, terms)

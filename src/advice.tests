@@ -1,3 +1,4 @@
+import random
 import ./change { Change }
 import ./helpers { ending_at, hours }
 import ./tree { Folder, Tree }
@@ -155,4 +156,41 @@ test "whatever happens in a background row's folders, the rest of the advice sta
 
   expect apart_from(root, advise(Estimate.of(after, ending_at(0)), asked))
     == apart_from(root, advice)
+}
+
+// The search seldom does worse with more watches, so this takes many trees, with few parts each.
+test "a survey at a listed limit is no slower than its row, unless that says OVER" {
+  var rng = random.new(1)
+  for _ in 0..300 {
+    var tree = tree_of(List.filled_by(4 + rng.below(16), _ => Drawn {
+      parent: u8(rng.below(4)),
+      rule: Ruling.all.get(rng.below(30)).map(rule => rule),
+      work: Work { age: 0, days: rng.below(29), hours_a_day: rng.below(7) },
+      slowness: rng.below(7),
+    }))
+
+    for _ in 0..rng.below(4) { tree.set_remote(rng.below(tree.folders.size), true) }
+    reserves: List<Reserve> = [:watches(0), :watches(1), :percent(10)]
+    check_promises(Estimate.of(tree, ending_at(0)), Terms {
+      limit: 1 + rng.below(8),
+      reserve: reserves[rng.below(3)],
+      scan_load: ScanLoad { percent: F64(0.1).powi(rng.below(5)) },
+      max_parts: 2 + rng.below(5),
+      min_interval: 1 + 14 * rng.below(2),
+    })
+  }
+}
+
+fn check_promises(estimate: Estimate, asked: Terms) {
+  raises = advise(estimate, asked).raises
+  for raise in raises {
+    raised = advise(estimate, Terms { ..asked, limit: raise.limit })
+    expect raise.is_over or raised.delay <= raise.delay
+  }
+
+  // A report that listed nothing would keep that rule.
+  enough = least_limit(watchable_folders(estimate), asked.reserve)
+  for limit in [2 * asked.limit, 4 * asked.limit] {
+    expect limit > enough or raises.any(raise => raise.limit == limit)
+  }
 }
