@@ -22,6 +22,8 @@
 9. The delays and gains that I'm shown come from plans that my indexer can follow.
 10. What changes in `background` folders never alters the rest of my plan. Only the time that their
     daily rescans take does, since rule 4 counts it.
+11. If I double the limit and nothing else changes, the delay is no longer than promised, unless that
+    row said OVER.
 
 ## Other rules
 - A branch is *busy* once it has changed on 14 of the last 28 days, and *quiet* if on 4 or fewer, so an
@@ -70,6 +72,10 @@
   every folder that may have one, which leaves out remote and `background` folders. None is above
   that, or above what the kernel accepts. Their plans keep the rules too. A row says OVER if its delay
   comes from a plan whose rescans take more than the time allowed.
+- A survey prints the plan for half its limit, a quarter and so on, if that's quicker than its own and
+  its rescans fit. It may then leave watches unused.
+- The last raised limit is left out if it gains nothing over the row before it, and a survey at it
+  might be slower than that. This only happens where there are remote folders.
 - Where the plan for a raised limit is slower than a lower limit's OVER plan, because it has to fit,
   the row keeps the lower limit's delay and says OVER. A survey at that limit prints the slower plan.
 - A history belongs to one top folder, by its real path. Another folder's, or a file that can't be

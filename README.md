@@ -46,6 +46,11 @@ rule that had no effect, and with 2 if there's no plan. Folders that the user ma
 reported, and aren't an error. A million folders in memory take about 20 seconds and 260 MB. A
 thousand `within` or `auto` rules add a few seconds to that, and ten thousand add minutes.
 
+With the same dates and timings, a survey at a raised limit that's listed is no slower than its row,
+unless that says OVER. Nothing is promised for a limit that isn't listed, which may even give a slower
+plan. To keep that promise, a survey also plans for half its limit, a quarter and so on, for as long
+as those are whole numbers.
+
 ## Rules
 The file that `--rules` names has one rule on each line:
 
@@ -131,7 +136,8 @@ the options that were read.
   proved that the count depends only on the part's own folders, and others can lower it.
 - The expected delay is worked out from the plan that's printed.
 - Within one report, no raised limit has a longer delay than the plan's, or than the row before it.
-  A new survey at that limit may still print a slower plan.
+- With the same folders, dates, timings and other options, the plan at a listed limit is no slower
+  than that limit's row, unless the row says OVER.
 - Each raised limit's delay is that of a plan that covers every folder, keeps the rules and rescans
   no part more often than `--min-interval`. That this plan fits the raised limit is only tested.
 - A row's cells say `watch` just if its part is watched, and give that part's count of folders, its

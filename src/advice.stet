@@ -32,15 +32,18 @@ pub data Raise {
   limit: Watches,
   delay: Duration,
   is_over: Bool,
+  searched_at: Watches,   // the limit for which the search found its plan
   plan: ProofOnly<Plan>,  // the one that the delay comes from
 }
 
-fn Raise.of(plan: Plan, terms: Terms) -> Raise {
-  claim result.limit == terms.limit and result.delay == plan.delay()
-  claim identical(result.plan, plan)
-
-  is_over = scan_micros_per_day(plan.parts) > terms.scan_load.micros_per_day()
-  Raise { limit: terms.limit, delay: plan.delay(), is_over, plan: proof_only(plan) }
+fn Raise.of(found: Found, limit: Watches) -> Raise {
+  Raise {
+    limit,
+    delay: found.delay,
+    is_over: found.is_over,
+    searched_at: found.limit,
+    plan: proof_only(found.plan),
+  }
 }
 
 pub spec fn Raise.can_be_followed(self, estimate: Estimate, terms: Terms) -> Bool {
@@ -113,11 +116,29 @@ pub fn advise(estimate: Estimate, terms: Terms) -> Advice {
     raise.delay == raise.plan.delay() and raise.can_be_followed(estimate, terms)
   }
 
-  branches = outline(estimate, terms.min_interval)
-  plan = plan_for(estimate, branches, terms)
-  delay = plan.delay()
+  // Each row's plan is among those that a survey at its limit weighs, and the survey is no slower
+  // than any of those that fit.
+  claim outline(estimate, terms.min_interval) returns _ and halvings(terms.limit) returns _
+  claim every raise in result.raises {
+    raise.is_over
+      or (halvings(raise.limit).has(raise.searched_at)
+        and found_at(estimate, outline(estimate, terms.min_interval), terms, raise.searched_at)
+          is some(found)
+        and not found.is_over
+        and found.delay == raise.delay)
+  }
 
-  var raises = List<Raise>(), best = Raise.of(plan, terms)
+  claim every limit in halvings(terms.limit) {
+    if found_at(estimate, outline(estimate, terms.min_interval), terms, limit) returns some(found) {
+      found.is_over or result.delay <= found.delay
+    }
+  }
+
+  branches = outline(estimate, terms.min_interval)
+  chosen = choose(estimate, branches, terms)
+  delay = chosen.delay
+
+  var raises = List<Raise>(), best = Raise.of(chosen, terms.limit)
   for limit in higher_limits(terms, watchable_folders(estimate)) {
     invariant best.delay <= delay
     invariant every raise in raises {
@@ -125,27 +146,93 @@ pub fn advise(estimate: Estimate, terms: Terms) -> Advice {
     }
 
     invariant best.delay == best.plan.delay() and best.can_be_followed(estimate, terms)
+    invariant found_at(estimate, branches, terms, best.searched_at) is some(found)
+      and found.is_over == best.is_over
+      and found.delay == best.delay
 
-    raised = Terms { ..terms, limit }
-    found = Raise.of(plan_for(estimate, branches, raised), raised)
+    found = found_at(estimate, branches, terms, limit) else panic("a higher limit is never refused")
 
     // A plan for a lower limit fits this one too, so it stands if the search finds none as good.
-    best = if found.delay <= best.delay { found } else { Raise { ..best, limit } }
-    raises.push(best)
+    best = if found.delay <= best.delay { Raise.of(found, limit) } else { Raise { ..best, limit } }
+
+    // The limit that watches all it can may not be a doubling. If so, a survey at it wouldn't find
+    // that earlier plan, and the row would be a false promise.
+    if best.is_over or halvings(limit).has(best.searched_at) { raises.push(best) }
   }
 
-  Advice { plan, delay, raises }
+  Advice { plan: take chosen.plan, delay, raises }
 }
 
 // The administrator who raises the limit to one that's listed, and changes nothing else, gets a
 // plan that's no slower than its row, unless that says OVER.
-pub proof fn promises_are_kept(estimate: Estimate, terms: Terms, raise: Raise, raised: Terms) {
+pub proof fn promises_are_kept(estimate: Estimate, terms: Terms, raised: Terms) {
   require can_keep_rules(estimate, terms), can_keep_rules(estimate, raised)
-  require identical(raised, Terms { ..terms, limit: raised.limit }), raise.limit == raised.limit
+  require identical(raised, Terms { ..terms, limit: raised.limit })
 
-  claim if advise(estimate, terms).raises.any(listed => identical(listed, raise)) {
-    raise.is_over or advise(estimate, raised).delay <= raise.delay
+  claim if advise(estimate, terms) returns earlier and advise(estimate, raised) returns later {
+    every raise in earlier.raises {
+      raise.limit != raised.limit or raise.is_over or later.delay <= raise.delay
+    }
   }
+}
+
+// The search's plan for one limit.
+data Found { limit: Watches, plan: Plan, delay: Delay, is_over: Bool }
+
+type Delay = Duration where it >= 0s
+
+// The search is a heuristic, and may do worse with more watches. So this also weighs its plans for
+// half the limit, a quarter and so on, which the reports for those limits may have promised.
+fn choose(estimate: Estimate, branches: [Branch], terms: Terms) -> Found {
+  proved require can_keep_rules(estimate, terms)
+  claim keeps_the_rules(result.plan, estimate, terms) and result.delay == result.plan.delay()
+  claim found_at(estimate, branches, terms, result.limit) is some(found)
+    and identical(found, result)
+  claim every limit in halvings(terms.limit) {
+    if found_at(estimate, branches, terms, limit) returns some(found) {
+      found.is_over or result.delay <= found.delay
+    }
+  }
+
+  limits = halvings(terms.limit)
+  var best = found_at(estimate, branches, terms, terms.limit) else panic("the rules can be kept")
+  for at in 1..limits.size {
+    invariant keeps_the_rules(best.plan, estimate, terms) and best.delay == best.plan.delay()
+    invariant found_at(estimate, branches, terms, best.limit) is some(found)
+      and identical(found, best)
+    invariant every limit in limits[..at] {
+      if found_at(estimate, branches, terms, limit) returns some(found) {
+        found.is_over or best.delay <= found.delay
+      }
+    }
+
+    if best.delay == 0s { break }
+
+    found = found_at(estimate, branches, terms, limits[at]) else continue
+    if not found.is_over and found.delay < best.delay { best = found }
+  }
+
+  best
+}
+
+// Returns the limit, and then each lower one that leads to it by doubling.
+fn halvings(limit: Watches) -> List<Watches> {
+  claim result.size > 0 and result[0] == limit
+  claim every lower in result { lower <= limit }
+
+  if limit == 0 or limit % 2 == 1 { [limit] } else { [limit] + halvings(limit / 2) }
+}
+
+// Returns none if this limit would be refused.
+fn found_at(estimate: Estimate, branches: [Branch], terms: Terms, limit: Watches) -> Found? {
+  if spendable(limit, terms.reserve) is none { return none }
+
+  asked = Terms { ..terms, limit }
+  if conflict(estimate, asked) is not none { return none }
+
+  plan = plan_for(estimate, branches, asked)
+  is_over = scan_micros_per_day(plan.parts) > terms.scan_load.micros_per_day()
+  Found { limit, delay: plan.delay(), is_over, plan }
 }
 
 fn plan_for(estimate: Estimate, branches: [Branch], terms: Terms) -> Plan {

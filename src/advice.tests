@@ -66,7 +66,7 @@ test "the delay falls with each raise, until there's none" (
   expect delays.reversed().is_sorted()
   expect delays.last() == 0s
 
-  // The administrator who does raise the limit gets what was promised, or can keep an earlier plan.
+  // The administrator who does raise the limit gets what was promised, or can keep an OVER plan.
   for at, raise in advice.raises {
     raised = advise(estimate, Terms { ..asked, limit: raise.limit })
     expect raise.delay == min(delays[at], raised.delay)
