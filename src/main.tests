@@ -1059,3 +1059,46 @@ test "doubling the limit gives the delay that was promised for it" with scenario
     expect run_command("{command} 2").stdout.contains("Expected delay: 1.5 min")
   })
 }
+
+// Runs a test's commands on a machine with two files of rules, "a" and "b", and a "site" of five
+// folders.
+fn with_two_rule_files(first: Str, scene: fn()) {
+  scenarios.run(
+    main,
+    autostart: false,
+    files: [
+      ("site/index.txt", "text\n"),
+      ("site/news/today.txt", "text\n"),
+      ("site/news/2027/a.txt", "text\n"),
+      ("site/legal/terms.txt", "text\n"),
+      ("site/builds/a.o", "text\n"),
+      ("a", first),
+      ("b", "background builds\n"),
+    ],
+    scene,
+  )
+}
+
+test "a second --rules or --history is refused, and no history is written" with scenarios {
+  (options, name) = each(
+    ("--limit 0 --rules a --rules b --history seen", "--rules"),
+    ("--limit 5 --reserve 0 --rules a --rules a", "--rules"),
+    ("--limit 0 --history one --history two", "--history"),
+  )
+
+  with_two_rule_files("watch news\n", () => {
+    result = run_command("site {options}")
+    expect result.exit_code == 2 and result.stdout == "" and result.stderr.contains(name)
+    for history in ["seen", "one", "two"] {
+      expect read_file_bytes(history) is none
+      expect run_command("site/news --limit 0 --history {history}").exit_code == 0
+    }
+  })
+}
+
+test "a second --limit replaces the first" with scenarios {
+  with_two_rule_files("watch .\n", () => {
+    result = run_command("site --limit 0 --reserve 0 --rules a --limit 5")
+    expect result.exit_code == 0 and brief_rows(result.stdout) == ["watch, 5, ."]
+  })
+}
