@@ -1102,3 +1102,41 @@ test "a second --limit replaces the first" with scenarios {
     expect result.exit_code == 0 and brief_rows(result.stdout) == ["watch, 5, ."]
   })
 }
+
+// Two values that give different reports, for each option that doesn't name a file.
+const settings: List<(Text, Text, Text)> = [
+  ("--limit", "2", "3"),
+  ("--reserve", "0", "1"),
+  ("--scan-load", "1", "2"),
+  ("--min-interval", "1h", "2h"),
+  ("--parts", "1", "2"),
+  ("--dates", "changed", "modified"),
+]
+
+// This goes by --help, so it covers the options that are added later.
+test "no file that's named twice is dropped, and any other option keeps its last value"
+    with scenarios {
+  join = each(" ", "=")
+  with_two_rule_files("", () => {
+    _ = tasks.sleep(1000h)
+    backdate("site/legal/terms.txt", 900h)
+    for line in run_command("--help").stdout.lines() {
+      [name, value, ..] = line.words().list() else continue
+      if not name.starts_with("--") or name == "--watch-remote" { continue }
+
+      command = "site --limit 2 --reserve 0"
+      if value is "FILE" | "PATH" {
+        for second in ["a", "b"] {
+          result = run_command("{command} {name} a --parts 3 {name}{join}{second}")
+          expect result.exit_code == 2 and result.stdout == "" and result.stderr.contains(name)
+          expect read_file("a") == ""
+        }
+      } else {
+        (_, first, last) = settings.first_where(known => known.0 == name) else panic("add {name}")
+        result = run_command("{command} {name} {first} {name}{join}{last}")
+        expect result == run_command("{command} {name} {last}")
+        expect result != run_command("{command} {name} {first}")
+      }
+    }
+  })
+}
