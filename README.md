@@ -41,6 +41,8 @@ Run it as the indexer's user. A plan looks like this:
 | `--dates modified` | `changed` | Goes by mtime and not ctime. Use it if a restore or a backup tool has reset the ctimes. An import that brings its old dates along then looks like past work. |
 | `--watch-remote` | off | Allows watches on network and FUSE mounts, where they miss other machines' changes. |
 
+A second `--rules` or `--history` is refused before the survey. Any other option keeps its last value.
+
 It exits with 0 for a plan, with 1 for a plan from a survey that errors left incomplete or with a
 rule that had no effect, and with 2 if there's no plan. Folders that the user may not read are
 reported, and aren't an error. A million folders in memory take about 20 seconds and 260 MB. A
@@ -156,7 +158,8 @@ Of the history, and of files:
   the kernel's limit. Handing all that to the planner unchanged.
 - Finding when each date begins in the time zone.
 - Reading the rules, matching their paths to folders, and naming the lines that are bad or have no
-  effect. Which folder a refusal names. Reading the time in `--min-interval`.
+  effect. Which folder a refusal names. Reading the time in `--min-interval`. Refusing a second
+  `--rules` or `--history`.
 - Sharing a branch's capped changes among its folders. Those shares guide the search, and set a row's
   changes within the bounds above. It's tested that an import into one quiet branch doesn't take a
   busy one's watches, and adds little to a row that was already busy. A long import into several quiet

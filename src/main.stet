@@ -41,6 +41,23 @@ Options is cli.Cli {
   dates as "--dates"
 }
 
+// A repeated option keeps its last value, which would drop a file in silence. Declaring these as
+// lists would have --help say that they can be repeated.
+fn read_options() -> Options {
+  options = cli.read<Options>("watch-budget")
+
+  // The parser accepts no abbreviation, and no separate value that looks like an option.
+  args = Env.args()
+  names = args[..args.find_where(arg => arg == "--") else args.size].map(arg => copy arg.cut('=').0)
+  for name in ["--rules", "--history"] {
+    if names.count(given => given == name) > 1 {
+      fail cli.invalid("watch-budget", "{name} was given twice")
+    }
+  }
+
+  options
+}
+
 data ReserveOverLimit { limit: Watches }
 
 // Only the history is ever written.
@@ -147,7 +164,7 @@ fn complain(exit_code: u8, message: Str) -> u8 {
 }
 
 fn main() -> u8 {
-  options = cli.read<Options>("watch-budget") catch e { return cli.report(e) }
+  options = read_options() catch e { return cli.report(e) }
   outcome = run(options) catch e {
     return complain(2, match e {
       io.Error(failure) => "{failure}"

@@ -1140,3 +1140,10 @@ test "no file that's named twice is dropped, and any other option keeps its last
     }
   })
 }
+
+test "a file or a folder that's named like an option is no second use of it" with scenarios {
+  scenarios.run(main, autostart: false, files: [("--rules/a", ""), ("--history", "")], () => {
+    result = run_command("--limit 0 --history seen --rules=--history -- --rules")
+    expect result.exit_code == 0 and result.stderr == ""
+  })
+}
