@@ -1,10 +1,7 @@
 # Notes
 
 ## Open questions about the spec
-- **What if `--min-interval` leaves a `within` rule no interval?** `within 20m` permits 15 minutes at
-  most, and `--min-interval 20m` 30 at least. The ticket doesn't say. Only a watch keeps both rules 7
-  and 8, so those folders are watched. If they can't be, the plan is refused, as for a `watch` rule.
-  The alternative is to print a plan that rescans them more often than the indexer can.
+None.
 
 ## Rules that must always hold
 1. Every readable folder is covered by exactly one part of the plan, whatever my rules say.
@@ -56,6 +53,8 @@
   OVER, and the exit code is still 0.
 - `--min-interval` removes the intervals that are shorter than it, for the raised limits too. Scan time
   that the others can't use is left unspent.
+- If `--min-interval` leaves a `within` rule no interval, as `20m` does for `within 20m`, its folders
+  are watched. If they can't be, the plan is refused, as for a `watch` rule.
 - A listing's time includes looking at each file in it, and is this survey's alone, with the caches
   as they were.
 - A date in the future is ignored. A folder's own date counts, so removals and renames do.

@@ -1147,3 +1147,17 @@ test "a file or a folder that's named like an option is no second use of it" wit
     expect result.exit_code == 0 and result.stderr == ""
   })
 }
+
+test "a within rule with no interval left takes the only watch, or is refused with none"
+    with scenarios {
+  with_two_rule_files("within 20m legal\n", () => {
+    refused = run_command("site --limit 0 --min-interval 20m --rules a")
+    expect refused.exit_code == 2
+      and refused.stdout == ""
+      and refused.stderr.contains("--min-interval")
+
+    result = run_command("site --limit 1 --reserve 0 --min-interval 20m --rules a")
+    expect result.exit_code == 0
+    expect brief_rows(result.stdout) == ["rescan every 30 min, 4, .", "watch, 1, legal"]
+  })
+}
