@@ -181,6 +181,17 @@ test "a survey at a listed limit is no slower than its row, unless that says OVE
   }
 }
 
+test "a half of the limit that the reserve or the rules would refuse is passed over" {
+  var tree = Tree.new()
+  for n in 0..8 {
+    _ = tree.add(Folder { name: "", parent: 0, rule: if n < 3 { :watch } else { none } })
+  }
+
+  (estimate, asked) = (Estimate.of(tree, ending_at(0)), terms(8, :watches(3)))
+  expect parts.watches_used(advise(estimate, asked).plan.parts) == 5
+  check_promises(estimate, asked)
+}
+
 fn check_promises(estimate: Estimate, asked: Terms) {
   raises = advise(estimate, asked).raises
   for raise in raises {

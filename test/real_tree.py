@@ -1,20 +1,23 @@
 #!/usr/bin/env python3
 """Runs the built program on real trees, and reads its plans as an administrator would."""
 import collections
+import datetime
 import os
 import random
 import re
 import subprocess
 import time
+import zoneinfo
 
 LONG_AGO = time.time() - 400 * 86400
 Row = collections.namedtuple("Row", "action folders scan changes pace branch")
 RuledRow = collections.namedtuple("RuledRow", "action folders scan changes pace rule branch")
 
 
-def survey(*arguments):
+def survey(*arguments, zone="UTC"):
     """Returns the output, and the plan's rows by branch."""
-    output = subprocess.check_output([os.environ["PROGRAM"], *arguments], text=True)
+    command = [os.environ["PROGRAM"], *arguments]
+    output = subprocess.check_output(command, text=True, env=os.environ | {"TZ": zone})
     lines = [line for line in output.splitlines() if line.startswith(("watch ", "rescan "))]
     make_row = RuledRow if any(argument.startswith("--rules") for argument in arguments) else Row
     rows = [make_row(*re.split(r" {2,}", line)) for line in lines]
@@ -47,7 +50,7 @@ def large_tree_is_covered_within_the_limit():
     for folder in folders:
         os.utime(f"large/{folder}", (LONG_AGO, LONG_AGO))
 
-    for limit, reserve, most in [(0, "0", 0), (101, "10%", 90), (8192, "200", 7992)]:
+    for limit, reserve, most in [(0, "0", 0), (101, "10%", 90), (8192, "200", 7992), (32768, "0", 32768)]:
         output, plan = survey("large", f"--limit={limit}", f"--reserve={reserve}", "--dates=modified")
         counts = collections.Counter(part_of(folder, plan) for folder in folders)
         assert {branch: f"{count:,}" for branch, count in counts.items()} == {
@@ -102,6 +105,23 @@ def import_with_old_dates_is_quiet():
     assert plan["."].pace == "quiet", output
 
 
+def days_are_dates_in_the_named_zone():
+    if "Asia/Kolkata" not in zoneinfo.available_timezones():
+        return
+
+    # Midnight there is at half past an hour in UTC. Each of seven nights has a file on either side.
+    os.makedirs("nightly")
+    midnight = datetime.datetime.now(zoneinfo.ZoneInfo("Asia/Kolkata")).replace(hour=0, minute=0)
+    for night in range(2, 16, 2):
+        for minutes in (-5, 5):
+            add_file(f"nightly/{night}{minutes:+}", midnight.timestamp() - night * 86400 + minutes * 60)
+    os.utime("nightly", (LONG_AGO, LONG_AGO))
+
+    for zone, pace in [("UTC", "occasional"), ("Asia/Kolkata", "busy"), ("UTC", "occasional")]:
+        output, plan = survey("nightly", "--dates=modified", "--history=nightly.history", zone=zone)
+        assert plan["."].pace == pace, output
+
+
 def slow_listing_gets_the_only_watch():
     for name in "abc":
         os.makedirs(f"timed/{name}")
@@ -133,5 +153,6 @@ large_folders = large_tree_is_covered_within_the_limit()
 many_rules_are_kept_on_a_large_tree(large_folders, 1, need_watches={"watch"})
 many_rules_are_kept_on_a_large_tree(large_folders, 20, need_watches={"watch", "within 20m"})
 import_with_old_dates_is_quiet()
+days_are_dates_in_the_named_zone()
 slow_listing_gets_the_only_watch()
 tree_may_be_deeper_than_a_path_is_long()
