@@ -45,13 +45,13 @@ A second `--rules` or `--history` is refused before the survey. Any other option
 
 It exits with 0 for a plan, with 1 for a plan from a survey that errors left incomplete or with a
 rule that had no effect, and with 2 if there's no plan. Folders that the user may not read are
-reported, and aren't an error. A million folders in memory take about 20 seconds and 260 MB. A
-thousand `within` or `auto` rules add a few seconds to that, and ten thousand add minutes.
+reported, and aren't an error. A million folders in memory take about 20 seconds and 320 MB. A
+thousand `within` or `auto` rules add about ten seconds to that, and ten thousand add minutes.
 
 With the same dates and timings, a survey at a raised limit that's listed is no slower than its row,
 unless that says OVER. Nothing is promised for a limit that isn't listed, which may even give a slower
 plan. To keep that promise, a survey also plans for half its limit, a quarter and so on, for as long
-as those are whole numbers.
+as those are whole numbers. With a power of two as the limit, 100,000 folders take about 3 seconds.
 
 ## Rules
 The file that `--rules` names has one rule on each line:
@@ -139,7 +139,8 @@ the options that were read.
 - The expected delay is worked out from the plan that's printed.
 - Within one report, no raised limit has a longer delay than the plan's, or than the row before it.
 - With the same folders, dates, timings and other options, the plan at a listed limit is no slower
-  than that limit's row, unless the row says OVER.
+  than that limit's row, unless the row says OVER. That twice and four times the limit get their rows
+  is only tested.
 - Each raised limit's delay is that of a plan that covers every folder, keeps the rules and rescans
   no part more often than `--min-interval`. That this plan fits the raised limit is only tested.
 - A row's cells say `watch` just if its part is watched, and give that part's count of folders, its
@@ -150,8 +151,8 @@ Of the history, and of files:
   survey by mtime adds nothing to the record of ctimes, and the record of mtimes has no effect on a
   survey by ctime. NOTES.md has a caution about files from before the two were kept apart.
 - Only the history's code writes to the disk, and the history is checked before the survey starts.
-- A malformed rules file or an unknown zone is refused before the history is touched. Rules that can't get their
-  watches are refused only after the survey has been merged into it.
+- A malformed rules file or an unknown zone is refused before the history is touched. Rules that
+  can't get their watches are refused only after the survey has been merged into it.
 
 ## What's only tested
 - Finding every readable folder, timing it, reading its dates, recognizing remote mounts, and reading
@@ -167,8 +168,8 @@ Of the history, and of files:
 - That dates and new folders in a `background` row alter no other row, no watch and no delay, the
   raised limits' included, if the row takes as long to scan.
 - That a survey gets its folders' earlier changes from the history, adds its own, and ignores the old
-  ctimes of a folder that was moved in, whatever errors it met elsewhere. Reading and saving the file, also under crashes, power cuts
-  and two surveys at once.
+  ctimes of a folder that was moved in, whatever errors it met elsewhere. Reading and saving the
+  file, old versions included, also under crashes, power cuts and two surveys at once.
 - The formula for the expected delay, with `background` left out, and turning `--scan-load` into a
   time. Which raised limits are shown, and that the plan behind each is for that limit or a lower
   one, with OVER if that plan's rescans don't fit.
