@@ -157,7 +157,7 @@ Of the history, and of files:
 ## What's only tested
 - Finding every readable folder, timing it, reading its dates, recognizing remote mounts, and reading
   the kernel's limit. Handing all that to the planner unchanged.
-- Finding when each date begins in the time zone.
+- Finding when each date begins in the time zone, and the hour and second of each file's date.
 - Reading the rules, matching their paths to folders, and naming the lines that are bad or have no
   effect. Which folder a refusal names. Reading the time in `--min-interval`. Refusing a second
   `--rules` or `--history`.

@@ -195,7 +195,7 @@ fn add_shares(
       worth[id] = inherited * F64(min(changes, caps[id])) / F64(changes)
       if not is_counted(id) { continue }
 
-      totals[id] += worth[id] * F64(folder.changed.count(change => window.falls_on(change, day)))
+      totals[id] += worth[id] * F64(folder.changed.count(change => window.days_of(change).has(day)))
     }
   }
 }

@@ -37,6 +37,9 @@ pub data Raise {
 }
 
 fn Raise.of(found: Found, limit: Watches) -> Raise {
+  claim result.limit == limit and result.delay == found.delay
+  claim identical(result.plan, found.plan)
+
   Raise {
     limit,
     delay: found.delay,

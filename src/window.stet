@@ -23,7 +23,7 @@ pub fn Window.of(local: Zone, now: Moment) -> Window {
   Window { now: hour_of(now), midnights }
 }
 
-fn Window.is_on(self, second: Int, day: Int) -> Bool {
+spec fn Window.is_on(self, second: Int, day: Int) -> Bool {
   0 <= day < window_days and @midnights[day + 1] <= second < @midnights[day]
 }
 
@@ -32,14 +32,14 @@ fn Window.day_of(self, second: Int) -> Day? {
 
   // This is right unless the clocks have changed, and much quicker than the search.
   guess = (@midnights[0] - 1 - second).floor_div(86_400)
-  if @is_on(second, guess) { return guess }
+  if Day.of(guess) is some(day) and @midnights[day + 1] <= second < @midnights[day] { return day }
 
   passed = try @midnights.find_where(midnight => midnight <= second)
   Day.of(passed - 1)
 }
 
 // A change in the future falls on no day.
-pub fn Window.falls_on(self, change: Change, day: Int) -> Bool {
+pub spec fn Window.falls_on(self, change: Change, day: Int) -> Bool {
   change.hour <= @now and (@is_on(change.first(), day) or @is_on(change.last(), day))
 }
 
