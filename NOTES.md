@@ -12,83 +12,72 @@ None.
    a folder moved in with no recent history (none from the last week that could read its branch).
    The hour of my survey makes no difference, and nor does an error elsewhere.
 4. The rescans fit in the time that I allowed them, or the plan tells me that they don't.
-5. A higher limit is never shown as giving a longer delay.
+5. The delays and gains that I'm shown come from plans that my indexer can follow, and a higher limit
+   is never shown as giving a longer delay. If I double the limit and nothing else changes, the delay
+   is no longer than promised, unless that row said OVER.
 6. A survey changes nothing but its history file, and never spoils what earlier surveys saved there.
 7. A printed plan never breaks my rules: every folder gets what its nearest rule asks.
 8. No row is rescanned more often than I asked.
-9. The delays and gains that I'm shown come from plans that my indexer can follow.
-10. What changes in `background` folders never alters the rest of my plan. Only the time that their
-    daily rescans take does, since rule 4 counts it.
-11. If I double the limit and nothing else changes, the delay is no longer than promised, unless that
-    row said OVER.
+9. What changes in `background` folders never alters the rest of my plan. Only the time that their
+   daily rescans take does, since rule 4 counts it.
 
 ## Other rules
-- A branch is *busy* once it has changed on 14 of the last 28 days, and *quiet* if on 4 or fewer, so an
-  import may last 8 days. A new, lively branch counts for one change a day in its first two weeks.
-- Today counts as a whole day in `Changes/day`, however early the survey runs.
-- Hours are UTC's. Where a zone's midnight falls inside one, it counts on each date on which the folder
-  changed. An old history only has the hour, which counts on the date when it began, unless a file
-  still shows the time.
-- With a history, a folder that's moved counts as an import, so a busy branch that's renamed takes two
-  weeks to be busy again. With no recent history its ctimes are believed.
-- An import may take a busy branch's watches, if it lasts days and reaches several quiet branches. None
-  counts as busy, but each gets a change a day.
-- `--dates modified` believes mtimes, even an import's. What it sees never reaches a survey by ctime.
-- A history from before January 2027 doesn't say which dates it holds, so they count as ctimes. If
-  `--dates modified` wrote to such a file, delete it, or an import can look busy for up to 28 days.
-- No watch that's already in use is subtracted from the limit, though all of a user's programs share
-  it. The administrator allows for them with `--limit` or `--reserve`.
-- Rescans get 5% of the time, unless `--scan-load` says otherwise.
-- The delay comes before the allowance, so a plan may be OVER where a much slower one fits. But none is
-  OVER if the `watch` and `within` folders can all be watched, and daily rescans of the others then fit.
-- A history may be inside the tree. Saving it is then a change like any other.
+
+### The survey
 - Links below the top aren't followed. Mounts are entered, and a folder that's mounted twice counts twice.
 - A folder is readable if it can be listed. One that can't takes no watch and is in no part's count.
 - A survey isn't a snapshot. A folder that's removed or renamed before it's reached is left out in
   silence, and one that's replaced just as it's opened is named as an error.
-- A percentage that's set aside is rounded up. A reserve that's more than the limit is refused.
-- If a user namespace has a lower limit than the machine, that one applies.
-- Intervals are 1, 2, 5, 15 or 30 minutes, or 1, 2, 6, 12 or 24 hours. If the rarest rescans that the
-  rules permit (daily, with no rule) take more than the time allowed, the plan keeps them and says
-  OVER, and the exit code is still 0.
-- `--min-interval` removes the intervals that are shorter than it, for the raised limits too. Scan time
-  that the others can't use is left unspent.
-- If `--min-interval` leaves a `within` rule no interval, as `20m` does for `within 20m`, its folders
-  are watched. If they can't be, the plan is refused, as for a `watch` rule.
 - A listing's time includes looking at each file in it, and is this survey's alone, with the caches
   as they were.
-- A date in the future is ignored. A folder's own date counts, so removals and renames do.
+- At most five unreadable paths are named, errors first. In a printed path, a backslash, a control
+  character, a byte that isn't UTF-8 or a space at either end is written as `\xNN`.
+
+### Counting changes
+- A folder's own date counts, so removals and renames do. Creating or removing a `background` rule's
+  own folder is thus a change in the folder above it.
+- Today counts as a whole day in `Changes/day`, however early the survey runs.
+- Hours are UTC's. Where a zone's midnight falls inside one, it counts on each date on which the folder
+  changed. An old history only has the hour, which counts on the date when it began, unless a file
+  still shows the time.
 - One unseen change is shared among all folders, so that no row counts as never changing. A
   `background` branch takes one folder's share.
-- Creating or removing a `background` rule's own folder is a change in the folder above it.
 - A busy row counts for at least one change on each day that it changed. No row counts for more than
   its own capped days and that unseen change, so the rows needn't add up to the whole tree's changes.
+
+### The plan
+- No watch that's already in use is subtracted from the limit, though all of a user's programs share
+  it. The administrator allows for them with `--limit` or `--reserve`.
+- If a user namespace has a lower limit than the machine, that one applies.
+- A percentage that's set aside is rounded up. A reserve that's more than the limit is refused.
+- The delay comes before the time allowed, so a plan may be OVER where a much slower one fits, except
+  in the case that README.md rules out. An OVER plan exits with 0.
 - A part is left out if the plan's delay is at most 1% longer without it. The search judges that by
   the folders' shares, before each row is held to its own days.
 - Apart from the rules' own branches, only the 10,000 largest, liveliest or slowest can begin a part,
   remote mounts first. Folders that follow `background`, or have to be watched, aren't among them.
-- The raised limits are twice and four times the present one, and then the lowest with a watch for
-  every folder that may have one, which leaves out remote and `background` folders. None is above
-  that, or above what the kernel accepts. Their plans keep the rules too. A row says OVER if its delay
-  comes from a plan whose rescans take more than the time allowed.
 - A survey prints the plan for half its limit, a quarter and so on, if that's quicker than its own and
   its rescans fit. It may then leave watches unused.
-- The last raised limit is left out if it gains nothing over the row before it, and a survey at it
-  might be slower than that. This only happens where there are remote folders.
-- Where the plan for a raised limit is slower than a lower limit's OVER plan, because it has to fit,
-  the row keeps the lower limit's delay and says OVER. A survey at that limit prints the slower plan.
+- The raised limits are twice and four times the present one, and then the lowest with a watch for
+  every folder that's neither remote nor `background`. None is above that, or above what the kernel
+  accepts. A row keeps a lower limit's delay if its own plan is slower, and says OVER if the plan
+  behind its delay is. So where a limit's plan is slower because it has to fit, its row says OVER, and a
+  survey at that limit prints the slower plan. The last row is left out if it gains nothing over the
+  one before it and a survey at it might be slower, which only happens with remote folders.
+
+### The history
 - A history belongs to one top folder, by its real path. Another folder's, or a file that can't be
   read as one, is refused before the survey starts, and left as it is. An empty file is a new history.
-- The history knows a folder by its path, so a renamed one starts afresh. It forgets after 29 days,
-  since 28 dates can last longer than 28 times 24 hours. It may be read in any time zone.
-  An incomplete survey still adds what it saw. Each kind of date has its own record in the file.
-- With a history, a survey ignores the ctimes that the last survey should have seen and
-  didn't: those from more than a day before it started, give or take an hour. So a branch that's newly moved in, mounted or
-  made readable starts afresh too.
+- It forgets after 29 days, since 28 dates can last longer than 28 times 24 hours. It may be read in
+  any time zone. An incomplete survey adds what it saw.
+- It knows a folder by its path, and a survey ignores the ctimes that the last one should have seen
+  and didn't: those from more than a day before it started, give or take an hour. So a branch that's
+  newly moved in, renamed, mounted or made readable starts afresh, and a busy one takes two weeks to be
+  busy again. With no recent history its ctimes are believed.
 - A branch that an error hid goes by the last survey that could read it. An error on a file does that
   for its folder's own dates, and not for the subfolders. A denial is no error, and excuses nothing.
-- At most five unreadable paths are named, errors first. In a printed path, a backslash, a control
-  character, a byte that isn't UTF-8 or a space at either end is written as `\xNN`.
+- A history from before January 2027 doesn't say which dates it holds, so they count as ctimes. If
+  `--dates modified` wrote to such a file, delete it, or an import can look busy for up to 28 days.
 
 ### The rules file
 - White space is ASCII's, since a plan prints any other space as part of a name. Any run of it may
