@@ -112,6 +112,20 @@ have it count as an import, survey at least weekly with `--history`. An error el
 makes no difference. Work in a branch that an error hid counts once that branch can be read, so a
 folder that's moved into that branch before then can look busy.
 
+## Known limits
+- Timings vary, so surveys of one tree can give very different plans, and can miss a raised limit's
+  promise. In 200 surveys of one small real tree at `--limit 4`, the delay was 2.6 s in 171 and 1.5 min
+  in 29. If a survey is paused, the pause counts as scan time.
+- After a two-week holiday, a lively branch may count for only one change on each day that it changed.
+- An import that lasts days and reaches several quiet branches can take a busy branch's watches. None
+  of them counts as busy, but each gets a change a day.
+- A date that's ahead of this machine's clock counts for nothing, and a survey with the clock a month
+  ahead empties the history.
+- Damage inside a history can go unnoticed.
+- Only the kinds of mount that are listed in src/kernel.stet count as remote.
+- The time that a survey takes grows with the square of the tree's depth.
+- With the rule `background .`, the delay is given as 0 s, though all rescans are daily.
+
 ## What's proved
 The proofs start from the folders, dates and times that the survey and the history gave, and from
 the rules as they were matched to folders. They hold of the plan that's handed to the report, for
@@ -163,8 +177,7 @@ Of the history, and of files:
   `--rules` or `--history`.
 - Sharing a branch's capped changes among its folders. Those shares guide the search, and set a row's
   changes within the bounds above. It's tested that an import into one quiet branch doesn't take a
-  busy one's watches, and adds little to a row that was already busy. A long import into several quiet
-  branches can take them.
+  busy one's watches, and adds little to a row that was already busy.
 - That dates and new folders in a `background` row alter no other row, no watch and no delay, the
   raised limits' included, if the row takes as long to scan.
 - That a survey gets its folders' earlier changes from the history, adds its own, and ignores the old
