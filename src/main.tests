@@ -9,6 +9,9 @@ import server/scenarios {
   CommandResult, check_all_or_nothing, check_concurrent, main_host, read_file, read_file_bytes,
   run_command, write_file,
 }
+import ./scenes/printed {
+  Row, activity_rows, brief_rows, outside_background, row_of, rows_of, verdict_on,
+}
 
 // Runs a test's commands on a machine whose tree, "site", has six folders.
 fn with_site(scene: fn()) {
@@ -119,7 +122,7 @@ test "a history doesn't carry an import's old dates into a survey by ctime" with
     }
 
     paces = ["changed", "modified", "changed"].map(dates => {
-      rows_of(run_command("site --history seen --dates {dates}").stdout)[0][4]
+      rows_of(run_command("site --history seen --dates {dates}").stdout)[0].pace
     })
 
     expect paces == ["quiet", "busy", "quiet"]
@@ -143,11 +146,11 @@ test "a folder that's moved in with weeks of ctimes doesn't make its new branch 
       _ = tasks.sleep(24h)
     }
 
-    expect rows_of(run_command("site --history seen").stdout)[0][4] == "quiet"
+    expect rows_of(run_command("site --history seen").stdout)[0].pace == "quiet"
     move_batch_into_archive()
     for _ in 0..3 {
       _ = tasks.sleep(24h)
-      expect rows_of(run_command("site --history seen").stdout)[0][3..] == ["0.1", "quiet", "."]
+      expect activity_rows(run_command("site --history seen").stdout)[0] == "0.1, quiet, ."
     }
   })
 }
@@ -258,17 +261,6 @@ test "daily surveys find the branch that's busy, and an import doesn't displace 
   })
 }
 
-// Returns the cells of each row of a printed plan.
-fn rows_of(output: Str) -> List<List<Text>> {
-  output.lines()
-    .filter(line => line.starts_with("watch ") or line.starts_with("rescan "))
-    .map(
-      line => line.split_text("  ")
-        .filter(cell => not cell.is_blank())
-        .map(cell => copy cell.trim())
-    )
-}
-
 test "a row that holds only an import counts for less than a busy one" with scenarios {
   sim.set_max_delay(0ms)  // The import fills the last eight days to the hour.
   with_site(() => {
@@ -286,8 +278,7 @@ test "a row that holds only an import counts for less than a busy one" with scen
     }
 
     output = run_command("site --limit 2 --reserve 0 --scan-load 0.001").stdout
-    expect rows_of(output).map(row => row[3..].join(" "))
-      == ["0.3 occasional .", "24 busy news", "1 busy wiki"]
+    expect activity_rows(output) == ["0.3, occasional, .", "24, busy, news", "1, busy, wiki"]
   })
 }
 
@@ -319,18 +310,6 @@ type Few = Int where 0 <= it <= 12
 fn Drawn.changes_on(self, day: Int, import_start: Int) -> Bool {
   (@period > 0 and (day + Int(@phase)) % @period == 0)
     or (@is_imported and import_start <= day < import_start + 9)
-}
-
-// Returns the row of the longest listed path that leads to this one.
-fn row_of(path: Str, rows: [List<Text>]) -> Size {
-  var above = path
-  loop {
-    if rows.find_where(row => row.last() == above) is some(at) { return at }
-    above = match above.cut_last('/') {
-      (parent, some(_)) => parent
-      else => if above == "." { panic("the top isn't listed") } else { "." }
-    }
-  }
 }
 
 test "a printed plan agrees with a plain reading of the tree" (
@@ -369,19 +348,21 @@ test "a printed plan agrees with a plain reading of the tree" (
     rows = rows_of(result.stdout)
     expect result.exit_code == 0 and rows.size <= 1 + extra_parts
 
+    expect Set.of(rows.map(row => row.branch)).size == rows.size
+
     var watches = 0
-    for at, row in rows {
+    for row in rows {
       members = List
         .filled_by(paths.size, id => id)
-        .filter(id => readable[id] and row_of(paths[id], rows) == at)
+        .filter(id => readable[id] and row_of(paths[id], rows) == row)
       days = List
         .filled_by(28, day => day)
         .count(day => members.any(id => id > 0 and drawn[id - 1].changes_on(day, import_start)))
-      per_day = row[3].trim_prefix("<").to_float() else panic("it's a number")
-      expect members.size > 0 and row[1] == "{members.size}"
-      expect row[4] == if days <= 4 { "quiet" } else if days < 14 { "occasional" } else { "busy" }
+      per_day = row.changes_a_day.trim_prefix("<").to_float() else panic("it's a number")
+      expect members.size > 0 and row.folders == "{members.size}"
+      expect row.pace == if days <= 4 { "quiet" } else if days < 14 { "occasional" } else { "busy" }
       expect if days < 14 { per_day <= 0.5 } else { per_day >= 0.5 }
-      if row[0] == "watch" { watches += members.size }
+      if row.action == "watch" { watches += members.size }
     }
 
     expect watches <= limit
@@ -389,7 +370,7 @@ test "a printed plan agrees with a plain reading of the tree" (
 
     // A plan that watched nothing would keep every rule above.
     if limit >= readable.count(is_readable => is_readable) {
-      expect rows.all(row => row[0] == "watch")
+      expect rows.all(row => row.action == "watch")
     }
   })
 }
@@ -422,11 +403,6 @@ const every_kind = """
 
   """
 
-// Returns each row's action, folders, rule and branch.
-fn ruled_rows(output: Str) -> List<Text> {
-  rows_of(output).map(row => "{row[0]}, {row[1]}, {row[5]}, {row[6]}")
-}
-
 test "each rule begins a row, which shows its word" with scenarios {
   with_rules(every_kind, () => {
     expect run_command("site --rules rules --limit 2 --reserve 0 --parts 1") == CommandResult {
@@ -458,7 +434,7 @@ test "background folders take no watches, and no raised limit counts them" with 
   with_rules("background builds\nwatch .\n", () => {
     result = run_command("site --rules rules --limit 4 --reserve 0")
     expect result.exit_code == 0 and result.stderr == ""
-    expect ruled_rows(result.stdout)
+    expect brief_rows(result.stdout)
       == ["watch, 4, watch, .", "rescan every 24 h, 3, background, builds"]
     expect result.stdout.contains("Expected delay: 0 s")
       and result.stdout.contains("would gain nothing")
@@ -468,14 +444,14 @@ test "background folders take no watches, and no raised limit counts them" with 
 test "a tree that's all background has no delay to expect" with scenarios {
   with_rules("background .", () => {
     output = run_command("site --rules rules --limit {each(0, 100)}").stdout
-    expect ruled_rows(output) == ["rescan every 24 h, 7, background, ."]
+    expect brief_rows(output) == ["rescan every 24 h, 7, background, ."]
     expect output.contains("Expected delay: 0 s") and output.contains("would gain nothing")
   })
 }
 
 test "an empty file of rules still gives the column" with scenarios {
   with_rules("", () => {
-    expect ruled_rows(run_command("site --rules rules --limit 100").stdout) == ["watch, 7, auto, ."]
+    expect brief_rows(run_command("site --rules rules --limit 100").stdout) == ["watch, 7, auto, ."]
   })
 }
 
@@ -484,7 +460,7 @@ test "rules outrank the scan load, and the plan says so" with scenarios {
     result =
       run_command("site --rules rules --limit 0 --reserve 0 --parts 1 --scan-load 0.00000001%")
     expect result.exit_code == 0
-    expect ruled_rows(result.stdout)
+    expect brief_rows(result.stdout)
       == ["rescan every 24 h, 6, auto, .", "rescan every 15 min, 1, within, legal"]
     expect result.stdout.contains(
       "OVER the <0.1 ms allowed, though each row is rescanned as rarely as its rule permits.\n"
@@ -496,14 +472,14 @@ test "a rule for no readable folder is named, and the plan is printed without it
   with_rules("background builds\nwatch nwes\n", () => {
     result = run_command("site --rules rules --limit 4 --reserve 0")
     expect result.exit_code == 1
-    expect ruled_rows(result.stdout)
+    expect brief_rows(result.stdout)
       == ["watch, 4, auto, .", "rescan every 24 h, 3, background, builds"]
     expect result.stderr
       == "watch-budget: line 2 of the --rules file has no effect: nwes is no readable folder\n"
 
     main_host().edit_disk(disk => { disk.denied = ["site/builds"] })
     denied = run_command("site --rules rules --limit 4 --reserve 0")
-    expect denied.exit_code == 1 and ruled_rows(denied.stdout) == ["watch, 4, auto, ."]
+    expect denied.exit_code == 1 and brief_rows(denied.stdout) == ["watch, 4, auto, ."]
     expect denied.stderr.contains("line 1 ") and denied.stderr.contains("line 2 ")
   })
 }
@@ -563,11 +539,6 @@ test "a watch rule on a remote folder is refused before the limit is looked at" 
   })
 }
 
-// Returns each row's action, folders and branch.
-fn brief_rows(output: Str) -> List<Text> {
-  rows_of(output).map(row => "{row[0]}, {row[1]}, {row[row.size - 1]}")
-}
-
 test "--min-interval sets the rows, the rescans, the delay and the gain" with scenarios {
   with_rules("", () => {
     expect run_command("site --limit 0 --min-interval 15m") == CommandResult {
@@ -609,8 +580,11 @@ test "--min-interval leaves watch and background rules as they are" with scenari
   with_rules("watch news\nbackground builds\n", () => {
     result = run_command("site --limit 2 --reserve 0 --min-interval 90m --rules rules")
     expect result.exit_code == 0
-    expect brief_rows(result.stdout)
-      == ["rescan every 2 h, 2, .", "rescan every 24 h, 3, builds", "watch, 2, news"]
+    expect brief_rows(result.stdout) == [
+      "rescan every 2 h, 2, auto, .",
+      "rescan every 24 h, 3, background, builds",
+      "watch, 2, watch, news",
+    ]
     raises = result.stdout.cut_text("Gain\n").1 else panic("a raise would gain")
     expect raises.lines().size == 1 and raises.words().list()[..3] == ["4", "0", "s"]
   })
@@ -645,7 +619,7 @@ test "a within rule with no interval left is kept by a watch, or else refused" w
     expect read_file_bytes("seen") is not none
 
     result = run_command("{command} --limit 3")
-    expect result.exit_code == 0 and ruled_rows(result.stdout).has("watch, 1, within, legal")
+    expect result.exit_code == 0 and brief_rows(result.stdout).has("watch, 1, within, legal")
   })
 }
 
@@ -654,10 +628,12 @@ test "a remote folder's within rule needs an interval, or --watch-remote" with s
     write_file("/proc/self/mountinfo", "25 1 0:1 / / rw - nfs4 server:/ rw\n")
     command = "site --rules rules --limit 100 --min-interval"
     cause = "--min-interval leaves no interval that keeps the within rule for legal"
-    expect brief_rows(run_command("{command} 15m").stdout).has("rescan every 15 min, 1, legal")
+    expect brief_rows(run_command("{command} 15m").stdout)
+      .has("rescan every 15 min, 1, within, legal")
     expect run_command("{command} 16m")
       == refusal("{cause}, and watching that remote folder takes --watch-remote")
-    expect brief_rows(run_command("{command} 16m --watch-remote").stdout).has("watch, 1, legal")
+    expect brief_rows(run_command("{command} 16m --watch-remote").stdout)
+      .has("watch, 1, within, legal")
   })
 }
 
@@ -701,10 +677,10 @@ fn Asked.most(self) -> Int {
 }
 
 // The minutes between a row's rescans, which are 0 if it's watched.
-fn minutes_of(row: [Text]) -> Int {
-  if row[0] == "watch" { return 0 }
+fn minutes_of(row: Row) -> Int {
+  if row.action == "watch" { return 0 }
 
-  (usual.first_where(known => row[0] == "rescan every {known.0}") else panic("it's usual")).1
+  (usual.first_where(known => row.action == "rescan every {known.0}") else panic("it's usual")).1
 }
 
 // The simulated disk takes a microsecond to list a folder.
@@ -761,16 +737,19 @@ test "a printed plan gives every folder what its nearest rule asks" (
       expect result.exit_code == 0 and result.stderr == ""
       expect rows.size <= 1 + extra_parts + drawn[1..].count(folder => folder.rule is not none)
 
-      var counts = List.filled(rows.size, 0), watches = 0, scanning = 0
+      var counts = Map<Text, Int>(), watches = 0, scanning = 0
       for id, rule in asked {
-        at = row_of(paths[id], rows)
-        (row, minutes) = (rows[at], minutes_of(rows[at]))
-        counts[at] += 1
+        row = row_of(paths[id], rows)
+        minutes = minutes_of(row)
+        counts.increment(row.branch)
         if minutes == 0 { watches += 1 } else { scanning += 1440 / minutes }
 
-        expect row[5] == rule.word()
-        if drawn[id].rule is not none { expect row[6] == paths[id] }
-        if drawn[id].rule is none and rule is :watch | :background { expect row[6] != paths[id] }
+        expect row.rule == rule.word()
+        if drawn[id].rule is not none { expect row.branch == paths[id] }
+        if drawn[id].rule is none and rule is :watch | :background {
+          expect row.branch != paths[id]
+        }
+
         if rule == :background { expect minutes == 1440 }
 
         most = rule.most()
@@ -778,7 +757,8 @@ test "a printed plan gives every folder what its nearest rule asks" (
         if is_over and minutes > 0 { expect not usual.any(known => minutes < known.1 <= most) }
       }
 
-      expect rows.map(row => row[1]) == counts.map(count => "{count}")
+      expect counts.size == rows.size
+      expect rows.all(row => row.folders == "{counts.get(row.branch) else 0}")
       expect watches <= limit and is_over == (scanning > allowance)
 
       urgent = asked.count(rule => rule is :watch | :within(_))
@@ -798,13 +778,6 @@ test "a printed plan gives every folder what its nearest rule asks" (
 fn wait_until(moment: Moment) { _ = tasks.sleep(moment - Clock.now()) }
 
 fn in_utc(clock: Str) -> Moment { time.parse("{clock}:00Z") else panic("it's a time") }
-
-// Returns the action and the pace of the row that a branch belongs to.
-fn verdict_on(path: Str, output: Str) -> Text {
-  rows = rows_of(output)
-  row = rows[row_of(path, rows)]
-  "{row[0]}, {row[4]}"
-}
 
 test "a branch that changed on nine dates isn't busy at midday" with scenarios {
   with_site(() => {
@@ -1000,13 +973,6 @@ test "errors outside its branch do nothing for an import, and lose no real work"
   })
 }
 
-// Returns a report without its background rows, and with its columns' padding removed.
-fn outside_background(output: Str) -> List<Text> {
-  output.lines()
-    .filter(line => not line.contains(" background "))
-    .map(line => line.words().list().join(" "))
-}
-
 test "builds in background folders don't cost their project its watch" with scenarios {
   outputs = ["proj/build", "proj/dist", "proj/cache"]
   rules = outputs.map(path => "background {path}").join("\n")
@@ -1034,8 +1000,9 @@ test "builds in background folders don't cost their project its watch" with scen
       run_command("{site} --rules rules --limit 1 --reserve 0").stdout
     }) else panic("there are two")
 
-    rows = rows_of(live)
-    expect rows[row_of("proj", rows)][..4] == ["watch", "1", "<0.1 ms", "0.5"]
+    row = row_of("proj", rows_of(live))
+    expect row.action == "watch" and row.folders == "1"
+    expect row.scan == "<0.1 ms" and row.changes_a_day == "0.5"
     expect outside_background(live)[1..] == outside_background(idle)[1..]
   })
 }
@@ -1099,7 +1066,7 @@ test "a second --rules or --history is refused, and no history is written" with 
 test "a second --limit replaces the first" with scenarios {
   with_two_rule_files("watch .\n", () => {
     result = run_command("site --limit 0 --reserve 0 --rules a --limit 5")
-    expect result.exit_code == 0 and brief_rows(result.stdout) == ["watch, 5, ."]
+    expect result.exit_code == 0 and brief_rows(result.stdout) == ["watch, 5, watch, ."]
   })
 }
 
@@ -1158,6 +1125,7 @@ test "a within rule with no interval left takes the only watch, or is refused wi
 
     result = run_command("site --limit 1 --reserve 0 --min-interval 20m --rules a")
     expect result.exit_code == 0
-    expect brief_rows(result.stdout) == ["rescan every 30 min, 4, .", "watch, 1, legal"]
+    expect brief_rows(result.stdout)
+      == ["rescan every 30 min, 4, auto, .", "watch, 1, within, legal"]
   })
 }
