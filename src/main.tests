@@ -13,20 +13,41 @@ import ./scenes/printed {
   Row, activity_rows, brief_rows, outside_background, row_of, rows_of, verdict_on,
 }
 
-// Runs a test's commands on a machine whose tree, "site", has six folders.
-fn with_site(scene: fn()) {
-  scenarios.run(
-    main,
-    autostart: false,
-    files: [
-      ("/proc/sys/fs/inotify/max_user_watches", "8192\n"),
-      ("site/archive/2019/a", ""),
-      ("site/archive/2020/a", ""),
-      ("site/news/a", ""),
-      ("site/private/a", ""),
-    ],
-    scene,
-  )
+// Each file's path and text.
+pub type Files = List<(Text, Text)>
+
+// Only this machine's kernel gives a limit, so a command on the others needs `--limit`.
+const six_folders: Files = [
+  ("/proc/sys/fs/inotify/max_user_watches", "8192\n"),
+  ("site/archive/2019/a", ""),
+  ("site/archive/2020/a", ""),
+  ("site/news/a", ""),
+  ("site/private/a", ""),
+]
+
+// These two are the trees of the owner's cases.
+pub const five_folders: Files = [
+  ("site/index.txt", "text\n"),
+  ("site/news/today.txt", "text\n"),
+  ("site/news/2027/a.txt", "text\n"),
+  ("site/legal/terms.txt", "text\n"),
+  ("site/builds/a.o", "text\n"),
+]
+
+pub const seven_folders: Files = [
+  ("site/index.txt", "text\n"),
+  ("site/news/today.txt", "text\n"),
+  ("site/news/2027/a.txt", "text\n"),
+  ("site/legal/terms.txt", "text\n"),
+  ("site/builds/cache/a.o", "text\n"),
+  ("site/builds/releases/notes.txt", "text\n"),
+]
+
+// Runs a test's commands on a machine with these files, and with any rules in the file "rules".
+pub fn with_site(files: Files = six_folders, rules: Str? = none, scene: fn()) {
+  var all: List<(Str, [u8])> = files.map(file => (file.0[..], file.1.bytes))
+  if rules is some(text) { all.push(("rules", text.bytes)) }
+  scenarios.run(main, autostart: false, files: all, scene)
 }
 
 fn refusal(message: Str) -> CommandResult {
@@ -327,7 +348,7 @@ test "a printed plan agrees with a plain reading of the tree" (
     readable[n + 1] = readable[parent] and not folder.is_denied
   }
 
-  scenarios.run(main, autostart: false, files: [("site/file", "")], () => {
+  with_site([("site/file", "")], () => {
     for path in paths[1..] { write_file("site/{path}/file", "") }
     _ = tasks.sleep(1000h + 30m)
     for day in 0..28 {
@@ -375,24 +396,6 @@ test "a printed plan agrees with a plain reading of the tree" (
   })
 }
 
-// Runs a test's commands on a machine with this file of rules, and a "site" of seven folders.
-fn with_rules(rules: Str, scene: fn()) {
-  scenarios.run(
-    main,
-    autostart: false,
-    files: [
-      ("site/index.txt", "text\n"),
-      ("site/news/today.txt", "text\n"),
-      ("site/news/2027/a.txt", "text\n"),
-      ("site/legal/terms.txt", "text\n"),
-      ("site/builds/cache/a.o", "text\n"),
-      ("site/builds/releases/notes.txt", "text\n"),
-      ("rules", rules),
-    ],
-    scene,
-  )
-}
-
 const every_kind = """
   # What matters here
   auto builds/releases
@@ -404,7 +407,7 @@ const every_kind = """
   """
 
 test "each rule begins a row, which shows its word" with scenarios {
-  with_rules(every_kind, () => {
+  with_site(seven_folders, rules: every_kind, () => {
     expect run_command("site --rules rules --limit 2 --reserve 0 --parts 1") == CommandResult {
       stdout: """
         Surveyed 7 folders in site. A full scan takes <0.1 ms.
@@ -431,7 +434,7 @@ test "each rule begins a row, which shows its word" with scenarios {
 }
 
 test "background folders take no watches, and no raised limit counts them" with scenarios {
-  with_rules("background builds\nwatch .\n", () => {
+  with_site(seven_folders, rules: "background builds\nwatch .\n", () => {
     result = run_command("site --rules rules --limit 4 --reserve 0")
     expect result.exit_code == 0 and result.stderr == ""
     expect brief_rows(result.stdout)
@@ -442,7 +445,7 @@ test "background folders take no watches, and no raised limit counts them" with 
 }
 
 test "a tree that's all background has no delay to expect" with scenarios {
-  with_rules("background .", () => {
+  with_site(seven_folders, rules: "background .", () => {
     output = run_command("site --rules rules --limit {each(0, 100)}").stdout
     expect brief_rows(output) == ["rescan every 24 h, 7, background, ."]
     expect output.contains("Expected delay: 0 s") and output.contains("would gain nothing")
@@ -450,13 +453,13 @@ test "a tree that's all background has no delay to expect" with scenarios {
 }
 
 test "an empty file of rules still gives the column" with scenarios {
-  with_rules("", () => {
+  with_site(seven_folders, rules: "", () => {
     expect brief_rows(run_command("site --rules rules --limit 100").stdout) == ["watch, 7, auto, ."]
   })
 }
 
 test "rules outrank the scan load, and the plan says so" with scenarios {
-  with_rules("within 20m legal\n", () => {
+  with_site(seven_folders, rules: "within 20m legal\n", () => {
     result =
       run_command("site --rules rules --limit 0 --reserve 0 --parts 1 --scan-load 0.00000001%")
     expect result.exit_code == 0
@@ -469,7 +472,7 @@ test "rules outrank the scan load, and the plan says so" with scenarios {
 }
 
 test "a rule for no readable folder is named, and the plan is printed without it" with scenarios {
-  with_rules("background builds\nwatch nwes\n", () => {
+  with_site(seven_folders, rules: "background builds\nwatch nwes\n", () => {
     result = run_command("site --rules rules --limit 4 --reserve 0")
     expect result.exit_code == 1
     expect brief_rows(result.stdout)
@@ -490,7 +493,7 @@ test "a bad file of rules is refused, and no history is written" with scenarios 
     ("watch news\nbackground builds\nauto news\n", "is a second rule for the same path"),
   )
 
-  with_rules(rules, () => {
+  with_site(seven_folders, rules, () => {
     expect run_command("site --rules rules --limit 100 --history seen")
       == refusal("line 3 of the --rules file {complaint}")
     expect run_command("site --rules nowhere --limit 100 --history seen")
@@ -500,7 +503,7 @@ test "a bad file of rules is refused, and no history is written" with scenarios 
 }
 
 test "watch rules that don't fit are refused with the lowest limit that would do" with scenarios {
-  with_rules(every_kind, () => {
+  with_site(seven_folders, rules: every_kind, () => {
     expect run_command("site --rules rules --limit 2 --history seen")
       == refusal("the watch rules reach 2 folders, which takes --limit 3")
     expect run_command("site --rules rules --limit 3").exit_code == 0
@@ -512,24 +515,20 @@ test "watch rules that don't fit are refused with the lowest limit that would do
 }
 
 test "a rule's path may have inner spaces and escapes" with scenarios {
-  scenarios.run(
-    main,
-    autostart: false,
-    files: [
-      ("site/board papers/2027/a.txt", "text\n"),
-      ("site/ odd/a.txt", "text\n"),
-      ("site/other/a.txt", "text\n"),
-      ("rules", "  watch board papers  \nwatch \\x20odd\n"),
-    ],
-    () => {
-      expect run_command("site --rules rules --limit 7 --reserve 5")
-        == refusal("the watch rules reach 3 folders, which takes --limit 8")
-    },
-  )
+  files: Files = [
+    ("site/board papers/2027/a.txt", "text\n"),
+    ("site/ odd/a.txt", "text\n"),
+    ("site/other/a.txt", "text\n"),
+  ]
+
+  with_site(files, rules: "  watch board papers  \nwatch \\x20odd\n", () => {
+    expect run_command("site --rules rules --limit 7 --reserve 5")
+      == refusal("the watch rules reach 3 folders, which takes --limit 8")
+  })
 }
 
 test "a watch rule on a remote folder is refused before the limit is looked at" with scenarios {
-  with_rules(every_kind, () => {
+  with_site(seven_folders, rules: every_kind, () => {
     write_file("/proc/self/mountinfo", "25 1 0:1 / / rw - nfs4 server:/ rw\n")
     expect run_command("site --rules rules --limit {each(0, 100)} --history seen")
       == refusal("a watch rule reaches the remote folder news, which takes --watch-remote")
@@ -540,7 +539,7 @@ test "a watch rule on a remote folder is refused before the limit is looked at" 
 }
 
 test "--min-interval sets the rows, the rescans, the delay and the gain" with scenarios {
-  with_rules("", () => {
+  with_site(seven_folders, () => {
     expect run_command("site --limit 0 --min-interval 15m") == CommandResult {
       stdout: """
         Surveyed 7 folders in site. A full scan takes <0.1 ms.
@@ -568,7 +567,7 @@ test "--min-interval is rounded up to a usual interval, and doesn't slow a watch
     ("2h --limit 0 --scan-load 0.000000001%", "rescan every 24 h, 7, .", "OVER", "12 h"),
   )
 
-  with_rules("", () => {
+  with_site(seven_folders, () => {
     result = run_command("site --min-interval {options}")
     expect result.exit_code == 0 and brief_rows(result.stdout) == [row]
     expect result.stdout.contains(" a day, {verdict} the ")
@@ -577,7 +576,7 @@ test "--min-interval is rounded up to a usual interval, and doesn't slow a watch
 }
 
 test "--min-interval leaves watch and background rules as they are" with scenarios {
-  with_rules("watch news\nbackground builds\n", () => {
+  with_site(seven_folders, rules: "watch news\nbackground builds\n", () => {
     result = run_command("site --limit 2 --reserve 0 --min-interval 90m --rules rules")
     expect result.exit_code == 0
     expect brief_rows(result.stdout) == [
@@ -591,7 +590,7 @@ test "--min-interval leaves watch and background rules as they are" with scenari
 }
 
 test "--min-interval is 1m by default, as --help says" with scenarios {
-  with_rules(every_kind, () => {
+  with_site(seven_folders, rules: every_kind, () => {
     command = "site --rules rules --limit 3"
     expect run_command("{command} --min-interval 1m") == run_command(command)
     expect run_command("--help").stdout
@@ -602,7 +601,7 @@ test "--min-interval is 1m by default, as --help says" with scenarios {
 
 test "a bad --min-interval is refused, and no history is written" with scenarios {
   time = each("25h", "15", "0m", "1441m", "900s", "1.5h", "1h30m", "1d", "-5m", "+5m", "15M", "m")
-  with_rules("", () => {
+  with_site(seven_folders, () => {
     result = run_command("site --limit 0 --history seen --min-interval {time}")
     expect result.exit_code == 2 and result.stdout == ""
     expect result.stderr.contains("--min-interval") and result.stderr.contains("from 1m to 24h")
@@ -611,7 +610,7 @@ test "a bad --min-interval is refused, and no history is written" with scenarios
 }
 
 test "a within rule with no interval left is kept by a watch, or else refused" with scenarios {
-  with_rules(every_kind, () => {
+  with_site(seven_folders, rules: every_kind, () => {
     command = "site --rules rules --reserve 0 --min-interval {each("20m", "1h")}"
     cause = "--min-interval leaves no interval that keeps the within rule for legal"
     expect run_command("{command} --limit 2 --history seen")
@@ -624,7 +623,7 @@ test "a within rule with no interval left is kept by a watch, or else refused" w
 }
 
 test "a remote folder's within rule needs an interval, or --watch-remote" with scenarios {
-  with_rules("within 20m legal\n", () => {
+  with_site(seven_folders, rules: "within 20m legal\n", () => {
     write_file("/proc/self/mountinfo", "25 1 0:1 / / rw - nfs4 server:/ rw\n")
     command = "site --rules rules --limit 100 --min-interval"
     cause = "--min-interval leaves no interval that keeps the within rule for legal"
@@ -713,66 +712,59 @@ test "a printed plan gives every folder what its nearest rule asks" (
   load = (F64(allowance) / 864e6).to_fixed(15)
   budget =
     "--limit {limit + reserve} --reserve {reserve} --parts {1 + extra_parts} --scan-load {load}"
-  scenarios.run(
-    main,
-    autostart: false,
-    files: [("site/file", ""), ("rules", lines.join("\n"))],
-    () => {
-      for path in paths[1..] { write_file("site/{path}/file", "") }
-      _ = tasks.sleep(1000h)
-      for id in 1..drawn.size {
-        if drawn[id].is_recent { write_file("site/{paths[id]}/file", "new") }
-      }
+  with_site([("site/file", "")], rules: lines.join("\n"), () => {
+    for path in paths[1..] { write_file("site/{path}/file", "") }
+    _ = tasks.sleep(1000h)
+    for id in 1..drawn.size {
+      if drawn[id].is_recent { write_file("site/{paths[id]}/file", "new") }
+    }
 
-      result = run_command("site --rules rules {budget}{option}")
-      needed = asked.count(rule => not usual.any(known => least <= known.1 <= rule.most()))
-      if needed > limit {
-        expect result.exit_code == 2 and result.stdout == ""
-        expect result.stderr.ends_with(" --limit {needed + reserve}\n")
-        return
-      }
+    result = run_command("site --rules rules {budget}{option}")
+    needed = asked.count(rule => not usual.any(known => least <= known.1 <= rule.most()))
+    if needed > limit {
+      expect result.exit_code == 2 and result.stdout == ""
+      expect result.stderr.ends_with(" --limit {needed + reserve}\n")
+      return
+    }
 
-      rows = rows_of(result.stdout)
-      is_over = result.stdout.contains(" a day, OVER ")
-      expect result.exit_code == 0 and result.stderr == ""
-      expect rows.size <= 1 + extra_parts + drawn[1..].count(folder => folder.rule is not none)
+    rows = rows_of(result.stdout)
+    is_over = result.stdout.contains(" a day, OVER ")
+    expect result.exit_code == 0 and result.stderr == ""
+    expect rows.size <= 1 + extra_parts + drawn[1..].count(folder => folder.rule is not none)
 
-      var counts = Map<Text, Int>(), watches = 0, scanning = 0
-      for id, rule in asked {
-        row = row_of(paths[id], rows)
-        minutes = minutes_of(row)
-        counts.increment(row.branch)
-        if minutes == 0 { watches += 1 } else { scanning += 1440 / minutes }
+    var counts = Map<Text, Int>(), watches = 0, scanning = 0
+    for id, rule in asked {
+      row = row_of(paths[id], rows)
+      minutes = minutes_of(row)
+      counts.increment(row.branch)
+      if minutes == 0 { watches += 1 } else { scanning += 1440 / minutes }
 
-        expect row.rule == rule.word()
-        if drawn[id].rule is not none { expect row.branch == paths[id] }
-        if drawn[id].rule is none and rule is :watch | :background {
-          expect row.branch != paths[id]
-        }
+      expect row.rule == rule.word()
+      if drawn[id].rule is not none { expect row.branch == paths[id] }
+      if drawn[id].rule is none and rule is :watch | :background { expect row.branch != paths[id] }
 
-        if rule == :background { expect minutes == 1440 }
+      if rule == :background { expect minutes == 1440 }
 
-        most = rule.most()
-        expect minutes == 0 or least <= minutes <= most
-        if is_over and minutes > 0 { expect not usual.any(known => minutes < known.1 <= most) }
-      }
+      most = rule.most()
+      expect minutes == 0 or least <= minutes <= most
+      if is_over and minutes > 0 { expect not usual.any(known => minutes < known.1 <= most) }
+    }
 
-      expect counts.size == rows.size
-      expect rows.all(row => row.folders == "{counts.get(row.branch) else 0}")
-      expect watches <= limit and is_over == (scanning > allowance)
+    expect counts.size == rows.size
+    expect rows.all(row => row.folders == "{counts.get(row.branch) else 0}")
+    expect watches <= limit and is_over == (scanning > allowance)
 
-      urgent = asked.count(rule => rule is :watch | :within(_))
-      if urgent <= limit and asked.size - urgent <= allowance { expect not is_over }
+    urgent = asked.count(rule => rule is :watch | :within(_))
+    if urgent <= limit and asked.size - urgent <= allowance { expect not is_over }
 
-      watchable = asked.count(rule => rule != :background)
-      if watchable <= limit {
-        expect watches == watchable and result.stdout.ends_with("would gain nothing.\n")
-      } else {
-        last_raise = result.stdout.lines().last() else panic("there's a plan")
-        expect last_raise.words().list()[..3] == ["{watchable + reserve}", "0", "s"]
-      }
-    },
-  )
+    watchable = asked.count(rule => rule != :background)
+    if watchable <= limit {
+      expect watches == watchable and result.stdout.ends_with("would gain nothing.\n")
+    } else {
+      last_raise = result.stdout.lines().last() else panic("there's a plan")
+      expect last_raise.words().list()[..3] == ["{watchable + reserve}", "0", "s"]
+    }
+  })
 }
 
 fn wait_until(moment: Moment) { _ = tasks.sleep(moment - Clock.now()) }
@@ -832,7 +824,7 @@ test "a pace counts the last 28 dates, wherever and whenever the surveys run" (
   today = 28 + Int(first_day) % 60
   paces: List<(Int, Str)> = [(4, "quiet"), (5, "occasional"), (13, "occasional"), (14, "busy")]
   rules = paces.map(((dates, _)) => "auto {dates}").join("\n")
-  scenarios.run(main, autostart: false, files: [("rules", rules)], () => {
+  with_site([], rules, () => {
     for (dates, _) in paces { write_file("site/{dates}/file", "") }
 
     // Each branch works on a date that's just too old, and then on every other one.
@@ -930,7 +922,7 @@ test "errors outside its branch do nothing for an import, and lose no real work"
   // Every file is there from the start, so the same call fails on the same path from week to week.
   workplaces = [".", "a", "a/b", "archive", "archive/own"]
   rules = "auto a\nauto a/b\nauto archive\nauto archive/own\n"
-  scenarios.run(main, autostart: false, files: [("rules", rules)], () => {
+  with_site([], rules, () => {
     for folder in workplaces {
       for week in 0..6 { write_file("site/{folder}/{week}", "") }
     }
@@ -976,7 +968,7 @@ test "errors outside its branch do nothing for an import, and lose no real work"
 test "builds in background folders don't cost their project its watch" with scenarios {
   outputs = ["proj/build", "proj/dist", "proj/cache"]
   rules = outputs.map(path => "background {path}").join("\n")
-  scenarios.run(main, autostart: false, files: [("rules", rules)], () => {
+  with_site([], rules, () => {
     for site in ["idle", "live"] {
       for path in ["other", "proj/build", "proj/dist", "proj/cache"] {
         write_file("{site}/{path}/file", "")
@@ -1008,7 +1000,7 @@ test "builds in background folders don't cost their project its watch" with scen
 }
 
 test "doubling the limit gives the delay that was promised for it" with scenarios {
-  scenarios.run(main, autostart: false, () => {
+  with_site([], () => {
     for n in 0..2 { write_file("site/a/{n}/file", "") }
     for n in 0..18 { write_file("site/b/{n}/file", "") }
     for day in 0..28 {
@@ -1027,25 +1019,6 @@ test "doubling the limit gives the delay that was promised for it" with scenario
   })
 }
 
-// Runs a test's commands on a machine with two files of rules, "a" and "b", and a "site" of five
-// folders.
-fn with_two_rule_files(first: Str, scene: fn()) {
-  scenarios.run(
-    main,
-    autostart: false,
-    files: [
-      ("site/index.txt", "text\n"),
-      ("site/news/today.txt", "text\n"),
-      ("site/news/2027/a.txt", "text\n"),
-      ("site/legal/terms.txt", "text\n"),
-      ("site/builds/a.o", "text\n"),
-      ("a", first),
-      ("b", "background builds\n"),
-    ],
-    scene,
-  )
-}
-
 test "a second --rules or --history is refused, and no history is written" with scenarios {
   (options, name) = each(
     ("--limit 0 --rules a --rules b --history seen", "--rules"),
@@ -1053,7 +1026,7 @@ test "a second --rules or --history is refused, and no history is written" with 
     ("--limit 0 --history one --history two", "--history"),
   )
 
-  with_two_rule_files("watch news\n", () => {
+  with_site(five_folders + [("a", "watch news\n"), ("b", "background builds\n")], () => {
     result = run_command("site {options}")
     expect result.exit_code == 2 and result.stdout == "" and result.stderr.contains(name)
     for history in ["seen", "one", "two"] {
@@ -1064,8 +1037,8 @@ test "a second --rules or --history is refused, and no history is written" with 
 }
 
 test "a second --limit replaces the first" with scenarios {
-  with_two_rule_files("watch .\n", () => {
-    result = run_command("site --limit 0 --reserve 0 --rules a --limit 5")
+  with_site(five_folders, rules: "watch .\n", () => {
+    result = run_command("site --limit 0 --reserve 0 --rules rules --limit 5")
     expect result.exit_code == 0 and brief_rows(result.stdout) == ["watch, 5, watch, ."]
   })
 }
@@ -1084,7 +1057,7 @@ const settings: List<(Text, Text, Text)> = [
 test "no file that's named twice is dropped, and any other option keeps its last value"
     with scenarios {
   join = each(" ", "=")
-  with_two_rule_files("", () => {
+  with_site(five_folders + [("a", ""), ("b", "background builds\n")], () => {
     _ = tasks.sleep(1000h)
     backdate("site/legal/terms.txt", 900h)
     for line in run_command("--help").stdout.lines() {
@@ -1109,7 +1082,7 @@ test "no file that's named twice is dropped, and any other option keeps its last
 }
 
 test "a file or a folder that's named like an option is no second use of it" with scenarios {
-  scenarios.run(main, autostart: false, files: [("--rules/a", ""), ("--history", "")], () => {
+  with_site([("--rules/a", ""), ("--history", "")], () => {
     result = run_command("--limit 0 --history seen --rules=--history -- --rules")
     expect result.exit_code == 0 and result.stderr == ""
   })
@@ -1117,13 +1090,13 @@ test "a file or a folder that's named like an option is no second use of it" wit
 
 test "a within rule with no interval left takes the only watch, or is refused with none"
     with scenarios {
-  with_two_rule_files("within 20m legal\n", () => {
-    refused = run_command("site --limit 0 --min-interval 20m --rules a")
+  with_site(five_folders, rules: "within 20m legal\n", () => {
+    refused = run_command("site --limit 0 --min-interval 20m --rules rules")
     expect refused.exit_code == 2
       and refused.stdout == ""
       and refused.stderr.contains("--min-interval")
 
-    result = run_command("site --limit 1 --reserve 0 --min-interval 20m --rules a")
+    result = run_command("site --limit 1 --reserve 0 --min-interval 20m --rules rules")
     expect result.exit_code == 0
     expect brief_rows(result.stdout)
       == ["rescan every 30 min, 4, auto, .", "watch, 1, within, legal"]
