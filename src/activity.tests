@@ -1,33 +1,28 @@
-import ./helpers { ending_at, hours }
-import ./tree { Folder }
-
-fn Tree.grow(edit self, parent: Size, take changed: List<Change> = []) -> Size {
-  @add(Folder { name: "", parent, changed })
-}
+import ./helpers { ending_at, grow, hours }
 
 fn is_about(actual: F64, expected: F64) -> Bool { (actual - expected).abs() < 1e-6 }
 
 test "steady work counts in full, and branches add up" {
   var tree = Tree.new()
-  hourly = tree.grow(top, hours(0, 672))
-  daily = tree.grow(top, hours(3, 28, 24))
-  once = tree.grow(top, hours(100, 1))
+  hourly = grow(edit tree, top, changed: hours(0, 672))
+  daily = grow(edit tree, top, changed: hours(3, 28, 24))
+  once = grow(edit tree, top, changed: hours(100, 1))
   changes = changes_by_folder(tree, ending_at(0))
   expect [top, hourly, daily, once].map(id => changes[id]) == [0.0, 672.0, 28.0, 1.0]
 }
 
 test "a branch that gets a new folder every day is busy, though no folder of it is" {
   var tree = Tree.new()
-  for day in 0..28 { _ = tree.grow(top, hours(24 * day, 2)) }
-  for hour in hours(5, 28, 24) { _ = tree.grow(top, [hour]) }
+  for day in 0..28 { _ = grow(edit tree, top, changed: hours(24 * day, 2)) }
+  for hour in hours(5, 28, 24) { _ = grow(edit tree, top, changed: [hour]) }
   expect is_about(changes_by_folder(tree, ending_at(0)).sum(), 56.0)
 }
 
 test "an import of 5,000 folders counts once, and takes nothing from a busy neighbor" {
   var tree = Tree.new()
-  news = tree.grow(top, hours(0, 672))
-  archive = tree.grow(top)
-  for _ in 0..5000 { _ = tree.grow(archive, hours(30, 3)) }
+  news = grow(edit tree, top, changed: hours(0, 672))
+  archive = grow(edit tree, top)
+  for _ in 0..5000 { _ = grow(edit tree, archive, changed: hours(30, 3)) }
   changes = changes_by_folder(tree, ending_at(0))
   expect changes[news] == 672.0
   expect is_about(changes[archive..].sum(), 1.0)
@@ -35,16 +30,16 @@ test "an import of 5,000 folders counts once, and takes nothing from a busy neig
 
 test "an import into a busy branch counts as two of its ordinary days" {
   var tree = Tree.new()
-  _ = tree.grow(top, hours(0, 28, 24))
-  for _ in 0..5000 { _ = tree.grow(top, hours(30, 1)) }
+  _ = grow(edit tree, top, changed: hours(0, 28, 24))
+  for _ in 0..5000 { _ = grow(edit tree, top, changed: hours(30, 1)) }
   expect is_about(changes_by_folder(tree, ending_at(0)).sum(), 29.0)
 }
 
 test "an import beside busy branches counts once a day, and takes nothing from them" {
   var tree = Tree.new()
-  news = tree.grow(top, hours(0, 672))
-  wiki = tree.grow(top, hours(0, 28, 24))
-  for n in 0..200 { _ = tree.grow(top, hours(n * 192 / 200, 1)) }
+  news = grow(edit tree, top, changed: hours(0, 672))
+  wiki = grow(edit tree, top, changed: hours(0, 28, 24))
+  for n in 0..200 { _ = grow(edit tree, top, changed: hours(n * 192 / 200, 1)) }
   changes = changes_by_folder(tree, ending_at(0))
   expect changes[news] == 672.0 and changes[wiki] == 28.0
   expect is_about(changes[wiki + 1..].sum(), 8.0)
@@ -84,10 +79,10 @@ test "no import makes a quiet branch count as much as one that changes every oth
   length: Length,
 ) {
   var tree = Tree.new()
-  busy = tree.grow(top, hours(0, 672))
-  branch = tree.grow(top)
+  busy = grow(edit tree, top, changed: hours(0, 672))
+  branch = grow(edit tree, top)
   for parent in parents {
-    _ = tree.grow(branch + Int(parent) % (tree.folders.size - branch))
+    _ = grow(edit tree, branch + Int(parent) % (tree.folders.size - branch))
   }
 
   var daily = no_changes
@@ -112,9 +107,9 @@ test "wherever busy folders lie in an import, the rest of it counts for one chan
   for (choice, is_busy) in folders {
     parent = parents[Int(choice) % parents.size]
     if is_busy {
-      busy.push(tree.grow(parent, hours(0, 672)))
+      busy.push(grow(edit tree, parent, changed: hours(0, 672)))
     } else {
-      imported.push(tree.grow(parent, hours(start, length)))
+      imported.push(grow(edit tree, parent, changed: hours(start, length)))
       parents.push(tree.folders.size - 1)
     }
   }
@@ -126,10 +121,10 @@ test "wherever busy folders lie in an import, the rest of it counts for one chan
 
 test "a background branch's changes are capped as any other's, and by its own days alone" {
   var tree = Tree.new()
-  project = tree.grow(top, hours(0, 13, 48))
-  build = tree.grow(project, hours(0, 672))
-  cache = tree.grow(project)
-  for _ in 0..100 { _ = tree.grow(cache, hours(0, 3)) }
+  project = grow(edit tree, top, changed: hours(0, 13, 48))
+  build = grow(edit tree, project, changed: hours(0, 672))
+  cache = grow(edit tree, project)
+  for _ in 0..100 { _ = grow(edit tree, cache, changed: hours(0, 3)) }
   for id in [build, cache] { tree.set_rule(id, :background) }
 
   changes = changes_by_folder(tree, ending_at(0))

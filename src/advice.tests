@@ -84,19 +84,19 @@ test "a raised limit's plan has the same least interval" {
 }
 
 // A folder that changes in `hours_a_day` hours of `days` days, from `age` days ago back.
-data Drawn { parent: u8, rule: Ruling?, work: Work, slowness: Few }
-data Work { age: Days, days: Days, hours_a_day: Few }
+data WorkedFolder { parent: u8, rule: Ruling?, work: Work, slowness: UpToSix }
+data Work { age: Days, days: Days, hours_a_day: UpToSix }
 
 type Ruling = background | auto | hourly
 type Days = Int where 0 <= it <= 28
-type Few = Int where 0 <= it <= 6
-type DrawnTree = List<Drawn> where 1 <= it.size <= 10
+type UpToSix = Int where 0 <= it <= 6
+type WorkedTree = List<WorkedFolder> where 1 <= it.size <= 10
 
 fn Work.changes(self) -> List<Change> {
   List.filled_by(@days, day => hours(24 * (@age % 14 + day), @hours_a_day)).flat_map(day => day)
 }
 
-fn tree_of(drawn: [Drawn]) -> Tree {
+fn tree_of(drawn: [WorkedFolder]) -> Tree {
   var tree = Tree.new()
   for n, folder in drawn {
     id = tree.add(Folder {
@@ -129,11 +129,11 @@ fn apart_from(root: Size, advice: Advice) -> List<Text> {
 }
 
 test "whatever happens in a background row's folders, the rest of the advice stays as it is" (
-  drawn: DrawnTree,
+  drawn: WorkedTree,
   choice: u8,
   work: Work,
-  new_folders: Few,
-  limit: Few,
+  new_folders: UpToSix,
+  limit: UpToSix,
 ) {
   root = 1 + Int(choice) % drawn.size
   var before = tree_of(drawn)
@@ -162,7 +162,7 @@ test "whatever happens in a background row's folders, the rest of the advice sta
 test "a survey at a listed limit is no slower than its row, unless that says OVER" {
   var rng = random.new(1)
   for _ in 0..300 {
-    var tree = tree_of(List.filled_by(4 + rng.below(16), _ => Drawn {
+    var tree = tree_of(List.filled_by(4 + rng.below(16), _ => WorkedFolder {
       parent: u8(rng.below(4)),
       rule: Ruling.all.get(rng.below(30)).map(rule => rule),
       work: Work { age: 0, days: rng.below(29), hours_a_day: rng.below(7) },

@@ -1,7 +1,5 @@
 // These tests run the real main on a simulated machine.
-import file_details
 import sim
-import system { FileTime }
 import tasks
 import time
 import zone { LocalTime, Zone }
@@ -9,6 +7,7 @@ import server/scenarios {
   CommandResult, check_all_or_nothing, check_concurrent, main_host, read_file, read_file_bytes,
   run_command, write_file,
 }
+import ./helpers { backdate }
 import ./scenes/printed {
   Row, activity_rows, brief_rows, outside_background, row_of, rows_of, verdict_on,
 }
@@ -124,13 +123,9 @@ test "a history is only used for its own tree, and no other file is overwritten"
   })
 }
 
-// Gives a file or a folder the modified date of this long ago.
-fn backdate(path: Path, age: Duration) {
-  date = FileTime.of(Clock.now() - age)
+pub fn backdate_on_machine(path: Path, age: Duration) {
   main_host().edit_disk(disk => {
-    with Fs, Disk, FileInfo, FileControl = edit disk {
-      file_details.set_times(path, date, date) catch e { panic("{e}") }
-    }
+    with Fs, Disk, FileInfo, FileControl = edit disk { backdate(path, age) }
   })
 }
 
@@ -139,7 +134,7 @@ test "a history doesn't carry an import's old dates into a survey by ctime" with
     _ = tasks.sleep(1000h)
     for day in 0..28 {
       write_file("site/archive/{day}.txt", "")
-      backdate("site/archive/{day}.txt", day * 24h)
+      backdate_on_machine("site/archive/{day}.txt", day * 24h)
     }
 
     paces = ["changed", "modified", "changed"].map(dates => {
@@ -180,7 +175,7 @@ test "two surveys at once leave the history as one after the other would" with s
   with_site(() => {
     // The two go by different dates of this file, so each has a change that the other could lose.
     _ = tasks.sleep(1000h)
-    backdate("site/news/a", 100h)
+    backdate_on_machine("site/news/a", 100h)
     check_concurrent("site --history seen", "site --history seen --dates modified")
   })
 }
@@ -322,23 +317,23 @@ test "the largest values of the options are handled" with scenarios {
 }
 
 // A folder of a generated tree. It changes once every `period` days, or never if that's 0.
-data Drawn { parent: u8, period: Period, phase: u8, is_imported: Bool, is_denied: Bool }
+data PeriodicFolder { parent: u8, period: Period, phase: u8, is_imported: Bool, is_denied: Bool }
 
 type Period = Int where 0 <= it <= 12
-type DrawnTree = List<Drawn> where it.size <= 12
-type Few = Int where 0 <= it <= 12
+type PeriodicTree = List<PeriodicFolder> where it.size <= 12
+type UpToTwelve = Int where 0 <= it <= 12
 
-fn Drawn.changes_on(self, day: Int, import_start: Int) -> Bool {
+fn PeriodicFolder.changes_on(self, day: Int, import_start: Int) -> Bool {
   (@period > 0 and (day + Int(@phase)) % @period == 0)
     or (@is_imported and import_start <= day < import_start + 9)
 }
 
 test "a printed plan agrees with a plain reading of the tree" (
-  drawn: DrawnTree,
-  import_start: Few,
-  limit: Few,
-  reserve: Few,
-  extra_parts: Few,
+  drawn: PeriodicTree,
+  import_start: UpToTwelve,
+  limit: UpToTwelve,
+  reserve: UpToTwelve,
+  extra_parts: UpToTwelve,
 ) with scenarios {
   // The top comes first, and never changes.
   var paths: List<Text> = ["."], readable = [true] + drawn.map(_ => true)
@@ -637,11 +632,11 @@ test "a remote folder's within rule needs an interval, or --watch-remote" with s
 }
 
 // A folder of a generated tree, with the rule that names it.
-data Ruled { parent: u8, rule: Asked?, is_recent: Bool }
+data RuledFolder { parent: u8, rule: Asked?, is_recent: Bool }
 
 type Asked = watch | background | auto | within(Minutes)
 type Minutes = Int where 1 <= it <= 1440
-type RuledTree = List<Ruled> where 1 <= it.size <= 12
+type RuledTree = List<RuledFolder> where 1 <= it.size <= 12
 
 // The usual intervals as a plan words them, and in minutes.
 const usual: List<(Text, Int)> = [
@@ -685,10 +680,10 @@ fn minutes_of(row: Row) -> Int {
 // The simulated disk takes a microsecond to list a folder.
 test "a printed plan gives every folder what its nearest rule asks" (
   drawn: RuledTree,
-  limit: Few,
-  reserve: Few,
-  extra_parts: Few,
-  doublings: Few,
+  limit: UpToTwelve,
+  reserve: UpToTwelve,
+  extra_parts: UpToTwelve,
+  doublings: UpToTwelve,
   min_interval: Minutes,
 ) with scenarios {
   var paths: List<Text> = ["."]
@@ -1059,7 +1054,7 @@ test "no file that's named twice is dropped, and any other option keeps its last
   join = each(" ", "=")
   with_site(five_folders + [("a", ""), ("b", "background builds\n")], () => {
     _ = tasks.sleep(1000h)
-    backdate("site/legal/terms.txt", 900h)
+    backdate_on_machine("site/legal/terms.txt", 900h)
     for line in run_command("--help").stdout.lines() {
       [name, value, ..] = line.words().list() else continue
       if not name.starts_with("--") or name == "--watch-remote" { continue }

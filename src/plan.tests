@@ -1,5 +1,5 @@
 import ./change { Change }
-import ./helpers { ending_at, hours }
+import ./helpers { ending_at, grow, hours }
 import ./tree { Folder }
 
 test "any proposal gives each folder to the nearest part above it, within the supply" (
@@ -52,22 +52,18 @@ fn weighed(take tree: Tree, roots: [Size]) -> List<(Pace, F64)> {
   List.filled_by(plan.parts.size, at => (plan.paces[at], plan.parts[at].totals.changes))
 }
 
-fn Tree.grow(edit self, take changed: List<Change>) -> Size {
-  @add(Folder { name: "", parent: top, changed })
-}
-
 test "an import isn't made busy by neighbors that are only busy together" {
   var tree = Tree.new()
-  weeks = [0, 1, 2, 3].map(week => tree.grow(hours(168 * week, 168)))
-  for n in 0..200 { _ = tree.grow(hours(n * 192 / 200, 1)) }
+  weeks = [0, 1, 2, 3].map(week => grow(edit tree, top, changed: hours(168 * week, 168)))
+  for n in 0..200 { _ = grow(edit tree, top, changed: hours(n * 192 / 200, 1)) }
   expect weighed(tree, weeks)[0] == (:occasional, 9.0)
 }
 
 test "watches go by what the rows count for, and not by their folders' shares" {
   var tree = Tree.new()
   for hour in 0..192 { tree.note_change(top, Change { hour: -hour }) }
-  neighbors = List.filled_by(100, n => tree.grow(hours(192 + 24 * (n % 20), 1)))
-  wiki = tree.grow(hours(0, 28, 24))
+  neighbors = List.filled_by(100, n => grow(edit tree, top, changed: hours(192 + 24 * (n % 20), 1)))
+  wiki = grow(edit tree, top, changed: hours(0, 28, 24))
   proposal = Map.of(neighbors + [wiki], root => (root, false))
   plan = Plan.of(Estimate.of(tree, ending_at(0)), proposal, Supply { ..no_supply, watches: 1 }, 102)
   expect plan.parts.filter(part => part.treatment == :watched).map(part => part.root) == [wiki]
@@ -76,29 +72,29 @@ test "watches go by what the rows count for, and not by their folders' shares" {
 test "a busy part counts for each of its days, though an import diluted its folders' shares" {
   var tree = Tree.new()
   for day in 9..14 { tree.note_change(top, Change { hour: -24 * day }) }
-  _ = tree.grow(hours(0, 9, 24))
-  imported = List.filled_by(100, _ => tree.grow(hours(0, 9, 24)))
+  _ = grow(edit tree, top, changed: hours(0, 9, 24))
+  imported = List.filled_by(100, _ => grow(edit tree, top, changed: hours(0, 9, 24)))
   expect weighed(tree, imported)[0] == (:busy, 14.0)
 }
 
 test "an import counts for two ordinary days of its part, not of the branch around it" {
   var tree = Tree.new()
   for day in 0..28 { tree.note_change(top, Change { hour: -24 * day }) }
-  weeks = [0, 1, 2, 3].map(week => tree.grow(hours(168 * week, 168)))
-  for _ in 0..200 { _ = tree.grow(hours(0, 1)) }
+  weeks = [0, 1, 2, 3].map(week => grow(edit tree, top, changed: hours(168 * week, 168)))
+  for _ in 0..200 { _ = grow(edit tree, top, changed: hours(0, 1)) }
   expect weighed(tree, weeks)[0] == (:busy, 30.0)
 }
 
 test "a part that never changed still counts for its share of the unseen change" {
   var tree = Tree.new()
   expect weighed(tree, []) == [(:quiet, 1.0)]
-  idle = tree.grow([])
+  idle = grow(edit tree, top)
   expect weighed(tree, [idle]) == [(:quiet, 0.5), (:quiet, 0.5)]
 }
 
 test "a proposal that's too long is cut short, and still covers every folder" {
   var tree = Tree.new()
-  proposal = Map.of(List.filled_by(4, _ => tree.grow([])), root => (root, false))
+  proposal = Map.of(List.filled_by(4, _ => grow(edit tree, top)), root => (root, false))
   expect Plan.of(Estimate.of(tree, ending_at(0)), proposal, no_supply, 3).owners == [0, 1, 2, 0, 0]
 }
 
@@ -125,7 +121,7 @@ test "the nearest rule applies, and the top's takes no extra part" {
   outer = tree.add(Folder { name: "", parent: top, rule: :auto })
   middle = tree.add(Folder { name: "", parent: outer })
   _ = tree.add(Folder { name: "", parent: middle, rule: :within(60) })
-  _ = tree.grow([])
+  _ = grow(edit tree, top)
   plan = Plan.of(Estimate.of(tree, ending_at(0)), Map.of_pairs([(middle, false)]), no_supply, 1)
   expect plan.owners.map(owner => plan.parts[owner].rule)
     == [:background, :auto, :auto, :within(60), :background]

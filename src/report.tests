@@ -107,19 +107,21 @@ test "a gain that takes more rescanning than is allowed says so" {
   expect raised_rows(estimate, terms).map(line => line.contains("OVER")) == [false, true, false]
 }
 
-type Drawn = List<(u8, u8, u8)> where it.size <= 12
+data TimedFolder { parent: u8, slowness: u8, changes: u8 }
+
+type TimedTree = List<TimedFolder> where it.size <= 12
 
 test "each raised limit has the delay and the verdict of a plan that fits it" (
-  drawn: Drawn,
+  drawn: TimedTree,
   limit: u8,
 ) {
   var tree = Tree.new()
-  for n, (parent, slowness, changes) in drawn {
+  for n, folder in drawn {
     _ = tree.add(Folder {
       name: "{n}",
-      parent: Int(parent) % (n + 1),
-      scan_micros: 100_000 << (slowness % 9),
-      changed: hours(0, changes, 2),
+      parent: Int(folder.parent) % (n + 1),
+      scan_micros: 100_000 << (folder.slowness % 9),
+      changed: hours(0, folder.changes, 2),
     })
   }
 

@@ -1,6 +1,7 @@
 import file_details
 import system { FakeDisk, FileTime }
 import tasks
+import ./helpers { backdate }
 
 fn disk_with(files: [Str]) -> FakeDisk {
   var disk = FakeDisk.new()
@@ -158,11 +159,6 @@ test "whichever call fails, a later stage loses no folder in silence, and makes 
   expect all.all(path => {
     found.paths().has(path) or found.gaps.any(gap => path.starts_with(gap.path))
   })
-}
-
-fn backdate(path: Path, age: Duration) {
-  date = FileTime.of(Clock.now() - age)
-  file_details.set_times(path, date, date)
 }
 
 // Returns how many hours ago each folder changed.
