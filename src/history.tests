@@ -154,6 +154,18 @@ test "a history from before the kinds were kept apart counts as of the default k
   expect merged([("a", [])], 10, :changed) == [[1, 2]]
 }
 
+// Changing a key's hash or a field's name would strand the histories that are already saved.
+test "the bytes of a history stay as they are" {
+  _ = merged([("a", [90])], 100)
+  _ = merged([("a", [95])], 100, :modified)
+  _ = merged([], 200, gaps: [error_at("a/b", may_be_file: true)])
+  expect codec.hex(io.read("history"))
+    == "860000b82efa5bb2ae77de90e502452f7369746518c8621f11d7547e2772990ca1020c9a5cab185a"
+      + "620000621f11d7547e2772990ca1020c9a5cab185f620000641fc78a5f83261d327882fa5b87f118"
+      + "64eb03000000000000000011d7547e2772990cc78a5f83261d32781f5184db94617d862d82fa5b87"
+      + "f11864eb03000000000000000011d7547e2772990c5184db94617d862d"
+}
+
 test "a clock that's set back erases nothing" {
   _ = merged([("a", [5000])], 5000)
   _ = merged([("a", [])], 0)

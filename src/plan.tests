@@ -92,6 +92,14 @@ test "a part that never changed still counts for its share of the unseen change"
   expect weighed(tree, [idle]) == [(:quiet, 0.5), (:quiet, 0.5)]
 }
 
+test "a background rule inside a background branch gets a share, and makes no other smaller" {
+  var tree = Tree.new()
+  outer = grow(edit tree, top, size: 3)
+  inner = grow(edit tree, outer, size: 3)
+  for id in [outer, inner] { tree.set_rule(id, :background) }
+  expect weighed(tree, []) == [(:quiet, 0.5), (:quiet, 0.5), (:quiet, 0.5)]
+}
+
 test "a proposal that's too long is cut short, and still covers every folder" {
   var tree = Tree.new()
   proposal = Map.of(List.filled_by(4, _ => grow(edit tree, top)), root => (root, false))

@@ -3,8 +3,8 @@ import tasks
 import server/scenarios {
   check_all_or_nothing, check_concurrent, read_file, run_command, write_file,
 }
-import ../main { backdate_on_machine, refusal, with_site }
-import ./printed { rows_of }
+import ../main { backdate_on_machine, five_folders, refusal, with_site }
+import ./printed { brief_rows, rows_of }
 
 // One survey sees a single change of the news, since each save replaces the date of the last.
 test "daily surveys find the branch that's busy, and an import doesn't displace it" with scenarios {
@@ -67,6 +67,15 @@ test "a history is only used for its own tree, and no other file is overwritten"
     expect run_command("site --history notes")
       == refusal("the --history file isn't a history file, or is damaged")
     expect read_file("notes") == "Dear all,\n"
+  })
+}
+
+test "an empty file becomes the history of the first tree that's surveyed" with scenarios {
+  with_site(five_folders + [("seen", "")], () => {
+    result = run_command("site --limit 0 --history seen")
+    expect result.exit_code == 0 and brief_rows(result.stdout) == ["rescan every 1 min, 5, ."]
+    expect run_command("site/news --limit 0 --history seen")
+      == refusal("the --history file is the history of another folder")
   })
 }
 

@@ -1,7 +1,7 @@
 // What --rules does to a plan, and when it's refused.
 import tasks
 import server/scenarios { CommandResult, main_host, read_file_bytes, run_command, write_file }
-import ../main { Files, every_kind, refusal, seven_folders, with_site }
+import ../main { Files, every_kind, five_folders, refusal, seven_folders, with_site }
 import ./printed { brief_rows, outside_background, row_of, rows_of }
 
 test "each rule begins a row, which shows its word" with scenarios {
@@ -147,6 +147,14 @@ test "a bad file of rules is refused, and no history is written" with scenarios 
   })
 }
 
+test "a second spelling of a path, or a final slash, is refused by its line" with scenarios {
+  (rules, line) = each(("watch news\nauto \\x6eews\n", 2), ("watch legal\n\nwatch news/\n", 3))
+  with_site(five_folders, rules, () => {
+    result = run_command("site --limit 100 --rules rules")
+    expect result.exit_code == 2 and result.stdout == "" and result.stderr.contains("line {line} ")
+  })
+}
+
 test "watch rules that don't fit are refused with the lowest limit that would do" with scenarios {
   with_site(seven_folders, rules: every_kind, () => {
     expect run_command("site --rules rules --limit 2 --history seen")
@@ -156,6 +164,21 @@ test "watch rules that don't fit are refused with the lowest limit that would do
     // The history is the one that a survey with no rules saves.
     expect run_command("site --limit 2 --history plain").exit_code == 0
     expect read_file_bytes("seen") is some(saved) and saved == read_file_bytes("plain")
+  })
+}
+
+test "a refusal for too few watches still names a rule that has no effect" with scenarios {
+  with_site(five_folders, rules: "watch .\nbackground biulds\n", () => {
+    result = run_command("site --limit 4 --reserve 0 --rules rules")
+    expect result.exit_code == 2 and result.stdout == ""
+    expect result.stderr.contains("line 2") and result.stderr.contains("--limit 5")
+  })
+}
+
+test "the limit in a refusal allows for a percentage that's set aside" with scenarios {
+  with_site(five_folders, rules: "\u{feff}watch\tnews\r\n", () => {
+    expect run_command("site --limit 2 --reserve 34% --rules rules")
+      == refusal("the watch rules reach 2 folders, which takes --limit 4")
   })
 }
 
