@@ -113,8 +113,7 @@ fn read_after(surveys: [List<Gap>]) -> List<Int> {
     history.merge(edit found, ending_at(found.started))
   }
 
-  last_read(tree, history.surveyed, history.unread)
-    .filter_map(hour => hour.map(known => Int(known)))
+  history.last_reads().by_folder(tree).filter_map(hour => hour.map(known => Int(known)))
 }
 
 test "each folder goes by the last survey that no error hid it from" {
