@@ -2,8 +2,8 @@
 import ./budget { Reserve, ScanLoad, Watches, least_limit, leaves_room, spendable }
 import ./outline { Branch, outline, spare_supply }
 import ./parts {
-  Supply, can_all_be_followed, fit_in, is_affordable, needs_watch, scan_micros_per_day,
-  watched_folders,
+  Supply, can_all_be_followed, rescans_fit, rescans_fit_or_are_rarest, needs_watch,
+  scan_micros_per_day, watched_folders,
 }
 import ./plan { Estimate, PartCount, Plan, extra_parts }
 import ./rule { Minutes, Rule }
@@ -68,9 +68,9 @@ pub spec fn keeps_the_rules(plan: Plan, estimate: Estimate, terms: Terms) -> Boo
     and leaves_room(terms.limit, terms.reserve, plan.watches_needed())
     and plan.watches_needed() == watched_folders(plan.parts)
     and plan.watches_nothing_remote(estimate.tree.folders)
-    and is_affordable(plan.parts, terms.scan_load.micros_per_day())
-    and (fit_in(plan.parts, terms.scan_load.micros_per_day())
-      or not estimate.has_to_fit(terms.supply()))
+    and rescans_fit_or_are_rarest(plan.parts, terms.scan_load.micros_per_day())
+    and (rescans_fit(plan.parts, terms.scan_load.micros_per_day())
+      or not estimate.fallback_fits_folders(terms.supply()))
 }
 
 // Why no plan can keep the rules that need watches. `first_within` is the path of a `within` branch

@@ -153,16 +153,16 @@ spec fn daily_work(part: Part) -> Int {
   }
 }
 
-pub spec fn fit_in(parts: [Part], allowance: Int) -> Bool {
+pub spec fn rescans_fit(parts: [Part], allowance: Int) -> Bool {
   parts.sum(part => daily_work(part)) <= allowance
 }
 
-// The rescans fit in the allowance, or else none could be any rarer.
-pub spec fn is_affordable(parts: [Part], allowance: Int) -> Bool {
-  fit_in(parts, allowance) or are_rescanned_least(parts)
+// An OVER plan meets this too, so long as none of its rescans could be any rarer.
+pub spec fn rescans_fit_or_are_rarest(parts: [Part], allowance: Int) -> Bool {
+  rescans_fit(parts, allowance) or rescans_are_rarest(parts)
 }
 
-pub spec fn are_rescanned_least(parts: [Part]) -> Bool {
+pub spec fn rescans_are_rarest(parts: [Part]) -> Bool {
   every part in parts {
     part.treatment == :watched or part.treatment == :rescanned(longest_interval(part.rule))
   }
@@ -177,28 +177,32 @@ pub spec fn can_all_be_followed(parts: [Part], min_interval: Minutes) -> Bool {
 }
 
 // Whether the parts with these rules can all be watched at once.
-pub spec fn can_all_be_watched(parts: [Part], watches: Int, is_chosen: fn(Rule) -> Bool) -> Bool {
-  chosen_folders(parts, is_chosen) <= watches
-    and every part in parts { not is_chosen(part.rule) or part.totals.remote_folders == 0 }
+pub spec fn can_all_be_watched(parts: [Part], watches: Int, is_to_watch: fn(Rule) -> Bool) -> Bool {
+  folders_to_watch(parts, is_to_watch) <= watches and every part in parts {
+    not is_to_watch(part.rule) or part.totals.remote_folders == 0
+  }
 }
 
-pub spec fn chosen_folders(parts: [Part], is_chosen: fn(Rule) -> Bool) -> Int {
-  parts.sum(part => if is_chosen(part.rule) { Int(part.totals.folders) } else { 0 })
+// How many watches it would take to watch all the parts with these rules.
+pub spec fn folders_to_watch(parts: [Part], is_to_watch: fn(Rule) -> Bool) -> Int {
+  parts.sum(part => if is_to_watch(part.rule) { Int(part.totals.folders) } else { 0 })
 }
 
-// Whether the `watch` and `within` parts can all be watched, and daily rescans of the others then
-// fit.
-pub spec fn have_to_fit(parts: [Part], supply: Supply) -> Bool {
+// The *fallback* is to watch all the urgent parts, which are those under `watch` and `within`, and
+// to rescan the others daily. This says whether there are watches and time enough for that.
+pub spec fn fallback_fits_parts(parts: [Part], supply: Supply) -> Bool {
   can_all_be_watched(parts, supply.watches, rule => rule.is_urgent())
-    and other_scan_micros(parts) <= supply.scan_micros_per_day
+    and non_urgent_scan_micros(parts) <= supply.scan_micros_per_day
 }
 
-pub spec fn other_scan_micros(parts: [Part]) -> Int {
+// How long the fallback's rescans take in a day.
+pub spec fn non_urgent_scan_micros(parts: [Part]) -> Int {
   parts.sum(part => if part.rule.is_urgent() { 0 } else { Int(part.totals.scan_micros) })
 }
 
-fn fit_with_urgent_watched(parts: [Part], supply: Supply) -> Bool {
-  claim result == have_to_fit(parts, supply)
+// The code's own test of `fallback_fits_parts`.
+fn can_fall_back(parts: [Part], supply: Supply) -> Bool {
+  claim result == fallback_fits_parts(parts, supply)
 
   watches = parts.sum(part => if part.rule.is_urgent() { Int(part.totals.folders) } else { 0 })
   micros = parts.sum(part => if part.rule.is_urgent() { 0 } else { Int(part.totals.scan_micros) })
@@ -234,19 +238,19 @@ pub fn allot(edit parts: [Part], supply: Supply) {
   claim can_all_be_followed(parts, supply.min_interval)
   claim watched_folders(parts) <= supply.watches
   claim watches_nothing_remote(parts)
-  claim is_affordable(parts, supply.scan_micros_per_day)
-  claim if have_to_fit(old parts, supply) { fit_in(parts, supply.scan_micros_per_day) }
+  claim rescans_fit_or_are_rarest(parts, supply.scan_micros_per_day)
+  claim if fallback_fits_parts(old parts, supply) { rescans_fit(parts, supply.scan_micros_per_day) }
 
   grant_watches(edit parts, supply.watches, rule => needs_watch(rule, supply.min_interval))
   is_over = scan_micros_per_day(parts) > supply.scan_micros_per_day
-  prove have_to_fit(parts, supply) == have_to_fit(old parts, supply)
-  if is_over and fit_with_urgent_watched(parts, supply) {
+  prove fallback_fits_parts(parts, supply) == fallback_fits_parts(old parts, supply)
+  if is_over and can_fall_back(parts, supply) {
     grant_watches(edit parts, supply.watches, rule => rule.is_urgent())
     prove every part in parts {
       daily_work(part) <= if part.rule.is_urgent() { 0 } else { Int(part.totals.scan_micros) }
     }
 
-    prove other_scan_micros(parts) == other_scan_micros(old parts)
+    prove non_urgent_scan_micros(parts) == non_urgent_scan_micros(old parts)
   }
 
   shorten_intervals(edit parts, supply.scan_micros_per_day, supply.min_interval)
@@ -262,7 +266,7 @@ fn grant_watches(edit parts: [Part], watches: Watches, is_required: fn(Rule) -> 
   claim obey_their_rules(parts)
   claim watched_folders(parts) <= watches
   claim watches_nothing_remote(parts)
-  claim are_rescanned_least(parts)
+  claim rescans_are_rarest(parts)
 
   queue = List.filled_by(parts.size, at => at).sorted_by(at => {
     part = parts[at]
@@ -277,7 +281,7 @@ fn grant_watches(edit parts: [Part], watches: Watches, is_required: fn(Rule) -> 
     }
   }
 
-  prove watched_folders(parts) == chosen_folders(old parts, is_required)
+  prove watched_folders(parts) == folders_to_watch(old parts, is_required)
   var left = watches - watches_used(parts)
   for at in queue {
     invariant left >= 0 and watched_folders(parts) + left == watches

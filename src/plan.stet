@@ -2,8 +2,9 @@
 // folder once, keeps the rules, and stays within the supply of watches and the limit on parts.
 import ./activity { Daily, Pace, add_changes, borne_out, changes_by_folder, no_changes, pace }
 import ./parts {
-  Part, Supply, Totals, allot, can_all_be_followed, can_all_be_watched, chosen_folders, have_to_fit,
-  other_scan_micros, expected_delay, fit_in, is_affordable, needs_watch, obeys, watched_folders,
+  Part, Supply, Totals, allot, can_all_be_followed, can_all_be_watched, folders_to_watch,
+  fallback_fits_parts, non_urgent_scan_micros, expected_delay, rescans_fit,
+  rescans_fit_or_are_rarest, needs_watch, obeys, watched_folders,
 }
 import ./rule { Rule }
 import ./tree { Folder, Tree, nearest_rule, top }
@@ -54,14 +55,14 @@ pub fn Estimate.totals_of(self, id: Size) -> Totals {
 }
 
 // Whether the folders that follow these rules can all be watched at once.
-pub spec fn Estimate.can_watch(self, watches: Int, is_chosen: fn(Rule) -> Bool) -> Bool {
-  @rules.count(is_chosen) <= watches
-    and every id, rule in @rules { not (is_chosen(rule) and @tree.folders[id].is_remote) }
+pub spec fn Estimate.can_watch(self, watches: Int, is_to_watch: fn(Rule) -> Bool) -> Bool {
+  @rules.count(is_to_watch) <= watches
+    and every id, rule in @rules { not (is_to_watch(rule) and @tree.folders[id].is_remote) }
 }
 
 // Whether the `watch` and `within` folders can all be watched, and daily rescans of the others then
-// fit. No plan may then be OVER.
-pub spec fn Estimate.has_to_fit(self, supply: Supply) -> Bool {
+// fit. That's the fallback, whatever the division into parts, so no plan may then be OVER.
+pub spec fn Estimate.fallback_fits_folders(self, supply: Supply) -> Bool {
   @can_watch(supply.watches, rule => rule is :watch | :within(_))
     and range_list(0, @rules.size).sum(id => {
       if @rules[id] is :watch | :within(_) { 0 } else { max(@tree.folders[id].scan_micros, 1) }
@@ -282,21 +283,21 @@ proof fn totals_add_up(owners: [Size], parts: [Part]) {
 }
 
 // And these carry what's known of each rule's folders over to its parts.
-proof fn chosen_folders_add_up(owners: [Size], parts: [Part], is_chosen: fn(Rule) -> Bool) {
+proof fn folders_to_watch_add_up(owners: [Size], parts: [Part], is_to_watch: fn(Rule) -> Bool) {
   require is_counted(owners, parts)
 
-  claim chosen_folders(parts, is_chosen)
-    == owners.count(owner => owner < parts.size and is_chosen(parts[owner].rule))
+  claim folders_to_watch(parts, is_to_watch)
+    == owners.count(owner => owner < parts.size and is_to_watch(parts[owner].rule))
 
   if parts.size > 0 {
-    chosen_folders_add_up(owners, parts[..parts.size - 1], is_chosen)
+    folders_to_watch_add_up(owners, parts[..parts.size - 1], is_to_watch)
   }
 }
 
-proof fn other_scans_add_up(folders: [Folder], owners: [Size], parts: [Part]) {
+proof fn non_urgent_scans_add_up(folders: [Folder], owners: [Size], parts: [Part]) {
   require is_measured(folders, owners, parts), owners.size == folders.size
 
-  claim other_scan_micros(parts) == range_list(0, owners.size).sum(id => {
+  claim non_urgent_scan_micros(parts) == range_list(0, owners.size).sum(id => {
     if owners[id] < parts.size and not parts[owners[id]].rule.is_urgent() {
       max(folders[id].scan_micros, 1)
     } else {
@@ -304,7 +305,9 @@ proof fn other_scans_add_up(folders: [Folder], owners: [Size], parts: [Part]) {
     }
   })
 
-  if parts.size > 0 { other_scans_add_up(folders, owners, parts[..parts.size - 1]) }
+  if parts.size > 0 {
+    non_urgent_scans_add_up(folders, owners, parts[..parts.size - 1])
+  }
 }
 
 proof fn rules_carry_over(estimate: Estimate, owners: [Size], parts: [Part], supply: Supply) {
@@ -313,11 +316,11 @@ proof fn rules_carry_over(estimate: Estimate, owners: [Size], parts: [Part], sup
   require estimate.can_watch(supply.watches, rule => needs_watch(rule, supply.min_interval))
 
   claim can_all_be_watched(parts, supply.watches, rule => needs_watch(rule, supply.min_interval))
-  claim if estimate.has_to_fit(supply) { have_to_fit(parts, supply) }
+  claim if estimate.fallback_fits_folders(supply) { fallback_fits_parts(parts, supply) }
 
-  chosen_folders_add_up(owners, parts, rule => needs_watch(rule, supply.min_interval))
-  chosen_folders_add_up(owners, parts, rule => rule.is_urgent())
-  other_scans_add_up(estimate.tree.folders, owners, parts)
+  folders_to_watch_add_up(owners, parts, rule => needs_watch(rule, supply.min_interval))
+  folders_to_watch_add_up(owners, parts, rule => rule.is_urgent())
+  non_urgent_scans_add_up(estimate.tree.folders, owners, parts)
 }
 
 pub fn Plan.of(
@@ -334,8 +337,11 @@ pub fn Plan.of(
   claim result.is_paced(estimate)
   claim result.watches_needed() <= supply.watches
   claim result.watches_needed() == watched_folders(result.parts)
-  claim is_affordable(result.parts, supply.scan_micros_per_day)
-  claim if estimate.has_to_fit(supply) { fit_in(result.parts, supply.scan_micros_per_day) }
+  claim rescans_fit_or_are_rarest(result.parts, supply.scan_micros_per_day)
+  claim if estimate.fallback_fits_folders(supply) {
+    rescans_fit(result.parts, supply.scan_micros_per_day)
+  }
+
   claim result.watches_nothing_remote(estimate.tree.folders)
   claim result.adds_up(estimate.tree.folders)
 

@@ -2,7 +2,9 @@
 import system
 import unicode
 import ./advice { Advice, Terms, keeps_the_rules }
-import ./parts { Part, are_rescanned_least, is_affordable, scan_micros_per_day, watches_used }
+import ./parts {
+  Part, rescans_are_rarest, rescans_fit_or_are_rarest, scan_micros_per_day, watches_used,
+}
 import ./plan { Estimate, Plan }
 import ./rule { word_for }
 import ./survey { Gap }
@@ -85,11 +87,11 @@ fn action_text(part: Part) -> Text {
 }
 
 fn verdict_text(parts: [Part], allowance: Size, has_rules: Bool) -> Text {
-  proved require is_affordable(parts, allowance)
+  proved require rescans_fit_or_are_rarest(parts, allowance)
   claim if scan_micros_per_day(parts) <= allowance {
     result.starts_with("within ")
   } else {
-    result.starts_with("OVER ") and are_rescanned_least(parts)
+    result.starts_with("OVER ") and rescans_are_rarest(parts)
   }
 
   allowed = "the {duration_text(allowance * 1us)} allowed"
@@ -103,7 +105,7 @@ fn verdict_text(parts: [Part], allowance: Size, has_rules: Bool) -> Text {
 }
 
 fn outcome_text(advice: Advice, terms: Terms) -> Text {
-  proved require is_affordable(advice.plan.parts, terms.scan_load.micros_per_day())
+  proved require rescans_fit_or_are_rarest(advice.plan.parts, terms.scan_load.micros_per_day())
 
   supply = terms.supply()
   used = watches_used(advice.plan.parts).with_commas()

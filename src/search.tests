@@ -177,7 +177,7 @@ fn random_estimate(edit rng: random.Rng, size: Size) -> Estimate {
   Estimate.of(tree, ending_at(0))
 }
 
-test "every plan is short and affordable" (
+test "every plan is short, and its rescans fit or are daily" (
   seed: u64,
   size: u8,
   watches: u8,
