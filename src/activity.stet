@@ -1,11 +1,9 @@
-// Estimates how often each branch changes.
+// Judges one set of folders by its changes on each day: its pace, and what each day counts for.
 //
 // A folder has at most one change in an hour, however many of its files changed. That alone would
-// still let an import into 10,000 folders count 10,000 times. So each branch's count for a day is
-// capped by what that branch does on an ordinary day, and its folders share what's left. A busy
-// branch is left out of the one above it, or an import beside it could hide under its high cap.
+// still let an import into 10,000 folders count 10,000 times. So a set's count for a day is capped
+// by what that set does on an ordinary day.
 import ./change { Change }
-import ./tree { Tree, top }
 import ./window { Window, window_days }
 
 const quiet_days = 4  // A quiet branch changes about once a week, or less.
@@ -37,7 +35,7 @@ pub fn pace(daily: Daily) -> Pace {
 }
 
 // The most changes that one day may count for in this branch.
-fn daily_cap(daily: Daily) -> Int {
+pub fn daily_cap(daily: Daily) -> Int {
   claim result >= 1
   claim pace(daily) == :busy or result == 1
 
@@ -136,66 +134,5 @@ pub fn add_changes(edit daily: Daily, changes: [Change], window: Window) {
     [first, second] = window.days_of(change)
     if first is some(day) { daily[day] += 1 }
     if second is some(day) { daily[day] += 1 }
-  }
-}
-
-// Returns how many changes each folder counts for, over the whole window. These can be added up for
-// any set of folders, but the caps are on branches, so pass another set's sum through `borne_out`.
-pub fn changes_by_folder(tree: Tree, window: Window) -> List<F64> {
-  // A cap that background changes had a part in would take worth from the others. So the others are
-  // judged as if there were none, and each background rule's folders by themselves.
-  rules = tree.nearest_rules()
-  var totals = List.filled(rules.size, 0.0)
-  add_shares(edit totals, tree, window, id => rules[id] != :background, _ => false)
-  if rules.has(:background) {
-    add_shares(
-      edit totals,
-      tree,
-      window,
-      id => rules[id] == :background,
-      id => tree.folders[id].rule is not none,
-    )
-  }
-
-  totals
-}
-
-// Adds what the counted folders' changes are worth. A branch that's apart is left out of the one
-// above it, as a busy one is.
-fn add_shares(
-  edit totals: [F64],
-  tree: Tree,
-  window: Window,
-  is_counted: fn(Size) -> Bool,
-  is_apart: fn(Size) -> Bool,
-) {
-  folders = tree.folders
-
-  // Going up, a branch has its own folder's changes and what its children's branches count for,
-  // unless they stand alone.
-  var branches = List.filled(folders.size, no_changes)
-  var stands_alone = List.filled(folders.size, false)
-  for id in reverse 0..folders.size {
-    if is_counted(id) { add_changes(edit branches[id], folders[id].changed, window) }
-    stands_alone[id] = id == top or is_apart(id) or pace(branches[id]) == :busy
-    if stands_alone[id] { continue }
-
-    for day, changes in steadied(branches[id]) { branches[folders[id].parent][day] += changes }
-  }
-
-  // Going down, every change in a capped branch loses the same share of its worth.
-  caps = branches.map(daily_cap)
-  var worth = List.filled(folders.size, 0.0)
-  for day in 0..window_days {
-    for id, folder in folders {
-      changes = Int(branches[id][day])
-      if changes == 0 { continue }
-
-      inherited = if stands_alone[id] { 1.0 } else { worth[folder.parent] }
-      worth[id] = inherited * F64(min(changes, caps[id])) / F64(changes)
-      if not is_counted(id) { continue }
-
-      totals[id] += worth[id] * F64(folder.changed.count(change => window.days_of(change).has(day)))
-    }
   }
 }

@@ -1,11 +1,12 @@
 // The plan for the present limit, and what higher limits would gain.
 import ./budget { Reserve, ScanLoad, Watches, least_limit, leaves_room, spendable }
+import ./estimate { Estimate }
 import ./outline { Branch, outline, spare_supply }
 import ./parts {
   Supply, can_all_be_followed, rescans_fit, rescans_fit_or_are_rarest, needs_watch,
   scan_micros_per_day, watched_folders,
 }
-import ./plan { Estimate, PartCount, Plan, extra_parts }
+import ./plan { PartCount, Plan, extra_parts }
 import ./rule { Minutes, Rule }
 import ./search { propose }
 

@@ -7,9 +7,10 @@ import system
 import zone
 import ./advice { Conflict, Terms, advise, conflict }
 import ./budget { MinInterval, Reserve, ScanLoad, Watches }
+import ./estimate { Estimate }
 import ./history
 import ./kernel
-import ./plan { Estimate, PartCount }
+import ./plan { PartCount }
 import ./report { counted, path_text, report }
 import ./rulebook { BadLine, Rulebook }
 import ./survey { Dates, survey }

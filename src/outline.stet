@@ -4,8 +4,8 @@
 // No part reaches past a rule, so the outline is a forest, with a root at the top and at each rule.
 // It leaves out the `background` folders and those that need watches, where there's nothing to
 // search for.
+import ./estimate { Estimate }
 import ./parts { Supply, Totals, needs_watch }
-import ./plan { Estimate }
 import ./rule { Minutes, Rule }
 
 // `parent` is a position in the outline, and a root is its own parent. `totals` is for the folder

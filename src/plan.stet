@@ -1,73 +1,15 @@
 // Turns a proposed division of the tree into a plan. Whatever is proposed, the plan covers every
 // folder once, keeps the rules, and stays within the supply of watches and the limit on parts.
-import ./activity { Daily, Pace, add_changes, borne_out, changes_by_folder, no_changes, pace }
+import ./activity { Daily, Pace, add_changes, borne_out, no_changes, pace }
+import ./estimate { Estimate }
 import ./parts {
   Part, Supply, Totals, allot, can_all_be_followed, can_all_be_watched, folders_to_watch,
   fallback_fits_parts, non_urgent_scan_micros, expected_delay, rescans_fit,
   rescans_fit_or_are_rarest, needs_watch, obeys, watched_folders,
 }
 import ./rule { Rule }
-import ./tree { Folder, Tree, nearest_rule, top }
-import ./window { Window, window_days }
-
-// A surveyed tree, with an estimate of each folder's changes.
-pub type Estimate {
-  pub readonly tree: Tree,
-  pub readonly window: Window,
-  pub readonly rules: List<Rule>,  // the one that each folder follows
-  changes: List<F64>,
-}
-  claim @changes.size == @tree.folders.size and @rules.size == @tree.folders.size
-  claim every id, rule in @rules { rule == nearest_rule(@tree.folders, id) }
-
-pub fn Estimate.of(take tree: Tree, window: Window) -> Estimate {
-  claim identical(result.tree, tree) and result.window == window
-
-  rules = tree.nearest_rules()
-  var changes = changes_by_folder(tree, window)
-  add_unseen(edit changes, tree.folders, rules)
-  Estimate { tree, window, rules, changes }
-}
-
-// A folder that hasn't changed lately still might, so the folders share one change that's unseen. A
-// background branch counts as one folder, since those inside it come and go as it changes.
-fn add_unseen(edit changes: [F64], folders: [Folder], rules: [Rule]) {
-  var sharers = 1
-  for id in 1..folders.size {
-    if rules[id] != :background or rules[folders[id].parent] != :background { sharers += 1 }
-  }
-
-  for id, folder in folders {
-    if rules[id] != :background or folder.rule is not none { changes[id] += 1.0 / F64(sharers) }
-  }
-}
-
-// What one folder adds to its part. No listing is free, even if the clock was too coarse to time
-// it.
-pub fn Estimate.totals_of(self, id: Size) -> Totals {
-  folder = @tree.folders[id]
-  Totals {
-    folders: 1,
-    changes: @changes[id],
-    scan_micros: max(folder.scan_micros, 1),
-    remote_folders: Int(folder.is_remote),
-  }
-}
-
-// Whether the folders that follow these rules can all be watched at once.
-pub spec fn Estimate.can_watch(self, watches: Int, is_to_watch: fn(Rule) -> Bool) -> Bool {
-  @rules.count(is_to_watch) <= watches
-    and every id, rule in @rules { not (is_to_watch(rule) and @tree.folders[id].is_remote) }
-}
-
-// Whether the `watch` and `within` folders can all be watched, and daily rescans of the others then
-// fit. That's the fallback, whatever the division into parts, so no plan may then be OVER.
-pub spec fn Estimate.fallback_fits_folders(self, supply: Supply) -> Bool {
-  @can_watch(supply.watches, rule => rule is :watch | :within(_))
-    and range_list(0, @rules.size).sum(id => {
-      if @rules[id] is :watch | :within(_) { 0 } else { max(@tree.folders[id].scan_micros, 1) }
-    }) <= supply.scan_micros_per_day
-}
+import ./tree { Folder, nearest_rule, top }
+import ./window { window_days }
 
 pub type PartCount = Int where it >= 1
 

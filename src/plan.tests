@@ -1,6 +1,6 @@
 import ./change { Change }
 import ./helpers { ending_at, grow, hours }
-import ./tree { Folder }
+import ./tree { Tree }
 
 test "any proposal gives each folder to the nearest part above it, within the supply" (
   parents: List<u8>,

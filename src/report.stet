@@ -2,10 +2,11 @@
 import system
 import unicode
 import ./advice { Advice, Terms, keeps_the_rules }
+import ./estimate { Estimate }
 import ./parts {
   Part, rescans_are_rarest, rescans_fit_or_are_rarest, scan_micros_per_day, watches_used,
 }
-import ./plan { Estimate, Plan }
+import ./plan { Plan }
 import ./rule { word_for }
 import ./survey { Gap }
 import ./window { window_days }

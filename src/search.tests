@@ -1,9 +1,10 @@
 import random
 import ./change { Change }
+import ./estimate { Estimate }
 import ./helpers { ending_at, grow, hours }
 import ./outline { outline, spare_supply }
 import ./parts { scan_micros_per_day }
-import ./plan { Estimate, Plan }
+import ./plan { Plan }
 import ./rule { Minutes, Rule }
 import ./tree { Folder, Tree, top }
 
