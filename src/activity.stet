@@ -34,7 +34,7 @@ pub fn pace(daily: Daily) -> Pace {
   }
 }
 
-// The most changes that one day may count for in this branch.
+// The most changes that one day may count for in this set.
 pub fn daily_cap(daily: Daily) -> Int {
   claim result >= 1
   claim pace(daily) == :busy or result == 1
@@ -45,7 +45,7 @@ pub fn daily_cap(daily: Daily) -> Int {
   ordinary_spread * Int(active[active.size - busy_days])
 }
 
-// Returns what each of a branch's days counts for.
+// Returns what each of a set's days counts for.
 pub fn steadied(daily: Daily) -> Daily {
   claim every day in 0..window_days {
     result[day] <= daily[day] and (result[day] > 0) == (daily[day] > 0)
@@ -55,9 +55,13 @@ pub fn steadied(daily: Daily) -> Daily {
     every day in 0..window_days { result[day] <= 1 }
   }
 
+  // However large an import is, a set that isn't busy counts for fewer changes than any that is.
+  claim if pace(daily) == :busy { result.sum() >= 14 } else { result.sum() <= 13 }
+
   cap = daily_cap(daily)
   var counted = daily
   for day in 0..window_days { counted[day] = u32(min(Int(daily[day]), cap)) }
+  proof active_days_add_up(daily, counted)
   counted
 }
 
@@ -73,41 +77,6 @@ pub fn borne_out(changes: F64, daily: Daily) -> F64 {
   least = if pace(daily) == :busy { daily.count(count => count > 0) } else { 0 }
   most = steadied(daily).sum(count => Int(count)) + 1
   changes.max_ignoring_nan(F64(least)).min_ignoring_nan(F64(most))
-}
-
-// An import that touches up to nine days in a row may add any number of changes to them. A branch
-// that was quiet still isn't busy, and counts for fewer changes than any branch that is.
-pub proof fn one_import_never_makes_busy(before: Daily, after: Daily, first_day: Int) {
-  require pace(before) == :quiet
-  require every day in 0..window_days {
-    first_day <= day < first_day + 9 or after[day] == before[day]
-  }
-
-  claim pace(after) != :busy
-  claim steadied(after).sum() <= 13
-
-  import_adds_its_days(before, after, first_day, first_day + 9)
-}
-
-proof fn import_adds_its_days(before: [u32], after: [u32], from: Int, to: Int) {
-  require after.size == before.size, from <= to
-  require every day, changes in after { from <= day < to or changes == before[day] }
-
-  claim after.count(changes => changes > 0)
-    <= before.count(changes => changes > 0) + max(min(to, after.size) - from, 0)
-
-  last = after.size - 1
-  if last >= 0 {
-    import_adds_its_days(before[..last], after[..last], from, to)
-  }
-}
-
-pub proof fn busy_counts_for_more(daily: Daily) {
-  require pace(daily) == :busy
-
-  claim steadied(daily).sum() >= 14
-
-  active_days_add_up(daily, steadied(daily))
 }
 
 proof fn active_days_add_up(daily: [u32], counted: [u32]) {

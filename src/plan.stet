@@ -9,7 +9,7 @@ import ./parts {
 }
 import ./rule { Rule }
 import ./tree { Folder, nearest_rule, top }
-import ./window { window_days }
+import ./window { Day, Window, window_days }
 
 part plan/specs, plan/lemmas, plan/import_rule
 

@@ -23,7 +23,7 @@ pub fn Window.of(local: Zone, now: Moment) -> Window {
   Window { now: hour_of(now), midnights }
 }
 
-spec fn Window.is_on(self, second: Int, day: Int) -> Bool {
+pub spec fn Window.is_on(self, second: Int, day: Int) -> Bool {
   0 <= day < window_days and @midnights[day + 1] <= second < @midnights[day]
 }
 
@@ -60,16 +60,4 @@ pub fn Window.days_of(self, change: Change) -> [Day?; 2] {
 pub fn Window.start_of_eve(self, hour: Hour) -> Int? {
   day = try @day_of(3600 * hour + 3599)
   @midnights.get(day + 2).map(midnight => midnight.ceil_div(3600))
-}
-
-// Whatever lasts up to eight days touches at most nine dates, unless the clocks are put forward.
-pub proof fn eight_days_touch_nine(window: Window, start: Int, end: Int, first: Day, last: Day) {
-  require every day in 0..window_days {
-    window.midnights[day] - window.midnights[day + 1] >= 86_400
-  }
-
-  require start <= end, end - start <= 8 * 86_400
-  require window.is_on(start, first), window.is_on(end, last)
-
-  claim 0 <= first - last < 9
 }
