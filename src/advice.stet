@@ -1,32 +1,14 @@
 // The plan for the present limit, and what higher limits would gain.
-import ./budget { Reserve, ScanLoad, Watches, least_limit, leaves_room, spendable }
+import ./budget { Watches, least_limit, leaves_room, spendable }
+import ./conflict { can_keep_rules, conflict }
 import ./estimate { Estimate }
 import ./outline { Branch, outline, spare_supply }
 import ./parts {
-  Supply, can_all_be_followed, rescans_fit, rescans_fit_or_are_rarest, needs_watch,
-  scan_micros_per_day, watched_folders,
+  can_all_be_followed, rescans_fit, rescans_fit_or_are_rarest, scan_micros_per_day, watched_folders,
 }
-import ./plan { PartCount, Plan, extra_parts }
-import ./rule { Minutes, Rule }
+import ./plan { Plan, extra_parts }
 import ./search { propose }
-
-// What the administrator allows.
-pub data Terms {
-  limit: Watches,
-  reserve: Reserve,
-  scan_load: ScanLoad,
-  max_parts: PartCount,
-  min_interval: Minutes = 1,
-  has_rules: Bool = false,  // whether there's a file of them, even an empty one
-} where spendable(limit, reserve) is not none
-
-pub fn Terms.supply(self) -> Supply {
-  Supply {
-    watches: spendable(@limit, @reserve) else panic("the reserve fits in the limit"),
-    scan_micros_per_day: @scan_load.micros_per_day(),
-    min_interval: @min_interval,
-  }
-}
+import ./terms { Terms }
 
 // What a limit would give. `is_over` says that its rescans take longer than is allowed.
 pub data Raise {
@@ -72,40 +54,6 @@ pub spec fn keeps_the_rules(plan: Plan, estimate: Estimate, terms: Terms) -> Boo
     and rescans_fit_or_are_rarest(plan.parts, terms.scan_load.micros_per_day())
     and (rescans_fit(plan.parts, terms.scan_load.micros_per_day())
       or not estimate.fallback_fits_folders(terms.supply()))
-}
-
-// Why no plan can keep the rules that need watches. `first_within` is the path of a `within` branch
-// that's among them.
-pub type Conflict =
-  | remote_folder(path: Text, rule: Rule)
-  | too_few_watches(needed: Size, least_limit: Int, first_within: Text?)
-
-pub spec fn can_keep_rules(estimate: Estimate, terms: Terms) -> Bool {
-  estimate.can_watch(terms.supply().watches, rule => needs_watch(rule, terms.min_interval))
-}
-
-pub fn conflict(estimate: Estimate, terms: Terms) -> Conflict? {
-  claim (result is none) == can_keep_rules(estimate, terms)
-  claim if result is some(:too_few_watches(needed, limit, _)) {
-    needed == estimate.rules.count(rule => needs_watch(rule, terms.min_interval))
-      and leaves_room(limit, terms.reserve, needed)
-      and not leaves_room(limit - 1, terms.reserve, needed)
-      and estimate.can_watch(needed, rule => needs_watch(rule, terms.min_interval))
-  }
-
-  for id, rule in estimate.rules {
-    if needs_watch(rule, terms.min_interval) and estimate.tree.folders[id].is_remote {
-      return :remote_folder(estimate.tree.path(id), rule)
-    }
-  }
-
-  needed = estimate.rules.count(rule => needs_watch(rule, terms.min_interval))
-  if needed <= terms.supply().watches { return none }
-
-  first_within = estimate.rules
-    .find_where(rule => rule != :watch and needs_watch(rule, terms.min_interval))
-    .map(id => estimate.tree.path(id))
-  :too_few_watches(needed, least_limit(needed, terms.reserve), first_within)
 }
 
 pub fn advise(estimate: Estimate, terms: Terms) -> Advice {

@@ -1,51 +1,20 @@
 import random
+import ./budget { Reserve, ScanLoad }
 import ./change { Change }
-import ./helpers { ending_at, hours }
+import ./helpers { ending_at, hours, terms_at }
+import ./rule { Minutes }
 import ./tree { Folder, Tree }
 
-fn terms(limit: Watches, reserve: Reserve = :percent(10)) -> Terms {
-  Terms { limit, reserve, scan_load: ScanLoad { percent: 0.001 }, max_parts: 4 }
-}
-
 test "higher limits stop at the one that's enough" {
-  expect higher_limits(terms(100), 9000) == [200, 400, 10_000]
-  expect higher_limits(terms(100), 180) == [200]
-  expect higher_limits(terms(100), 91) == [102]
-  expect higher_limits(terms(100), 90).is_empty()
-  expect higher_limits(terms(0), 9) == [10]
+  expect higher_limits(terms_at(100), 9000) == [200, 400, 10_000]
+  expect higher_limits(terms_at(100), 180) == [200]
+  expect higher_limits(terms_at(100), 91) == [102]
+  expect higher_limits(terms_at(100), 90).is_empty()
+  expect higher_limits(terms_at(0), 9) == [10]
 }
 
 test "no limit is suggested that the kernel would refuse" {
-  expect higher_limits(terms(1_000_000_000, :percent(99)), 90_000_000) == [2_000_000_000]
-}
-
-test "a watch rule conflicts with a remote folder below it, unless a nearer rule has that" {
-  var tree = Tree.new()
-  tree.set_rule(0, :watch)
-  teams = tree.add(Folder { name: "teams", parent: 0 })
-  mount = tree.add(Folder { name: "nfs", parent: teams, is_remote: true })
-  expect conflict(Estimate.of(tree, ending_at(0)), terms(100))
-    == :remote_folder("teams/nfs", :watch)
-
-  tree.set_rule(mount, :within(5))
-  expect conflict(Estimate.of(tree, ending_at(0)), terms(3)) is none
-  expect conflict(Estimate.of(tree, ending_at(0)), terms(2)) == :too_few_watches(2, 3, none)
-}
-
-test "a within rule conflicts in the same ways, once it has no interval left" {
-  var tree = Tree.new()
-  _ = tree.add(Folder { name: "news", parent: 0, rule: :watch })
-  _ = tree.add(Folder { name: "nfs", parent: 0, is_remote: true, rule: :within(60) })
-  legal = tree.add(Folder { name: "legal", parent: 0, rule: :within(20) })
-  _ = tree.add(Folder { name: "old", parent: legal })
-
-  estimate = Estimate.of(tree, ending_at(0))
-  expect conflict(estimate, Terms { ..terms(3), min_interval: 15 }) is none
-  expect conflict(estimate, Terms { ..terms(3), min_interval: 16 })
-    == :too_few_watches(3, 4, "legal")
-  expect conflict(estimate, Terms { ..terms(4), min_interval: 60 }) is none
-  expect conflict(estimate, Terms { ..terms(each(0, 100)), min_interval: 61 })
-    == :remote_folder("nfs", :within(60))
+  expect higher_limits(terms_at(1_000_000_000, :percent(99)), 90_000_000) == [2_000_000_000]
 }
 
 test "the delay falls with each raise, until there's none" (
@@ -60,7 +29,7 @@ test "the delay falls with each raise, until there's none" (
   }
 
   estimate = Estimate.of(tree, ending_at(0))
-  asked = Terms { ..terms(limit), min_interval: each(1, drawn) }
+  asked = Terms { ..terms_at(limit), min_interval: each(1, drawn) }
   advice = advise(estimate, asked)
   delays = [advice.delay] + advice.raises.map(raise => raise.delay)
   expect delays.reversed().is_sorted()
@@ -78,7 +47,7 @@ test "a raised limit's plan has the same least interval" {
   for _ in 0..3 { _ = tree.add(Folder { name: "", parent: 0 }) }
 
   advice =
-    advise(Estimate.of(tree, ending_at(0)), Terms { ..terms(1, :watches(0)), min_interval: 120 })
+    advise(Estimate.of(tree, ending_at(0)), Terms { ..terms_at(1, :watches(0)), min_interval: 120 })
   expect advice.delay == 45m
   expect advice.raises.map(raise => (raise.limit, raise.delay)) == [(2, 30m), (4, 0s)]
 }
@@ -138,7 +107,7 @@ test "whatever happens in a background row's folders, the rest of the advice sta
   root = 1 + Int(choice) % drawn.size
   var before = tree_of(drawn)
   before.set_rule(root, :background)
-  asked = terms(limit, :watches(0))
+  asked = terms_at(limit, :watches(0))
   advice = advise(Estimate.of(before, ending_at(0)), asked)
 
   // The row's scan time stays the same, since it comes out of the others' allowance.
@@ -187,7 +156,7 @@ test "a half of the limit that the reserve or the rules would refuse is passed o
     _ = tree.add(Folder { name: "", parent: 0, rule: if n < 3 { :watch } else { none } })
   }
 
-  (estimate, asked) = (Estimate.of(tree, ending_at(0)), terms(8, :watches(3)))
+  (estimate, asked) = (Estimate.of(tree, ending_at(0)), terms_at(8, :watches(3)))
   expect parts.watches_used(advise(estimate, asked).plan.parts) == 5
   check_promises(estimate, asked)
 }

@@ -1,7 +1,9 @@
 import file_details
 import system { FileTime }
 import zone { Zone }
+import ./budget { Reserve, ScanLoad, Watches }
 import ./change { Change, Hour }
+import ./terms { Terms }
 import ./tree { Folder, Tree }
 import ./window { Window }
 
@@ -36,6 +38,11 @@ pub fn grow(
   }
 
   root
+}
+
+// Terms with little time for rescans, and few parts.
+pub fn terms_at(limit: Watches, reserve: Reserve = :percent(10)) -> Terms {
+  Terms { limit, reserve, scan_load: ScanLoad { percent: 0.001 }, max_parts: 4 }
 }
 
 pub fn zone_of(rule: Str) -> Zone { zone.parse_posix(rule) else panic("it's a zone") }

@@ -5,8 +5,9 @@ import cli
 import io
 import system
 import zone
-import ./advice { Conflict, Terms, advise, conflict }
+import ./advice { advise }
 import ./budget { MinInterval, Reserve, ScanLoad, Watches }
+import ./conflict { Conflict, conflict }
 import ./estimate { Estimate }
 import ./history
 import ./kernel
@@ -14,6 +15,7 @@ import ./plan { PartCount }
 import ./report { counted, path_text, report }
 import ./rulebook { BadLine, Rulebook }
 import ./survey { Dates, survey }
+import ./terms { Terms }
 import ./tree { Tree }
 import ./window { Window }
 

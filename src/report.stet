@@ -1,7 +1,7 @@
 // Words the results for the administrator.
 import system
 import unicode
-import ./advice { Advice, Terms, keeps_the_rules }
+import ./advice { Advice, keeps_the_rules }
 import ./estimate { Estimate }
 import ./parts {
   Part, rescans_are_rarest, rescans_fit_or_are_rarest, scan_micros_per_day, watches_used,
@@ -9,6 +9,7 @@ import ./parts {
 import ./plan { Plan }
 import ./rule { word_for }
 import ./survey { Gap }
+import ./terms { Terms }
 import ./window { window_days }
 
 // The plan is meant to be short, so only this many unreadable paths are named.
