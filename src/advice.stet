@@ -4,187 +4,160 @@ import ./conflict { can_keep_rules, conflict }
 import ./estimate { Estimate }
 import ./outline { Branch, outline, spare_supply }
 import ./parts {
-  can_all_be_followed, rescans_fit, rescans_fit_or_are_rarest, scan_micros_per_day, watched_folders,
+  can_all_be_followed, is_over, rescans_fit, rescans_fit_or_are_rarest, watched_folders,
 }
 import ./plan { Plan, extra_parts }
 import ./search { propose }
 import ./terms { Terms }
 
-// What a limit would give. `is_over` says that its rescans take longer than is allowed.
-pub data Raise {
-  limit: Watches,
-  delay: Duration,
-  is_over: Bool,
-  searched_at: Watches,   // the limit for which the search found its plan
-  plan: ProofOnly<Plan>,  // the one that the delay comes from
+// The plan that the search finds for one limit. A plan has an entry for every folder, so the rows
+// that show the same one share it.
+pub data Candidate {
+  searched_for: Watches,  // that limit
+  plan: Frozen<Plan>,
+  delay: Delay,
+  is_over: Bool,  // whether its rescans take longer than is allowed
 }
 
-fn Raise.of(found: Found, limit: Watches) -> Raise {
-  claim result.limit == limit and result.delay == found.delay
-  claim identical(result.plan, found.plan)
+pub type Delay = Duration where it >= 0s
 
-  Raise {
-    limit,
-    delay: found.delay,
-    is_over: found.is_over,
-    searched_at: found.limit,
-    plan: proof_only(found.plan),
-  }
-}
+// A higher limit, and the quickest plan that was found for it or a lower one.
+pub data Raise { limit: Watches, best: Candidate }
 
-pub spec fn Raise.can_be_followed(self, estimate: Estimate, terms: Terms) -> Bool {
-  @plan.covers_once(estimate.tree.folders)
-    and @plan.follows_rules(estimate.tree.folders)
-    and can_all_be_followed(@plan.parts, terms.min_interval)
-}
-
-pub data Advice { plan: Plan, delay: Duration, raises: List<Raise> }
-
-// All that the administrator may rely on in a plan.
-pub spec fn keeps_the_rules(plan: Plan, estimate: Estimate, terms: Terms) -> Bool {
-  plan.covers_once(estimate.tree.folders)
-    and plan.follows_rules(estimate.tree.folders)
-    and can_all_be_followed(plan.parts, terms.min_interval)
-    and plan.parts.size <= terms.max_parts + extra_parts(estimate.tree.folders)
-    and plan.adds_up(estimate.tree.folders)
-    and plan.is_paced(estimate)
-    and leaves_room(terms.limit, terms.reserve, plan.watches_needed())
-    and plan.watches_needed() == watched_folders(plan.parts)
-    and plan.watches_nothing_remote(estimate.tree.folders)
-    and rescans_fit_or_are_rarest(plan.parts, terms.scan_load.micros_per_day())
-    and (rescans_fit(plan.parts, terms.scan_load.micros_per_day())
-      or not estimate.fallback_fits_folders(terms.supply()))
-}
+pub data Advice { chosen: Candidate, raises: List<Raise> }
 
 pub fn advise(estimate: Estimate, terms: Terms) -> Advice {
   proved require can_keep_rules(estimate, terms)
-  claim keeps_the_rules(result.plan, estimate, terms)
-  claim result.delay == result.plan.delay()
-  claim every raise in result.raises { raise.limit > terms.limit and raise.delay <= result.delay }
-  claim every at in 1..result.raises.size { result.raises[at].delay <= result.raises[at - 1].delay }
+  claim keeps_the_rules(result.chosen.plan, estimate, terms)
+  claim result.chosen.delay == result.chosen.plan.delay() and result.chosen.has_true_verdict(terms)
+  claim every raise in result.raises {
+    raise.limit > terms.limit and raise.best.delay <= result.chosen.delay
+  }
+
+  claim every at in 1..result.raises.size {
+    result.raises[at].best.delay <= result.raises[at - 1].best.delay
+  }
 
   // No gain is promised that would take a plan that the indexer can't follow.
   claim every raise in result.raises {
-    raise.delay == raise.plan.delay() and raise.can_be_followed(estimate, terms)
+    raise.best.delay == raise.best.plan.delay() and raise.best.can_be_followed(estimate, terms)
   }
 
   // Each row's plan is among those that a survey at its limit weighs, and the survey is no slower
   // than any of those that fit.
   claim outline(estimate, terms.min_interval) returns _ and halvings(terms.limit) returns _
+  spec outlined = outline(estimate, terms.min_interval)
   claim every raise in result.raises {
-    raise.is_over
-      or (halvings(raise.limit).has(raise.searched_at)
-        and found_at(estimate, outline(estimate, terms.min_interval), terms, raise.searched_at)
-          is some(found)
+    raise.best.is_over
+      or (halvings(raise.limit).has(raise.best.searched_for)
+        and search_for(raise.best.searched_for, estimate, outlined, terms) is some(found)
         and not found.is_over
-        and found.delay == raise.delay)
+        and found.delay == raise.best.delay)
   }
 
   claim every limit in halvings(terms.limit) {
-    if found_at(estimate, outline(estimate, terms.min_interval), terms, limit) returns some(found) {
-      found.is_over or result.delay <= found.delay
+    if search_for(limit, estimate, outlined, terms) returns some(found) {
+      found.is_over or result.chosen.delay <= found.delay
     }
   }
 
   branches = outline(estimate, terms.min_interval)
   chosen = choose(estimate, branches, terms)
-  delay = chosen.delay
-
-  var raises = List<Raise>(), best = Raise.of(chosen, terms.limit)
-  for limit in higher_limits(terms, watchable_folders(estimate)) {
-    invariant best.delay <= delay
-    invariant every raise in raises {
-      raise.limit > terms.limit and best.delay <= raise.delay <= delay
-    }
-
-    invariant best.delay == best.plan.delay() and best.can_be_followed(estimate, terms)
-    invariant found_at(estimate, branches, terms, best.searched_at) is some(found)
-      and found.is_over == best.is_over
-      and found.delay == best.delay
-
-    found = found_at(estimate, branches, terms, limit) else panic("a higher limit is never refused")
-
-    // A plan for a lower limit fits this one too, so it stands if the search finds none as good.
-    best = if found.delay <= best.delay { Raise.of(found, limit) } else { Raise { ..best, limit } }
-
-    // The limit that watches all it can may not be a doubling. If so, a survey at it wouldn't find
-    // that earlier plan, and the row would be a false promise.
-    if best.is_over or halvings(limit).has(best.searched_at) { raises.push(best) }
-  }
-
-  Advice { plan: take chosen.plan, delay, raises }
+  Advice { chosen, raises: try_higher_limits(chosen, estimate, branches, terms) }
 }
-
-// The administrator who raises the limit to one that's listed, and changes nothing else, gets a
-// plan that's no slower than its row, unless that says OVER.
-pub proof fn promises_are_kept(estimate: Estimate, terms: Terms, raised: Terms) {
-  require can_keep_rules(estimate, terms), can_keep_rules(estimate, raised)
-  require identical(raised, Terms { ..terms, limit: raised.limit })
-
-  claim if advise(estimate, terms) returns earlier and advise(estimate, raised) returns later {
-    every raise in earlier.raises {
-      raise.limit != raised.limit or raise.is_over or later.delay <= raise.delay
-    }
-  }
-}
-
-// The search's plan for one limit.
-data Found { limit: Watches, plan: Plan, delay: Delay, is_over: Bool }
-
-type Delay = Duration where it >= 0s
 
 // The search is a heuristic, and may do worse with more watches. So this also weighs its plans for
 // half the limit, a quarter and so on, which the reports for those limits may have promised.
-fn choose(estimate: Estimate, branches: [Branch], terms: Terms) -> Found {
+fn choose(estimate: Estimate, branches: [Branch], terms: Terms) -> Candidate {
   proved require can_keep_rules(estimate, terms)
   claim keeps_the_rules(result.plan, estimate, terms) and result.delay == result.plan.delay()
-  claim found_at(estimate, branches, terms, result.limit) is some(found)
+  claim result.has_true_verdict(terms)
+  claim search_for(result.searched_for, estimate, branches, terms) is some(found)
     and identical(found, result)
   claim every limit in halvings(terms.limit) {
-    if found_at(estimate, branches, terms, limit) returns some(found) {
+    if search_for(limit, estimate, branches, terms) returns some(found) {
       found.is_over or result.delay <= found.delay
     }
   }
 
   limits = halvings(terms.limit)
-  var best = found_at(estimate, branches, terms, terms.limit) else panic("the rules can be kept")
+  var best = search_for(terms.limit, estimate, branches, terms) else panic("the rules can be kept")
   for at in 1..limits.size {
     invariant keeps_the_rules(best.plan, estimate, terms) and best.delay == best.plan.delay()
-    invariant found_at(estimate, branches, terms, best.limit) is some(found)
+    invariant search_for(best.searched_for, estimate, branches, terms) is some(found)
       and identical(found, best)
     invariant every limit in limits[..at] {
-      if found_at(estimate, branches, terms, limit) returns some(found) {
+      if search_for(limit, estimate, branches, terms) returns some(found) {
         found.is_over or best.delay <= found.delay
       }
     }
 
     if best.delay == 0s { break }
 
-    found = found_at(estimate, branches, terms, limits[at]) else continue
+    found = search_for(limits[at], estimate, branches, terms) else continue
     if not found.is_over and found.delay < best.delay { best = found }
   }
 
   best
 }
 
-// Returns the limit, and then each lower one that leads to it by doubling.
-fn halvings(limit: Watches) -> List<Watches> {
-  claim result.size > 0 and result[0] == limit
-  claim every lower in result { lower <= limit }
+// Returns the rows for the raised limits.
+fn try_higher_limits(
+  chosen: Candidate,
+  estimate: Estimate,
+  branches: [Branch],
+  terms: Terms,
+) -> List<Raise> {
+  proved require chosen.delay == chosen.plan.delay() and chosen.can_be_followed(estimate, terms)
+  proved require search_for(chosen.searched_for, estimate, branches, terms) is some(found)
+    and identical(found, chosen)
+  claim every raise in result {
+    raise.limit > terms.limit and raise.best.delay <= chosen.delay
+  }
 
-  if limit == 0 or limit % 2 == 1 { [limit] } else { [limit] + halvings(limit / 2) }
+  claim every raise in result {
+    raise.best.delay == raise.best.plan.delay() and raise.best.can_be_followed(estimate, terms)
+  }
+
+  var raises = List<Raise>(), best = chosen
+  for limit in higher_limits(terms, watchable_folders(estimate)) {
+    invariant best.delay <= chosen.delay
+    invariant every raise in raises {
+      raise.limit > terms.limit and best.delay <= raise.best.delay <= chosen.delay
+    }
+
+    invariant best.delay == best.plan.delay() and best.can_be_followed(estimate, terms)
+    invariant search_for(best.searched_for, estimate, branches, terms) is some(found)
+      and identical(found, best)
+
+    found = search_for(limit, estimate, branches, terms) else panic("no higher limit is refused")
+
+    // A plan for a lower limit fits this one too, so it stands if the search finds none as good.
+    if found.delay <= best.delay { best = found }
+
+    // The limit that watches all it can may not be a doubling. If so, a survey at it wouldn't find
+    // that earlier plan, and the row would be a false promise.
+    if best.is_over or halvings(limit).has(best.searched_for) { raises.push(Raise { limit, best }) }
+  }
+
+  raises
 }
 
-// Returns none if this limit would be refused.
-fn found_at(estimate: Estimate, branches: [Branch], terms: Terms, limit: Watches) -> Found? {
+// Runs the whole search for this limit, in place of the one in `terms`. Returns none if the limit
+// would be refused.
+fn search_for(limit: Watches, estimate: Estimate, branches: [Branch], terms: Terms) -> Candidate? {
   if spendable(limit, terms.reserve) is none { return none }
 
   asked = Terms { ..terms, limit }
   if conflict(estimate, asked) is not none { return none }
 
   plan = plan_for(estimate, branches, asked)
-  is_over = scan_micros_per_day(plan.parts) > terms.scan_load.micros_per_day()
-  Found { limit, delay: plan.delay(), is_over, plan }
+  Candidate {
+    searched_for: limit,
+    delay: plan.delay(),
+    is_over: is_over(plan.parts, terms.scan_load.micros_per_day()),
+    plan: Frozen.of(plan),
+  }
 }
 
 fn plan_for(estimate: Estimate, branches: [Branch], terms: Terms) -> Plan {
@@ -194,6 +167,14 @@ fn plan_for(estimate: Estimate, branches: [Branch], terms: Terms) -> Plan {
   supply = terms.supply()
   proposal = propose(branches, spare_supply(estimate, supply), terms.max_parts)
   Plan.of(estimate, proposal, supply, terms.max_parts)
+}
+
+// Returns the limit, and then each lower one that leads to it by doubling.
+fn halvings(limit: Watches) -> List<Watches> {
+  claim result.size > 0 and result[0] == limit
+  claim every lower in result { lower <= limit }
+
+  if limit == 0 or limit % 2 == 1 { [limit] } else { [limit] + halvings(limit / 2) }
 }
 
 fn watchable_folders(estimate: Estimate) -> Size {
@@ -214,4 +195,43 @@ fn higher_limits(terms: Terms, folders: Size) -> List<Watches> {
   var limits = [2 * terms.limit, 4 * terms.limit].filter(limit => limit < enough)
   limits.push(enough)
   limits.filter_map(limit => Watches.of(limit)).filter(limit => limit > terms.limit)
+}
+
+// All that the administrator may rely on in a plan.
+pub spec fn keeps_the_rules(plan: Plan, estimate: Estimate, terms: Terms) -> Bool {
+  plan.covers_once(estimate.tree.folders)
+    and plan.follows_rules(estimate.tree.folders)
+    and can_all_be_followed(plan.parts, terms.min_interval)
+    and plan.parts.size <= terms.max_parts + extra_parts(estimate.tree.folders)
+    and plan.adds_up(estimate.tree.folders)
+    and plan.is_paced(estimate)
+    and leaves_room(terms.limit, terms.reserve, plan.watches_needed())
+    and plan.watches_needed() == watched_folders(plan.parts)
+    and plan.watches_nothing_remote(estimate.tree.folders)
+    and rescans_fit_or_are_rarest(plan.parts, terms.scan_load.micros_per_day())
+    and (rescans_fit(plan.parts, terms.scan_load.micros_per_day())
+      or not estimate.fallback_fits_folders(terms.supply()))
+}
+
+pub spec fn Candidate.can_be_followed(self, estimate: Estimate, terms: Terms) -> Bool {
+  @plan.covers_once(estimate.tree.folders)
+    and @plan.follows_rules(estimate.tree.folders)
+    and can_all_be_followed(@plan.parts, terms.min_interval)
+}
+
+pub spec fn Candidate.has_true_verdict(self, terms: Terms) -> Bool {
+  @is_over == not rescans_fit(@plan.parts, terms.scan_load.micros_per_day())
+}
+
+// The administrator who raises the limit to one that's listed, and changes nothing else, gets a
+// plan that's no slower than its row, unless that says OVER.
+pub proof fn promises_are_kept(estimate: Estimate, terms: Terms, raised: Terms) {
+  require can_keep_rules(estimate, terms), can_keep_rules(estimate, raised)
+  require identical(raised, Terms { ..terms, limit: raised.limit })
+
+  claim if advise(estimate, terms) returns earlier and advise(estimate, raised) returns later {
+    every raise in earlier.raises {
+      raise.limit != raised.limit or raise.best.is_over or later.chosen.delay <= raise.best.delay
+    }
+  }
 }

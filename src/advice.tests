@@ -31,14 +31,14 @@ test "the delay falls with each raise, until there's none" (
   estimate = Estimate.of(tree, ending_at(0))
   asked = Terms { ..terms_at(limit), min_interval: each(1, drawn) }
   advice = advise(estimate, asked)
-  delays = [advice.delay] + advice.raises.map(raise => raise.delay)
+  delays = [advice.chosen.delay] + advice.raises.map(raise => raise.best.delay)
   expect delays.reversed().is_sorted()
   expect delays.last() == 0s
 
   // The administrator who does raise the limit gets what was promised, or can keep an OVER plan.
   for at, raise in advice.raises {
     raised = advise(estimate, Terms { ..asked, limit: raise.limit })
-    expect raise.delay == min(delays[at], raised.delay)
+    expect raise.best.delay == min(delays[at], raised.chosen.delay)
   }
 }
 
@@ -48,8 +48,8 @@ test "a raised limit's plan has the same least interval" {
 
   advice =
     advise(Estimate.of(tree, ending_at(0)), Terms { ..terms_at(1, :watches(0)), min_interval: 120 })
-  expect advice.delay == 45m
-  expect advice.raises.map(raise => (raise.limit, raise.delay)) == [(2, 30m), (4, 0s)]
+  expect advice.chosen.delay == 45m
+  expect advice.raises.map(raise => (raise.limit, raise.best.delay)) == [(2, 30m), (4, 0s)]
 }
 
 // A folder that changes in `hours_a_day` hours of `days` days, from `age` days ago back.
@@ -88,10 +88,10 @@ fn tree_of(drawn: [WorkedFolder]) -> Tree {
 
 // All that an advice says, to the last digit, apart from the row that begins at this folder.
 fn apart_from(root: Size, advice: Advice) -> List<Text> {
-  var lines = advice.raises.map(raise => "{raise.limit} {raise.delay} {raise.is_over}")
-  lines.push("{advice.delay}")
-  for at, part in advice.plan.parts {
-    if part.root != root { lines.push("{part} {advice.plan.paces[at]}") }
+  var lines = advice.raises.map(raise => "{raise.limit} {raise.best.delay} {raise.best.is_over}")
+  lines.push("{advice.chosen.delay}")
+  for at, part in advice.chosen.plan.parts {
+    if part.root != root { lines.push("{part} {advice.chosen.plan.paces[at]}") }
   }
 
   lines
@@ -114,7 +114,10 @@ test "whatever happens in a background row's folders, the rest of the advice sta
   var after = Tree.new()
   for id in 1..before.folders.size {
     var folder = copy before.folders[id]
-    if advice.plan.owners[id] == advice.plan.owners[root] { folder.changed = work.changes() }
+    if advice.chosen.plan.owners[id] == advice.chosen.plan.owners[root] {
+      folder.changed = work.changes()
+    }
+
     if id == root { folder.scan_micros -= new_folders }
     _ = after.add(folder)
   }
@@ -157,7 +160,7 @@ test "a half of the limit that the reserve or the rules would refuse is passed o
   }
 
   (estimate, asked) = (Estimate.of(tree, ending_at(0)), terms_at(8, :watches(3)))
-  expect parts.watches_used(advise(estimate, asked).plan.parts) == 5
+  expect parts.watches_used(advise(estimate, asked).chosen.plan.parts) == 5
   check_promises(estimate, asked)
 }
 
@@ -165,7 +168,7 @@ fn check_promises(estimate: Estimate, asked: Terms) {
   raises = advise(estimate, asked).raises
   for raise in raises {
     raised = advise(estimate, Terms { ..asked, limit: raise.limit })
-    expect raise.is_over or raised.delay <= raise.delay
+    expect raise.best.is_over or raised.chosen.delay <= raise.best.delay
   }
 
   // A report that listed nothing would keep that rule.

@@ -131,6 +131,13 @@ pub fn scan_micros_per_day(parts: [Part]) -> Int {
   parts.sum(part => part.scan_micros_per_day())
 }
 
+// Whether a plan with these parts is OVER.
+pub fn is_over(parts: [Part], allowance: Size) -> Bool {
+  claim result == not rescans_fit(parts, allowance)
+
+  scan_micros_per_day(parts) > allowance
+}
+
 // How long a change waits to be noticed, in seconds, on average over the changes that count.
 pub fn expected_delay(parts: [Part]) -> F64 {
   waited = parts.sum(part => part.counted_changes() * part.delay().float_seconds())
@@ -242,9 +249,8 @@ pub fn allot(edit parts: [Part], supply: Supply) {
   claim if fallback_fits_parts(old parts, supply) { rescans_fit(parts, supply.scan_micros_per_day) }
 
   grant_watches(edit parts, supply.watches, rule => needs_watch(rule, supply.min_interval))
-  is_over = scan_micros_per_day(parts) > supply.scan_micros_per_day
   prove fallback_fits_parts(parts, supply) == fallback_fits_parts(old parts, supply)
-  if is_over and can_fall_back(parts, supply) {
+  if is_over(parts, supply.scan_micros_per_day) and can_fall_back(parts, supply) {
     grant_watches(edit parts, supply.watches, rule => rule.is_urgent())
     prove every part in parts {
       daily_work(part) <= if part.rule.is_urgent() { 0 } else { Int(part.totals.scan_micros) }

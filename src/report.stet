@@ -1,7 +1,7 @@
 // Words the results for the administrator.
 import system
 import unicode
-import ./advice { Advice, keeps_the_rules }
+import ./advice { Advice, Candidate, keeps_the_rules }
 import ./estimate { Estimate }
 import ./parts {
   Part, rescans_are_rarest, rescans_fit_or_are_rarest, scan_micros_per_day, watches_used,
@@ -18,13 +18,14 @@ const gaps_shown = 5
 const rule_column = 5
 
 pub fn report(root: Str, estimate: Estimate, gaps: [Gap], terms: Terms, advice: Advice) -> Text {
-  proved require keeps_the_rules(advice.plan, estimate, terms)
-  proved require advice.delay == advice.plan.delay()
+  proved require keeps_the_rules(advice.chosen.plan, estimate, terms)
+  proved require advice.chosen.delay == advice.chosen.plan.delay()
+  proved require advice.chosen.has_true_verdict(terms)
 
   var sections: List<Text> = [
-    survey_text(root, estimate, advice.plan),
-    plan_text(estimate, advice.plan, terms.has_rules),
-    outcome_text(advice, terms),
+    survey_text(root, estimate, advice.chosen.plan),
+    plan_text(estimate, advice.chosen.plan, terms.has_rules),
+    outcome_text(advice.chosen, terms),
     raises_text(advice),
   ]
 
@@ -88,37 +89,37 @@ fn action_text(part: Part) -> Text {
   }
 }
 
-fn verdict_text(parts: [Part], allowance: Size, has_rules: Bool) -> Text {
-  proved require rescans_fit_or_are_rarest(parts, allowance)
-  claim if scan_micros_per_day(parts) <= allowance {
+fn verdict_text(chosen: Candidate, terms: Terms) -> Text {
+  proved require rescans_fit_or_are_rarest(chosen.plan.parts, terms.scan_load.micros_per_day())
+  proved require chosen.has_true_verdict(terms)
+  claim if scan_micros_per_day(chosen.plan.parts) <= terms.scan_load.micros_per_day() {
     result.starts_with("within ")
   } else {
-    result.starts_with("OVER ") and rescans_are_rarest(parts)
+    result.starts_with("OVER ") and rescans_are_rarest(chosen.plan.parts)
   }
 
-  allowed = "the {duration_text(allowance * 1us)} allowed"
-  if scan_micros_per_day(parts) <= allowance {
+  allowed = "the {duration_text(terms.scan_load.micros_per_day() * 1us)} allowed"
+  if not chosen.is_over {
     "within {allowed}"
-  } else if has_rules {
+  } else if terms.has_rules {
     "OVER {allowed}, though each row is rescanned as rarely as its rule permits"
   } else {
     "OVER {allowed}, though none is more than daily"
   }
 }
 
-fn outcome_text(advice: Advice, terms: Terms) -> Text {
-  proved require rescans_fit_or_are_rarest(advice.plan.parts, terms.scan_load.micros_per_day())
+fn outcome_text(chosen: Candidate, terms: Terms) -> Text {
+  proved require rescans_fit_or_are_rarest(chosen.plan.parts, terms.scan_load.micros_per_day())
+  proved require chosen.has_true_verdict(terms)
 
-  supply = terms.supply()
-  used = watches_used(advice.plan.parts).with_commas()
-  set_aside = (terms.limit - supply.watches).with_commas()
-  scanning = scan_micros_per_day(advice.plan.parts)
-  verdict = verdict_text(advice.plan.parts, supply.scan_micros_per_day, terms.has_rules)
+  used = watches_used(chosen.plan.parts).with_commas()
+  set_aside = (terms.limit - terms.supply().watches).with_commas()
+  scanning = scan_micros_per_day(chosen.plan.parts)
 
   """
     Watches: {used} of {terms.limit.with_commas()}, with {set_aside} set aside for growth.
-    Rescans: {duration_text(scanning * 1us)} a day, {verdict}.
-    Expected delay: {duration_text(advice.delay)} until a change is noticed.
+    Rescans: {duration_text(scanning * 1us)} a day, {verdict_text(chosen, terms)}.
+    Expected delay: {duration_text(chosen.delay)} until a change is noticed.
 
     """
 }
@@ -128,13 +129,13 @@ fn raises_text(advice: Advice) -> Text {
 
   var rows: List<List<Text>> = [["Raised limit", "Expected delay", "Gain"]]
   for raise in advice.raises {
-    gain = advice.delay - raise.delay
+    gain = advice.chosen.delay - raise.best.delay
     var cells: List<Text> = [
       raise.limit.with_commas(),
-      duration_text(raise.delay),
+      duration_text(raise.best.delay),
       duration_text(gain),
     ]
-    if raise.is_over { cells.push("with rescans OVER the time allowed") }
+    if raise.best.is_over { cells.push("with rescans OVER the time allowed") }
     rows.push(cells)
   }
 

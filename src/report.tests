@@ -131,8 +131,8 @@ test "each raised limit has the delay and the verdict of a plan that fits it" (
   for at, line in raised_rows(estimate, terms) {
     expect limits[..at + 2].any(lower => {
       advice = advise(estimate, tight_terms(lower))
-      is_over = scan_micros_per_day(advice.plan.parts) > 8_640_000
-      advice.delay == raises[at].delay and is_over == line.contains("OVER")
+      is_over = scan_micros_per_day(advice.chosen.plan.parts) > 8_640_000
+      advice.chosen.delay == raises[at].best.delay and is_over == line.contains("OVER")
     })
   }
 }
@@ -147,7 +147,8 @@ test "a raised limit shows no longer delay, even where its own plan has to fit" 
 
   estimate = Estimate.of(tree, ending_at(0))
   (now, raised) = (advise(estimate, tight_terms(1)), advise(estimate, tight_terms(2)))
-  expect scan_micros_per_day(raised.plan.parts) <= 8_640_000 and raised.delay > now.delay
-  expect now.raises.map(raise => (raise.limit, raise.delay, raise.is_over))
-    == [(2, now.delay, true), (4, 0s, false)]
+  expect scan_micros_per_day(raised.chosen.plan.parts) <= 8_640_000
+    and raised.chosen.delay > now.chosen.delay
+  expect now.raises.map(raise => (raise.limit, raise.best.delay, raise.best.is_over))
+    == [(2, now.chosen.delay, true), (4, 0s, false)]
 }
