@@ -1,57 +1,90 @@
 # watch-budget
 
-A search indexer needs one inotify watch for each folder that it follows live. When there are more
-folders than watches, this Linux program surveys the tree, and says which branches to watch and how
-often to rescan the rest. It only advises: it sets no watch, and writes nothing but its history file.
+A search indexer needs one inotify watch for each folder that it follows live, and the kernel limits
+how many it may have. When there are more folders than watches, this Linux program surveys the tree,
+and says which branches to watch and how often to rescan the rest. It only advises: it sets no watch,
+and writes nothing but its history file.
+
+## An example
+Build the program, from the top of this project:
 
     stet release -o out/watch-budget
-    out/watch-budget /usr/share
-    out/watch-budget /usr/share --limit 500 --reserve 20% --history share.history
 
-Run it as the indexer's user. A plan looks like this:
+Then run these commands in bash. They make a small tree in which `news` changed on each of the last
+28 days and `teams` on every fourth, and ask for a plan with 20 watches.
 
-    Surveyed 88,645 folders in intranet. A full scan takes 2.3 s.
+    mkdir -p tmp/intranet/{archive/{1..500},news/{1..9},teams/{1..59}}
+    for day in {0..27}; do touch -d "$day days ago" tmp/intranet/news/$day.txt; done
+    for day in {0..27..4}; do touch -d "$day days ago" tmp/intranet/teams/$day.txt; done
+    touch -d "1 year ago" tmp/intranet{,/*/,/*/*/}
+    out/watch-budget tmp/intranet --limit 20 --parts 2 --min-interval 15m --dates modified
 
-    Action               Folders      Scan  Changes/day  Pace   Branch
-    rescan every 5 min     9,183  202.6 ms         35.8  busy   .
-    rescan every 6 h      61,201     1.5 s         <0.1  quiet  archive
-    watch                    919   42.4 ms         92.2  busy   news
-    rescan every 30 min   12,241  378.1 ms          4.4  busy   teams/legal
-    watch                  5,101  152.9 ms         79.5  busy   teams/sales
+The last one prints this plan, though your scan times will differ:
+
+    Surveyed 572 folders in tmp/intranet. A full scan takes 2.9 ms.
+
+    Action               Folders    Scan  Changes/day  Pace        Branch
+    rescan every 15 min      562  2.8 ms          0.3  occasional  .
+    watch                     10  0.1 ms            1  busy        news
     Each folder belongs to the nearest listed branch at or above it.
 
-    Watches: 6,020 of 8,192, with 820 set aside for growth.
-    Rescans: 1.4 min a day, within the 1.4 min allowed.
-    Expected delay: 45.1 s until a change is noticed.
+    Watches: 10 of 20, with 2 set aside for growth.
+    Rescans: 265 ms a day, within the 1.2 h allowed.
+    Expected delay: 1.7 min until a change is noticed.
 
-    Raised limit  Expected delay    Gain
-          16,384          45.1 s     0 s
-          32,768        104.8 ms    45 s
-          98,495             0 s  45.1 s
+    Raised limit  Expected delay     Gain
+              40         1.7 min      0 s
+              80          10.9 s  1.5 min
+             636             0 s  1.7 min
+
+Each row is one *part* of the tree: a branch, less the listed branches below it. Here `.`, which is
+the top, stands for everything but `news`.
+- `Action` says whether the indexer should watch the row's folders, or how often to rescan them.
+- `Folders` counts them. In a watched row, each takes one watch.
+- `Scan` is how long they took to list, and so what one rescan costs.
+- `Changes/day` estimates how often they change, and `Pace` says on how many days they did, as
+  "How it estimates" explains.
+
+The lines below the rows say what the plan costs and what it gives.
+- `Watches` gives the number that the plan uses, the limit, and the room that's left for growth.
+- `Rescans` gives the time that all rescans take in a day. It says `OVER` in place of `within` if
+  that's more than `--scan-load` allows.
+- `Expected delay` is how long a change waits to be noticed, on average.
+- Each `Raised limit` comes with the delay that it would give, and `Gain` is how much shorter that
+  is. Here 40 watches gain nothing, 80 are enough for `teams` too, and 636 cover the whole tree.
+
+With the same dates and timings, a survey at a listed limit is no slower than its row, unless that
+row says OVER. Nothing is promised for a limit that isn't listed, which may even give a slower plan.
+
+## Surveying your own tree
+Run the program as the indexer's user, and ideally once a day with a history:
+
+    out/watch-budget /usr/share --history tmp/share.history
+
+The example needs `--dates modified` only because `touch` can't set a ctime. These are the options:
 
 | Option | Default | Meaning |
 |-|-|-|
-| `--limit N` | the kernel's | The limit on watches (`fs.inotify.max_user_watches`). |
-| `--reserve N` or `N%` | 10% | Room for growth, which is set aside from the limit. |
-| `--scan-load N%` | 5% | The share of the time that rescans may take. |
+| `--limit N` | the kernel's | This is the limit on watches (`fs.inotify.max_user_watches`). |
+| `--reserve N\|N%` | `10%` | This much of the limit is set aside as room for growth. |
+| `--scan-load N%` | `5%` | Rescans may take this share of the time. |
 | `--min-interval TIME` | `1m` | No row is rescanned more often than this, in the plan or in those for the raised limits. The time is in whole minutes or hours, from `1m` to `24h`. The usual intervals are 1, 2, 5, 15 or 30 minutes, or 1, 2, 6, 12 or 24 hours, so `20m` permits 30 minutes and longer. Scan time that can't be used is left unspent. |
-| `--parts N` | 20 | The most parts in the plan, besides those that rules begin below the top. Thousands take minutes to plan. |
-| `--rules FILE` | none | Says what matters, as below. |
-| `--history FILE` | none | Remembers what each survey saw. A file's date only shows its last change, so survey daily with this to find the files that are rewritten all the time. Each kind of `--dates` has its own record there. Keep it outside the tree, or saving it counts as a change. |
-| `--dates modified` | `changed` | Goes by mtime and not ctime. Use it if a restore or a backup tool has reset the ctimes. An import that brings its old dates along then looks like past work. |
-| `--watch-remote` | off | Allows watches on network and FUSE mounts, where they miss other machines' changes. |
+| `--parts N` | `20` | The plan has at most this many rows, besides those that rules begin below the top. Thousands take minutes to plan. |
+| `--rules FILE` | none | This file says which branches matter, as "Rules" explains. |
+| `--history PATH` | none | This file remembers what each survey saw. A file's date only shows its last change, so it takes daily surveys to find the files that are rewritten all the time. Each kind of `--dates` has its own record there. Keep it outside the tree, or saving it counts as a change. |
+| `--watch-remote` | off | This allows watches on network and FUSE mounts, where they miss other machines' changes. |
+| `--dates NAME` | `changed` | The survey goes by ctime with `changed`, and by mtime with `modified`. Use `modified` if a restore or a backup tool has reset the ctimes. An import that brings its old dates along then looks like past work. |
+| `-h`, `--help` | | This lists the options. |
 
 A second `--rules` or `--history` is refused before the survey. Any other option keeps its last value.
 
-It exits with 0 for a plan, with 1 for a plan from a survey that errors left incomplete or with a
-rule that had no effect, and with 2 if there's no plan. Folders that the user may not read are
-reported, and aren't an error. A million folders in memory take about 20 seconds and 320 MB. A
-thousand `within` or `auto` rules add about ten seconds to that, and ten thousand add minutes.
+The program exits with 0 for a plan, with 1 for a plan from a survey that errors left incomplete or
+with a rule that had no effect, and with 2 if there's no plan. Folders that the user may not read are
+reported, and aren't an error.
 
-With the same dates and timings, a survey at a raised limit that's listed is no slower than its row,
-unless that says OVER. Nothing is promised for a limit that isn't listed, which may even give a slower
-plan. To keep that promise, a survey also plans for half its limit, a quarter and so on, for as long
-as those are whole numbers. With a power of two as the limit, 100,000 folders take about 3 seconds.
+A hundred thousand folders whose listings are cached take about 3 seconds, and a million take about
+20 seconds and 320 MB. A thousand `within` or `auto` rules add about ten seconds to that, and ten
+thousand add minutes.
 
 ## Rules
 The file that `--rules` names has one rule on each line:
@@ -127,73 +160,50 @@ folder that's moved into that branch before then can look busy.
 - With the rule `background .`, the delay is given as 0 s, though all rescans are daily.
 
 ## What's proved
-The proofs start from the folders, dates and times that the survey and the history gave, and from
-the rules as they were matched to folders. They hold of the plan that's handed to the report, for
-the options that were read.
-- Each folder belongs to exactly one part: that of the nearest listed branch.
-- A part's count of folders and its scan time are those of its own folders.
-- Every folder gets what its nearest rule asks. Each rule begins a part, and no other part begins in
-  a `watch` or `background` branch.
-- No part is rescanned more often than `--min-interval`.
-- The plan has no more parts than `--parts`, plus one for each rule below the top.
-- The folders in watched parts never number more than the limit less the room for growth.
-- No folder that's marked as remote is watched. The step that clears the marks runs only with
-  `--watch-remote`.
-- The rescans fit in the time allowed, or else the verdict is OVER and each is as rare as its rule
-  permits, which is daily unless it's `within`. They do fit if the `watch` and `within` folders can
-  all be watched, and daily rescans of the others then fit.
-- Rules that need watches are refused exactly when their folders are too many, or one is remote. If
-  the refusal suggests a limit, that's the lowest that would do.
-- A part's pace comes from the days on which its own folders changed. If those are at most four,
-  apart from one import on up to nine dates in a row, it isn't busy. Eight times 24 hours touch no
-  more than nine dates, unless the clocks are put forward. Old dates that came with an import, if
-  they were believed, count as days of work.
-- A busy part counts for at least 14 changes in the 28 days, and any other for at most 14. It isn't
-  proved that the count depends only on the part's own folders, and others can lower it.
-- The expected delay is worked out from the plan that's printed.
-- Within one report, no raised limit has a longer delay than the plan's, or than the row before it.
-- With the same folders, dates, timings and other options, the plan at a listed limit is no slower
-  than that limit's row, unless the row says OVER. That twice and four times the limit get their rows
-  is only tested.
-- Each raised limit's delay is that of a plan that covers every folder, keeps the rules and rescans
-  no part more often than `--min-interval`. That this plan fits the raised limit is only tested.
-- A row's cells say `watch` just if its part is watched, and give that part's count of folders, its
-  changes a day, its pace, its rule and the path of its branch.
-
-Of the history, and of files:
-- Merging a survey into the history, in memory, drops no saved change that's less than 29 days old. A
-  survey by mtime adds nothing to the record of ctimes, and the record of mtimes has no effect on a
-  survey by ctime. NOTES.md has a caution about files from before the two were kept apart.
-- Only the history's code writes to the disk, and the history is checked before the survey starts.
-- A malformed rules file or an unknown zone is refused before the history is touched. Rules that
-  can't get their watches are refused only after the survey has been merged into it.
+The proofs start from the folders, dates and times that the survey and the history gave, the options
+as they were read, and the rules as they were matched to folders. They hold of the plan before it's
+put into words.
+- Each folder is in exactly one row, whose count and scan time are those of its own folders. There
+  are no more rows than `--parts` allows.
+- The watched folders never number more than the limit less the room for growth. None of them was
+  found to be remote, unless `--watch-remote` was given.
+- Every folder gets what its nearest rule asks, and no row is rescanned more often than
+  `--min-interval`. Rules that need watches are refused exactly when their folders are too many or
+  one is remote, and a limit that the refusal suggests is the lowest that would do.
+- The rescans fit in the time allowed, or else the plan says OVER and none could be any rarer.
+- A row isn't busy if its folders changed on at most four days, apart from one import on up to nine
+  dates in a row. Nor does it then count for more changes than a busy row. Old dates that came with
+  the import count as days of work, if they were believed.
+- No raised limit shows a longer delay than the one before it. Each delay is that of a plan that
+  covers every folder, and keeps the rules and `--min-interval`. With the same folders, dates, timings
+  and other options, the plan at a listed limit is no slower than its row, unless that says OVER.
+- Merging a survey into the history, in memory, loses no saved change that's less than 29 days old,
+  and no saved mtime reaches a survey by ctime. NOTES.md has a caution about older histories.
+- Only the history's code writes to the disk.
 
 ## What's only tested
-- Finding every readable folder, timing it, reading its dates, recognizing remote mounts, and reading
-  the kernel's limit. Handing all that to the planner unchanged.
-- Finding when each date begins in the time zone, and the hour and second of each file's date.
-- Reading the rules, matching their paths to folders, and naming the lines that are bad or have no
-  effect. Which folder a refusal names. Reading the time in `--min-interval`. Refusing a second
-  `--rules` or `--history`.
-- Sharing a branch's capped changes among its folders. Those shares guide the search, and set a row's
-  changes within the bounds above. It's tested that an import into one quiet branch doesn't take a
-  busy one's watches, and adds little to a row that was already busy.
-- That dates and new folders in a `background` row alter no other row, no watch and no delay, the
-  raised limits' included, if the row takes as long to scan.
-- That a survey gets its folders' earlier changes from the history, adds its own, and ignores the old
-  ctimes of a folder that was moved in, whatever errors it met elsewhere. Reading and saving the
-  file, old versions included, also under crashes, power cuts and two surveys at once.
-- The formula for the expected delay, with `background` left out, and turning `--scan-load` into a
-  time. Which raised limits are shown, and that the plan behind each is for that limit or a lower
-  one, with OVER if that plan's rescans don't fit.
-- Rounding numbers, wording intervals and times, escaping paths, and putting the cells and the other
-  lines together. Whole printed plans are checked against a plain model on generated trees, and
-  against large real ones.
-- That the plan is a good one. The search is a heuristic. Of 200 small random trees it comes within
-  1% of the best division on at least 150, and within 50% on at least 180. On the rest its delay can
-  be many times the best: 81 times, in the worst of 1,500 others. With rules, it's within 1% on at
-  least 170 of 200 and within 50% on at least 190, and the worst of 600 was 216 times the best. With
-  `--min-interval`, it's within 1% on at least 160 of 200 and within 50% on at least 185.
+- The survey is only tested: finding the folders, timing them, placing their dates in the time zone,
+  recognizing remote mounts, reading the kernel's limit, and handing all that to the planner.
+- So are reading the options and the rules, matching the rules to folders, and the wording of the
+  report and the refusals. Whole printed plans are checked against plain models and on real trees.
+- So is the history's file, with its old versions, under crashes, power cuts and two surveys at once.
+  That a survey gets its earlier changes from it, adds its own and ignores a moved-in folder's old
+  ctimes is only tested too.
+- So are the numbers in `Changes/day`, beyond the bound above, the formula for the delay, and that
+  changes in `background` folders alter nothing else.
+- So is which raised limits are listed, and that each one's plan fits that limit and is marked OVER
+  when it should be.
+- The search is a heuristic, so the plan may not be the best. It comes within 1% of the best on at
+  least 150 of 200 small random trees, and within 50% on at least 180. The worst that was seen, on a tree
+  with rules, had 216 times the best delay.
 
-The limits in package.stet are enforced as it runs: it can write only the history, and read only
-that, the tree, the rules, the time zones and three files in /proc.
+Errors, moved folders and remote mounts have only been tried on a simulated machine. The limits in
+package.stet are enforced as the program runs: it can write only the history, and read only that, the
+tree, the rules, the time zones and three files in /proc.
+
+## Working on it
+`stet prove --thorough` proves the claims, and `stet test --thorough --scripts` runs the tests. Start
+reading at `run` in src/main.stet, which takes each step in order. Most modules have their tests beside
+them. Those in src/scenes run the whole program on a simulated machine, and the scripts in test/ run it
+on real trees. NOTES.md has the rules that must always hold, and the finer ones that this page leaves
+out.
