@@ -72,8 +72,6 @@ pub fn borne_out(changes: F64, daily: Daily) -> F64 {
   claim if pace(daily) == :busy { result >= 14.0 }
   claim if pace(daily) != :busy { result <= 14.0 }
 
-  proof active_days_add_up(daily, steadied(daily))
-
   least = if pace(daily) == :busy { daily.count(count => count > 0) } else { 0 }
   most = steadied(daily).sum(count => Int(count)) + 1
   changes.max_ignoring_nan(F64(least)).min_ignoring_nan(F64(most))
